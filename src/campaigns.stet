@@ -1,0 +1,84 @@
+// The campaigns, their clients and their project folders.
+import json { Json }
+import ./refusal { Refusal }
+
+// The word that stands for overhead wherever a campaign could be named.
+pub const overhead = "overhead"
+
+pub type CampaignId = Text
+  where is_campaign_id(it), "must be letters, digits, dots, dashes or underscores, but not overhead"
+
+fn is_campaign_id(text: Str) -> Bool {
+  not text.is_empty()
+    and text != overhead
+    and text.bytes.all(byte => byte.is_letter() or byte.is_digit() or byte is '-' | '_' | '.')
+}
+
+// These are only looked up by key, so the order in which they were added can't matter.
+pub data Catalog {
+  clients: Map<CampaignId, Text> = Map(),
+  folders: Map<Text, CampaignId> = Map(),  // by absolute path, with links resolved
+}
+
+pub Catalog is Json { is_saved = true }
+
+// Adds a campaign, or changes its client. A campaign that exists needn't name its client again.
+pub fn Catalog.register(edit self, campaign: CampaignId, client: Text?) {
+  if client is some(name) {
+    if name.is_blank() { fail Refusal { message: "--client can't be blank" } }
+    @clients[campaign] = name
+  } else if not @clients.has(campaign) {
+    fail Refusal { message: "{campaign} is new, so it needs a --client" }
+  }
+}
+
+pub fn Catalog.add_folder(edit self, campaign: CampaignId, folder: Str) {
+  if not is_plain_path(folder) {
+    fail Refusal { message: "{folder} isn't the full path of a folder below /" }
+  }
+
+  if @folders.get(folder) is some(owner) and owner != campaign {
+    fail Refusal { message: "{folder} already belongs to {owner}" }
+  }
+
+  @folders[folder] = campaign
+}
+
+pub fn Catalog.drop_folder(edit self, campaign: CampaignId, folder: Str) {
+  if @folders.get(folder) != campaign {
+    fail Refusal { message: "{folder} isn't one of {campaign}'s folders" }
+  }
+
+  _ = @folders.swap_remove(folder)
+}
+
+// Whether a path is spelled as the kernel spells them, so that it can be compared as text.
+fn is_plain_path(path: Str) -> Bool {
+  names = path.strip_prefix("/") else return false
+  names.split('/').all(name => name != "" and name != "." and name != "..")
+}
+
+pub data Project { folder: Text, campaign: Text }
+
+// Returns the innermost project folder that `path` is, or is inside.
+pub fn Catalog.project_of(self, path: Str) -> Project? {
+  var folder: Str = path
+  loop {
+    if @folders.get(folder) is some(campaign) { return Project { folder, campaign } }
+    (above, some(_)) = folder.cut_last('/') else return none
+    folder = above
+  }
+}
+
+// Returns a heading, and then a row for each folder, or for a campaign that has none.
+pub fn Catalog.rows(self) -> List<List<Text>> {
+  var rows: List<List<Text>> = [["Campaign", "Client", "Folder"]]
+  for campaign in @clients.keys().sorted() {
+    client = @clients[campaign]
+    folders = @folders.keys().filter(folder => @folders[folder] == campaign).sorted()
+    if folders.is_empty() { rows.push([campaign, client]) }
+    for folder in folders { rows.push([campaign, client, folder]) }
+  }
+
+  rows
+}

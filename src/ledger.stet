@@ -1,0 +1,33 @@
+// The folder that holds all that the meter knows:
+//
+//     campaigns.json   the campaigns and their project folders
+import io
+import json
+import ./campaigns { Catalog }
+import ./refusal { Refusal }
+
+pub data Ledger { folder: Path }
+
+fn Ledger.catalog_file(self) -> Path { "{@folder}/campaigns.json" }
+
+pub fn Ledger.catalog(self) -> Catalog {
+  decode_catalog(io.read(@catalog_file()) catch io.Error { reason: :missing, .. } {
+    return Catalog {}
+  })
+}
+
+// Saves all of a change or none of it, while other runs wait.
+pub fn Ledger.change_catalog(self, change: fn(edit Catalog) fails Refusal) {
+  io.make_folders(@folder)
+  io.update(@catalog_file(), contents => {
+    var catalog = if contents is some(saved) { decode_catalog(saved) } else { Catalog {} }
+    change(edit catalog)
+    json.encode(catalog).into_bytes()
+  })
+}
+
+fn decode_catalog(saved: [u8]) -> Catalog {
+  json.decode_saved<Catalog>(saved) catch e {
+    fail Refusal { message: "campaigns.json is damaged: {e}" }
+  }
+}
