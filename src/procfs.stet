@@ -1,0 +1,156 @@
+// Reads what Linux says about the machine and its processes, from /proc.
+import io
+import ./refusal { Refusal }
+import ./sample { Context }
+import ./usage { Quantity }
+
+pub const tag_variable = "MACHINE_TIME_CAMPAIGN"
+
+// Times in /proc are in ticks, of which there are 100 a second whatever the kernel's own rate is.
+pub const micros_per_tick = 10_000
+
+pub data Machine { uptime_ticks: Quantity, busy_ticks: Quantity, used_kib: Quantity }
+
+pub fn machine() -> Machine {
+  parse_machine(io.read("/proc/uptime"), io.read("/proc/stat"), io.read("/proc/meminfo"))
+    else fail Refusal { message: "the totals in /proc aren't in the form that Linux gives them" }
+}
+
+fn parse_machine(uptime: [u8], stat: [u8], meminfo: [u8]) -> Machine? {
+  // Idle, waiting and stolen time aren't use, and guest time is already part of user time.
+  times = (try stat.cut('\n').0.strip_prefix("cpu ")).words().filter_map(word => quantity(word))
+  [user, nice, kernel, _idle, _waiting, interrupts, soft_interrupts, ..] = times else return none
+  Machine {
+    uptime_ticks: try quantity(uptime.cut(' ').0.replace(".", "")),  // It has two decimal places.
+    busy_ticks: user + nice + kernel + interrupts + soft_interrupts,
+    used_kib: try Quantity.of(
+      (try kib(meminfo, "MemTotal:")) - (try kib(meminfo, "MemAvailable:"))
+    ),
+  }
+}
+
+fn quantity(digits: [u8]) -> Quantity? { Quantity.of(try digits.to_int()) }
+
+// Finds a line such as "Pss:   789 kB".
+fn kib(text: [u8], label: Str) -> Quantity? {
+  line = try text.split('\n').first_where(each_line => each_line.starts_with(label))
+  quantity(try line.words().get(1))
+}
+
+pub fn pids() -> List<Int> { io.list_names("/proc").filter_map(name => name.to_int()) }
+
+pub data Status {
+  pid: Int,
+  started: Quantity,  // in ticks since boot, which tells it from others that had its pid
+  parent: Int,
+  name: Text,
+  own_ticks: Quantity,
+  reaped_ticks: Quantity,  // the whole lives of the children that it has waited for
+  is_zombie: Bool = false,
+}
+
+// Whether a failure concerns just one process, which has ended or may not be inspected. Linux has a
+// special error for a process that ends during a read, and that arrives as `other`.
+fn is_about_process(failure: io.Error) -> Bool { failure.reason is :missing | :other | :denied }
+
+// Returns none if the process has gone.
+pub fn status(pid: Int) -> Status? {
+  line = io.read("/proc/{pid}/stat") catch e {
+    if is_about_process(e) { return none }
+    fail e
+  }
+
+  parse_status(pid, line)
+}
+
+// Returns none for a process that's being reaped, as its time may already be in its parent's.
+fn parse_status(pid: Int, line: [u8]) -> Status? {
+  // A process chooses its name, which may have spaces, brackets or line breaks in it.
+  (head, some(tail)) = line.cut_last(')') else return none
+  fields = tail.words().list()
+  if fields.size < 20 or fields[0] == "X".bytes { return none }
+  Status {
+    pid,
+    started: try quantity(fields[19]),
+    parent: try fields[1].to_int(),
+    name: (try head.cut('(').1).utf8_lossy(),
+    own_ticks: (try quantity(fields[11])) + (try quantity(fields[12])),
+    reaped_ticks: (try quantity(fields[13])) + (try quantity(fields[14])),
+    is_zombie: fields[0] == "Z".bytes,
+  }
+}
+
+// Returns the file that one of a process's links stands for, without opening it. That's none for a
+// pipe, a socket or a file that has been deleted.
+fn target(link: Path) -> Text? {
+  io.real_path(link.any_links()) catch e {
+    if e.reason is :too_many | :canceled { fail e }
+    return none
+  }
+}
+
+// Returns the name of the file that a process is running.
+pub fn executable_name(pid: Int) -> Text? {
+  path = try target("/proc/{pid}/exe")
+  copy (try path.cut_last('/').1)
+}
+
+pub type Inspection =
+  | seen(context: Context, memory_kib: Quantity)
+  | hidden(memory_kib: Quantity)  // It belongs to another user.
+  | ended
+
+pub fn inspect(pid: Int) -> Inspection {
+  {
+    context = read_context(pid)
+
+    // An ending process gives up its memory before its files. So if this read succeeds, the files
+    // weren't missed. Pss divides each shared page among its users, so that it's counted once.
+    memory_kib = kib(io.read("/proc/{pid}/smaps_rollup"), "Pss:") else return :ended
+    :seen(context, memory_kib)
+  } catch e {
+    if not is_about_process(e) { fail e }
+    if e.reason is :denied { inspect_hidden(pid) } else { :ended }
+  }
+}
+
+fn inspect_hidden(pid: Int) -> Inspection {
+  summary = io.read("/proc/{pid}/status") catch e {
+    if is_about_process(e) { return :ended }
+    fail e
+  }
+
+  :hidden(kib(summary, "VmRSS:") else return :ended)
+}
+
+fn read_context(pid: Int) -> Context {
+  var open_files = Set<Text>()
+  for descriptor in io.list_names("/proc/{pid}/fd") {
+    if target("/proc/{pid}/fd/{descriptor}") is some(path) and may_be_project_file(path) {
+      open_files.add(path)
+    }
+  }
+
+  Context {
+    tag: parse_tag(io.read("/proc/{pid}/environ")),
+    open_files: open_files.keys().sorted(),
+    folder: target("/proc/{pid}/cwd"),
+  }
+}
+
+fn may_be_project_file(path: Str) -> Bool {
+  path.starts_with("/dev/shm/")
+    or not (path.starts_with("/dev/") or path.starts_with("/proc/") or path.starts_with("/sys/"))
+}
+
+// The rest of the environment may hold secrets, so only the tag is kept.
+fn parse_tag(environment: [u8]) -> Text? {
+  for variable in environment.split(0) {
+    (name, some(value)) = variable.cut('=') else continue
+    if name == tag_variable.bytes {
+      return if value.trim().is_empty() { none } else { value.trim().utf8_lossy() }
+    }
+  }
+
+  none
+}

@@ -1,0 +1,70 @@
+import file_details
+import system { FakeDisk }
+
+const counters = "7 7 7 0 -1 4194304 100 0 0 0 11 2 30 4 20 0 1 0 7391 3133440 379"
+
+test "a process can't fake its counters with its name" {
+  name = each("blender", "a b", ") S 1 (", "a\nb", "")
+  expect parse_status(9, "9 ({name}) R {counters}\n")
+    == Status { pid: 9, started: 7391, parent: 7, name, own_ticks: 13, reaped_ticks: 34 }
+}
+
+test "a zombie still has its counters, and a process that's being reaped doesn't" {
+  expect parse_status(9, "9 (a) Z {counters}")?.is_zombie == true
+  expect parse_status(9, "9 (a) X {counters}") is none
+}
+
+test "any bytes can be parsed" (line: List<u8>) {
+  _ = parse_status(1, line)
+  _ = parse_machine(line, line, line)
+  _ = parse_tag(line)
+}
+
+test "the machine's use leaves out idle, waiting and stolen time, and caches" {
+  expect parse_machine(
+    "73.91 273.05\n",
+    "cpu  1000 200 30 27305 447 4 5 19 7 0\ncpu0 1 1 1 1 1 1 1 1 0 0\n",
+    "MemTotal:   900 kB\nMemFree:   100 kB\nMemAvailable:   600 kB\n",
+  ) == Machine { uptime_ticks: 7391, busy_ticks: 1239, used_kib: 300 }
+}
+
+test "only the variable with the tag's exact name is a tag" {
+  expect parse_tag("A=1\u{0}MACHINE_TIME_CAMPAIGN=soda\u{0}") == "soda"
+  expect parse_tag("MACHINE_TIME_CAMPAIGNS=soda\u{0}B=MACHINE_TIME_CAMPAIGN=soda\u{0}") is none
+  expect parse_tag("MACHINE_TIME_CAMPAIGN= \u{0}") is none
+}
+
+with Fs, Disk, FileInfo, FileControl = FakeDisk.new()
+
+fn add_renderer() {
+  Fs.files["/jobs/soda/can.blend"] = []
+  Fs.files["/proc/9/environ"] = copy "MACHINE_TIME_CAMPAIGN=soda\u{0}".bytes
+  Fs.files["/proc/9/smaps_rollup"] = copy "Rss: 90 kB\nPss: 50 kB\nPss_Anon: 1 kB\n".bytes
+  Fs.files["/proc/9/status"] = copy "VmRSS:\t 90 kB\n".bytes
+  Fs.folders["/proc/9/fd"] = true
+  file_details.make_symlink("/jobs/soda", "/proc/9/cwd")
+  file_details.make_symlink("/dev/null", "/proc/9/fd/0")
+  file_details.make_symlink("pipe:[77]", "/proc/9/fd/1")
+  file_details.make_symlink("/jobs/soda/can.blend", "/proc/9/fd/3")
+  file_details.make_symlink("/jobs/soda/can.blend", "/proc/9/fd/4")
+}
+
+test "a process shows its tag, its files and its folder" {
+  add_renderer()
+  expect inspect(9) == :seen(
+    Context { tag: "soda", open_files: ["/jobs/soda/can.blend"], folder: "/jobs/soda" },
+    50,
+  )
+}
+
+test "another user's process shows only its memory" {
+  add_renderer()
+  Fs.denied = ["/proc/9/environ"]
+  expect inspect(9) == :hidden(90)
+}
+
+test "a process that has ended isn't a failure, but running out of descriptors is" {
+  expect status(9) is none and inspect(9) == :ended
+  Fs.read.answer_next(:failed(:too_many))
+  expect status(9) fails io.Error { reason: :too_many, .. }
+}
