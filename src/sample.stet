@@ -1,9 +1,31 @@
 // What the meter records. A sample holds measurements and evidence, and never an assignment, so
 // that assignments can be worked out again.
+import ./usage { Usage }
 
 // What a process shows about whose work it's doing.
 pub data Context {
   tag: Text? = none,
   open_files: List<Text> = [],
   folder: Text? = none,  // its working folder
+}
+
+pub data Process {
+  pid: Int,
+  started: Int,  // in ticks since boot, which tells it from others that had its pid
+  parent: Int,
+  name: Text,
+  application: Text,  // the given application that it is, or that it descends from
+  context: Context = Context {},
+}
+
+pub data Reading { pid: Int, used: Usage }
+
+// One interval.
+pub data Sample {
+  from: Moment,
+  until: Moment,
+  elapsed_ms: Size,  // how long the machine was awake, whatever was done to its clock
+  machine: Usage,    // all that the machine used, including the readings
+  processes: List<Process>,
+  readings: List<Reading>,
 }

@@ -1,0 +1,68 @@
+// The state of the machine at one moment.
+import ./procfs { Machine, Status }
+import ./sample { Context }
+import ./usage { Quantity }
+
+// What's known of a process that belongs to one of the given applications.
+pub data Watched {
+  application: Text,
+  context: Context = Context {},
+  memory_kib: Quantity = 0,
+  is_hidden: Bool = false,
+}
+
+// Other processes' counters are kept too, since any of them may turn into a given application.
+pub data Observed { status: Status, watched: Watched? = none }
+
+pub data Snapshot {
+  at: Moment,
+  awake: MonotonicTime,
+  machine: Machine,
+  processes: Map<Int, Observed>,
+}
+
+// Finds the same process, and not merely one with its pid.
+pub fn Snapshot.find(self, status: Status) -> read Observed? {
+  found = try @processes.get(status.pid)
+  if found.status.started == status.started { found } else { none }
+}
+
+// The kernel keeps only this much of a process's name.
+const max_name_bytes = 15
+
+fn is_named(application: Str, name: Str, executable: Text?) -> Bool {
+  application.bytes.first_items(max_name_bytes) == name.bytes or executable == application
+}
+
+pub fn capture(applications: [Text], previous: read Snapshot?) -> Snapshot {
+  var snapshot = Snapshot {
+    at: Moment.from_ms(Clock.now().ms()),  // It's cut to what the reports print.
+    awake: Clock.monotonic(),
+    machine: procfs.machine(),
+    processes: Map(),
+  }
+
+  listed = procfs.pids().filter_map(pid => procfs.status(pid))
+  for found in listed.sorted_by(status => (status.started, status.pid)) {
+    // Reading it again puts each parent's counters before its children's. Otherwise a child could
+    // be read, and then be reaped, and be counted again in its parent.
+    status = procfs.status(found.pid) else continue
+    earlier = if previous is some(last) { last.find(status)?.watched } else { none }
+    executable = procfs.executable_name(status.pid)
+    application = applications.first_where(given => is_named(given, status.name, executable))
+      else snapshot.processes.get(status.parent)?.watched?.application
+      else earlier?.application  // An orphan is still its application's.
+    watched = if application is some(name) { inspect(status, name, earlier?.context) } else { none }
+    snapshot.processes[status.pid] = Observed { status, watched }
+  }
+
+  snapshot
+}
+
+fn inspect(status: Status, application: Str, last_context: read Context?) -> Watched? {
+  match if status.is_zombie { procfs.Inspection.ended } else { procfs.inspect(status.pid) } {
+    :seen(context, memory_kib) => Watched { application, context, memory_kib }
+    :hidden(memory_kib) => Watched { application, memory_kib, is_hidden: true }
+    :ended => Watched { application, context: last_context else Context {} }
+  }
+}

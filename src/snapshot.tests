@@ -1,0 +1,57 @@
+import file_details
+import system { FakeDisk }
+import ./fake_proc { FakeProcess }
+
+with Fs, Disk, FileInfo, FileControl = FakeDisk.new()
+
+fn show(processes: [FakeProcess]) {
+  for (path, text) in fake_proc.machine_files(0) + processes.flat_map(process => process.files()) {
+    Fs.files[path] = copy text.bytes
+  }
+}
+
+fn Snapshot.application_of(self, pid: Int) -> Text? { @processes[pid].watched?.application }
+
+test "an application's descendants are watched, even where the pids have wrapped around" {
+  show([
+    FakeProcess { pid: 900, name: "blender", started: 1 },
+    FakeProcess { pid: 5, name: "sh", parent: 900, started: 2 },
+    FakeProcess { pid: 4, name: "gzip", parent: 5, started: 3 },
+    FakeProcess { pid: 6, name: "ffmpeg", parent: 5, started: 3 },
+    FakeProcess { pid: 7, name: "blenders" },
+  ])
+  snapshot = capture(["blender", "ffmpeg"], none)
+  expect snapshot.application_of(4) == "blender" and snapshot.application_of(6) == "ffmpeg"
+  expect snapshot.application_of(7) is none
+}
+
+test "an application is found by a long name that was cut, or by its executable" {
+  show([
+    FakeProcess { pid: 2, name: "render-the-whol" },
+    FakeProcess { pid: 3, name: "MainThread" },
+  ])
+  Fs.files["/opt/resolve"] = []
+  file_details.make_symlink("/opt/resolve", "/proc/3/exe")
+  snapshot = capture(["render-the-whole-film", "resolve"], none)
+  expect snapshot.application_of(2) == "render-the-whole-film"
+  expect snapshot.application_of(3) == "resolve"
+}
+
+test "an orphan stays watched, but the next process with its pid doesn't" {
+  child = FakeProcess { pid: 3, name: "sh", parent: 2, started: 1 }
+  show([FakeProcess { pid: 2, name: "blender" }, child])
+  first = capture(["blender"], none)
+  show([FakeProcess { ..child, parent: 1 }])
+  expect capture(["blender"], first).application_of(3) == "blender"
+  show([FakeProcess { ..child, parent: 1, started: 9 }])
+  expect capture(["blender"], first).application_of(3) is none
+}
+
+test "a zombie keeps the evidence that it last showed, and has no memory" {
+  job = FakeProcess { pid: 2, name: "blender", tag: "soda" }
+  show([job])
+  first = capture(["blender"], none)
+  show([FakeProcess { ..job, state: "Z", tag: "" }])
+  expect capture(["blender"], first).processes[2].watched
+    == Watched { application: "blender", context: Context { tag: "soda" } }
+}
