@@ -1,0 +1,140 @@
+// Works out what was used between two snapshots.
+//
+// When a parent waits for a child, Linux adds the child's whole life to the parent's count of
+// reaped time. That's the only trace of a child's last moments, and of a child that came and went
+// between snapshots. But it also repeats all that was already recorded for the child, which has to
+// be taken off.
+import ./procfs { Status }
+import ./sample { Process, Reading, Sample }
+import ./snapshot { Observed, Snapshot, Watched }
+import ./split
+import ./usage { Quantity, TooMuchUse, Usage }
+
+pub type Meter {
+  pub readonly last: Snapshot,
+  // By pid, the ticks that were recorded for a process in the last interval.
+  recent: Map<Int, Quantity> = Map(),
+  // By pid, the recorded ticks of ended children that its count didn't yet show. A child can be
+  // reaped just after its parent is read. Those that don't arrive by the next snapshot never will.
+  awaited: Map<Int, Quantity> = Map(),
+}
+
+pub fn Meter.new(take first: Snapshot) -> Meter { Meter { last: first } }
+
+pub fn Meter.advance(edit self, take now: Snapshot) -> Sample {
+  elapsed_ms = Size((now.awake - @last.awake).ms())
+  ended_below = @ended_by_reaper(now)
+  var processes = List<Process>(), readings = List<Reading>()
+  var recent = Map<Int, Quantity>(), awaited = Map<Int, Quantity>()
+  for pid, observed in now.processes {
+    watched = observed.watched else continue
+    ended = ended_below.get(pid) else []
+    growth = @growth(observed.status)
+    (unrecorded, still_awaited) = settle(
+      growth.reaped,
+      if @last.find(observed.status) is none { 0 } else { @awaited.get(pid) else 0 },
+      ended.sum(child => @accounted_for(child.status)),
+    )
+
+    // Linux doesn't say which child used that time. It's put down to those that were busy until
+    // they ended, and otherwise to the parent.
+    weights: List<Quantity> = ended.map(child => @recent.get(child.status.pid) else 0)
+    (tails, rest) = split.shares(unrecorded, weights, weights.sum())
+    for index, child in ended {
+      // A sample can't have two processes with one pid, so then this is left unassigned.
+      if now.processes.has(child.status.pid) { continue }
+      processes.push(describe(child.status, child.watched else continue))
+      readings.push(Reading { pid: child.status.pid, used: usage_of(tails[index], 0, 0) })
+    }
+
+    age_ms = max(now.machine.uptime_ticks - observed.status.started, 0) * ms_per_tick
+    lived_ms = if @is_new(observed.status) { min(age_ms, elapsed_ms) } else { elapsed_ms }
+    processes.push(describe(observed.status, watched))
+    readings.push(Reading { pid, used: usage_of(growth.own + rest, watched.memory_kib, lived_ms) })
+    recent[pid] = growth.own + rest
+    awaited[pid] = still_awaited
+  }
+
+  busy_ticks = increase(@last.machine.busy_ticks, now.machine.busy_ticks)
+  machine = usage_of(busy_ticks, now.machine.used_kib, elapsed_ms)
+  interval = Sample { from: @last.at, until: now.at, elapsed_ms, machine, processes, readings }
+  self = Meter { last: now, recent, awaited }
+  interval
+}
+
+const ms_per_tick = procfs.micros_per_tick / 1000
+
+// Given how much a process's reaped time has grown, returns the part that's not yet recorded, and
+// how much of what's `recorded` for its newly ended children is still to arrive.
+fn settle(reaped: Quantity, awaited: Quantity, recorded: Quantity) -> (Quantity, Quantity) {
+  claim result.0 == max(reaped - awaited - recorded, 0)
+  claim result.1 == min(max(awaited + recorded - reaped, 0), recorded)
+
+  arrived = increase(awaited, reaped)
+  (increase(recorded, arrived), increase(arrived, recorded))
+}
+
+// A count can also fall, as the machine's does when a processor is switched off.
+fn increase(before: Quantity, after: Quantity) -> Quantity { max(after - before, 0) }
+
+data Ticks { own: Quantity, reaped: Quantity }
+
+fn Meter.is_new(self, status: Status) -> Bool { status.started >= @last.machine.uptime_ticks }
+
+fn Meter.growth(self, status: Status) -> Ticks {
+  if @last.find(status) is some(earlier) {
+    Ticks {
+      own: increase(earlier.status.own_ticks, status.own_ticks),
+      reaped: increase(earlier.status.reaped_ticks, status.reaped_ticks),
+    }
+  } else if @is_new(status) {
+    Ticks { own: status.own_ticks, reaped: status.reaped_ticks }
+  } else {
+    Ticks { own: 0, reaped: 0 }  // It was out of sight, so there's no telling when it did its work.
+  }
+}
+
+// Returns the ticks of an ended process that were recorded, or that came before the meter started.
+fn Meter.accounted_for(self, ended: Status) -> Quantity {
+  ended.own_ticks + ended.reaped_ticks + (@awaited.get(ended.pid) else 0)
+}
+
+// Groups the processes that have ended by the pid of their nearest ancestor that hasn't.
+fn Meter.ended_by_reaper(self, now: Snapshot) -> Map<Int, List<Observed>> {
+  var groups = Map<Int, List<Observed>>()
+  for _, observed in @last.processes {
+    if now.find(observed.status) is not none { continue }
+    var pid = observed.status.parent
+
+    // A snapshot isn't taken in an instant, so reused pids could make a circle of parents.
+    for _ in 0..@last.processes.size {
+      ancestor = @last.processes.get(pid) else break
+      if now.find(ancestor.status) is not none {
+        groups.get_or_insert(pid, []).push(observed)
+        break
+      }
+
+      pid = ancestor.status.parent
+    }
+  }
+
+  groups
+}
+
+fn describe(status: Status, watched: Watched) -> Process {
+  Process {
+    pid: status.pid,
+    started: status.started,
+    parent: status.parent,
+    name: status.name,
+    application: watched.application,
+    context: watched.context,
+  }
+}
+
+fn usage_of(ticks: Quantity, memory_kib: Quantity, held_ms: Quantity) -> Usage {
+  Usage {
+    cpu_micros: ticks.checked_mul(procfs.micros_per_tick) else fail TooMuchUse {},
+    memory_kib_seconds: memory_kib.mul_div(held_ms, 1000, :floor) else fail TooMuchUse {},
+  }
+}
