@@ -1,5 +1,6 @@
 // What the meter records. A sample holds measurements and evidence, and never an assignment, so
 // that assignments can be worked out again.
+import json { Json }
 import ./usage { Usage }
 
 // What a process shows about whose work it's doing.
@@ -18,9 +19,12 @@ pub data Process {
   context: Context = Context {},
 }
 
+pub Process is Json
+
 pub data Reading { pid: Int, used: Usage }
 
-// One interval.
+// One interval. A sample that's read from the journal leaves out of `processes` those that are just
+// as they were in the sample before it.
 pub data Sample {
   from: Moment,
   until: Moment,

@@ -1,0 +1,71 @@
+import ./sample { Context }
+
+fn sample_with(number: Size, file: Str) -> Sample {
+  context = Context { open_files: [file] }
+  Sample {
+    from: Moment.epoch(),
+    until: Moment.epoch() + 1ms * number,
+    elapsed_ms: number,
+    machine: Usage { cpu_micros: 9, memory_kib_seconds: 8 },
+    processes: [Process { pid: 2, started: 3, parent: 1, name: "a", application: "b", context }],
+    readings: [Reading { pid: 2, used: Usage { cpu_micros: number, memory_kib_seconds: 5 } }],
+  }
+}
+
+fn lines_of(samples: [Sample]) -> List<Text> {
+  var writer = Writer.new()
+  samples.map(interval => writer.line(interval))
+}
+
+// Returns the samples with their one process put back, and the number of damaged lines.
+fn read_back(contents: [u8]) -> (List<Sample>, Int) {
+  var samples = List<Sample>(), known = List<Process>()
+  damaged = read(contents, interval => {
+    if not interval.processes.is_empty() { known = interval.processes }
+    samples.push(Sample { ..interval, processes: known })
+  })
+
+  (samples, damaged)
+}
+
+fn four_samples() -> List<Sample> {
+  [sample_with(1, "/a"), sample_with(2, "/a"), sample_with(3, "/b"), sample_with(4, "/b")]
+}
+
+test "samples read back, whatever their files are called" (files: List<Text>) {
+  samples = List.filled_by(files.size * 2, i => sample_with(i, files[i / 2]))
+  expect read_back(lines_of(samples).join("")) == (samples, 0)
+}
+
+test "evidence is written only when it changes" {
+  expect lines_of(four_samples()).map(line => line.contains("open_files"))
+    == [true, false, true, false]
+}
+
+test "a line that's cut short is neither read nor called damage" {
+  lines = lines_of(four_samples())
+  expect read_back(lines[0] + lines[1].first_bytes(each(0..lines[1].size)))
+    == ([sample_with(1, "/a")], 0)
+}
+
+test "a changed byte never gives a wrong sample" (position: u16, byte: u8) {
+  var contents = lines_of(four_samples()).join("").into_bytes()
+  at = Int(position) % (contents.size - 1)
+  is_changed = contents[at] != byte
+  contents[at] = byte
+  (samples, damaged) = read_back(contents)
+  expect four_samples().first_items(samples.size) == samples and (damaged > 0) == is_changed
+}
+
+test "lines aren't read with stale evidence after one is removed, or twice if one is repeated" {
+  lines = lines_of(four_samples())
+  expect read_back(lines[0] + lines[1] + lines[3]) == (copy four_samples()[..2], 1)
+  expect read_back(lines[0] + lines[1] + lines[1]) == (copy four_samples()[..2], 1)
+}
+
+test "reading picks up again at the next line that stands alone" {
+  var lines = lines_of(List.filled_by(70, i => sample_with(i, "/a")))
+  lines[10] = "junk\n"
+  (samples, damaged) = read_back(lines.join(""))
+  expect samples.size == 20 and damaged == 50
+}
