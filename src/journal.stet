@@ -50,12 +50,16 @@ pub fn Writer.line(edit self, interval: Sample) -> Text {
 
 // Returns where the last whole line ends. What follows is being written, or was torn by a crash.
 pub fn whole_size(contents: [u8]) -> Size {
-  if contents.find_last('\n') is some(at) { at + 1 } else { 0 }
+  end = contents.find_last('\n') else return 0
+  start = if contents[..end].find_last('\n') is some(at) { at + 1 } else { 0 }
+
+  // After a power cut, the one line that wasn't synced may have its end but zeros before it.
+  if contents[start..end].has(0) { start } else { end + 1 }
 }
 
 // Passes each sound sample to `visit`, and returns the number of lines that had to be left out.
 pub fn read<E>(contents: [u8], visit: fn(Sample) fails E) -> Int {
-  (lines, some(_)) = contents.cut_last('\n') else return 0
+  (lines, some(_)) = contents[..whole_size(contents)].cut_last('\n') else return 0
   var chain: u32? = none, damaged = 0
   for line in lines.split('\n') {
     if read_line(line, chain) is some((interval, checksum)) {

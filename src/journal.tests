@@ -54,7 +54,16 @@ test "a changed byte never gives a wrong sample" (position: u16, byte: u8) {
   is_changed = contents[at] != byte
   contents[at] = byte
   (samples, damaged) = read_back(contents)
-  expect four_samples().first_items(samples.size) == samples and (damaged > 0) == is_changed
+  is_like_power_cut = byte == 0 and contents[at..].count(other => other == '\n') == 1
+  expect four_samples().first_items(samples.size) == samples
+  expect (damaged > 0) == (is_changed and not is_like_power_cut)
+}
+
+test "zeros are a torn write in the last line, and damage in any other" {
+  lines = lines_of(four_samples())
+  zeroed = lines[1].replace("machine", "\u{0}\u{0}")
+  expect read_back(lines[0] + zeroed) == ([sample_with(1, "/a")], 0)
+  expect read_back(lines[0] + zeroed + lines[2]) == ([sample_with(1, "/a")], 2)
 }
 
 test "lines aren't read with stale evidence after one is removed, or twice if one is repeated" {

@@ -1,12 +1,17 @@
 // The folder that holds all that the meter knows:
 //
-//     campaigns.json   the campaigns and their project folders
+//     campaigns.json               the campaigns and their project folders
+//     recorder.lock                held by the recorder that's running
+//     2027-01/2027-01-07.samples   the intervals that ended on that day, in UTC
 import io
 import json
+import time
 import ./campaigns { Catalog }
 import ./refusal { Refusal }
 
 pub data Ledger { folder: Path }
+
+pub fn Ledger.month_folder(self, month: time.YearMonth) -> Path { "{@folder}/{month}" }
 
 fn Ledger.catalog_file(self) -> Path { "{@folder}/campaigns.json" }
 

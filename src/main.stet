@@ -7,6 +7,7 @@ import system
 import unicode
 import ./campaigns { CampaignId }
 import ./ledger { Ledger }
+import ./recorder
 
 // Divides a workstation's processor and memory use among client campaigns.
 data Options {
@@ -15,14 +16,28 @@ data Options {
 }
 
 type Command =
-  | campaign(id: CampaignId, CampaignOptions)  // add a campaign, or change one
-  | campaigns                                  // list the campaigns and their folders
+  | campaign(id: CampaignId, CampaignOptions)          // add a campaign, or change one
+  | campaigns                                          // list the campaigns and their folders
+  | record(applications: Applications, RecordOptions)  // sample these programs and what they start
 
 data CampaignOptions {
   client: Text?,            // who pays for it
   folders: List<cli.File>,  // add a project folder
   dropped: List<cli.File>,  // remove a project folder
 }
+
+type Applications = List<Application> where it.size > 0
+
+type Application = Text
+  where not it.is_empty() and not it.contains("/"), "must be a program's name, without its folder"
+
+data RecordOptions {
+  period: Period = 10s,  // the time between samples
+  count: Count?,         // stop after this many
+}
+
+type Period = Duration where it > 0s, "must be more than 0s"
+type Count = Int where it >= 1
 
 Options is cli.Cli { ledger as "LEDGER", command as "COMMAND" }
 
@@ -31,6 +46,8 @@ CampaignOptions is cli.Cli {
   folders as "--folder FOLDER"
   dropped as "--drop-folder FOLDER"
 }
+
+RecordOptions is cli.Cli { period as "--every DURATION" }
 
 // The kernel reports real paths, so links are resolved here, once. A folder that's missing, as when
 // it has been archived, is taken as it's written.
@@ -59,6 +76,8 @@ fn run(books: Ledger, command: Command) -> u8 {
   match command {
     :campaign(id, options) => change_campaign(books, id, options)
     :campaigns => io.write_stdout(unicode.format_table(books.catalog().rows(), []))
+    :record(applications, options) =>
+      recorder.record(books, applications, options.period, options.count)
   }
 
   0

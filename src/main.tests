@@ -1,7 +1,11 @@
 // These tests run the real main on a simulated machine.
 import server/scenarios {
-  CommandResult, check_all_or_nothing, check_concurrent, read_file, run_command, write_file,
+  CommandResult, HostProcess, check_all_or_nothing, check_concurrent, read_file, run_command,
+  start_command, wait, write_file,
 }
+import ./fake_proc { FakeProcess }
+import ./journal
+import ./sample { Sample }
 
 // Runs a command on the ledger, checks that it succeeds quietly, and returns what it prints.
 fn output_of(command: Str) -> Text {
@@ -83,4 +87,99 @@ test "whatever fails, a campaign is added whole or not at all" with scenarios {
       "books campaigns",
     ])
   )
+}
+
+// The simulated machine's clock starts on this day.
+const first_day_file = "books/2027-03/2027-03-01.samples"
+
+fn show(busy_ticks: Int, processes: [FakeProcess]) {
+  for (path, text) in fake_proc.machine_files(busy_ticks) + processes.flat_map(one => one.files()) {
+    write_file(path, text)
+  }
+}
+
+fn blender(ticks: Int) -> FakeProcess {
+  FakeProcess { pid: 20, name: "blender", tag: "soda", ticks }
+}
+
+fn samples_in(path: Str) -> List<Sample> {
+  var samples = List<Sample>()
+  expect journal.read(read_file(path) else "", interval => samples.push(interval)) == 0
+  samples
+}
+
+fn start_recorder(options: Str = "") -> HostProcess {
+  process = start_command("books record blender ffmpeg {options}")
+  wait(1s)
+  process
+}
+
+test "the recorder saves each interval, and the unfinished one when it's stopped" with scenarios {
+  with_campaigns(() => {
+    show(0, [blender(500)])
+    process = start_recorder()
+    show(300, [blender(700)])
+    wait(12s)
+    show(400, [blender(750)])
+    process.signal(each(:term, :int, :hup))
+    expect process.wait_for_exit(1s) == 0
+    samples = samples_in(first_day_file)
+    expect samples.map(interval => interval.readings[0].used.cpu_micros) == [2_000_000, 500_000]
+    expect samples.map(interval => interval.machine.cpu_micros) == [3_000_000, 1_000_000]
+    expect samples[0].processes[0].context.tag == "soda" and samples[0].until == samples[1].from
+  })
+}
+
+test "a second recorder is refused" with scenarios {
+  with_campaigns(() => {
+    show(0, [blender(0)])
+    first = start_recorder("--count 1")
+    expect_refusal("record blender", "another recorder is using this ledger")
+    expect first.wait_for_exit(1m) == 0 and samples_in(first_day_file).size == 1
+  })
+}
+
+test "the recorder cuts off a line that a crash tore, and keeps the others" with scenarios {
+  with_campaigns(() => {
+    show(0, [blender(0)])
+    _ = run_command("books record blender --count 2")
+    saved = read_file(first_day_file) else ""
+    write_file(first_day_file, saved + saved.first_bytes(30))
+    _ = run_command("books record blender --count 1")
+    expect samples_in(first_day_file).size == 3
+    expect (read_file(first_day_file) else "").starts_with(saved)
+  })
+}
+
+test "each day's file can be read by itself" with scenarios {
+  with_campaigns(() => {
+    show(0, [blender(0)])
+    process = start_recorder("--every 10h --count 3")
+    expect process.wait_for_exit(31h) == 0
+    expect samples_in("books/2027-03/2027-03-02.samples")[0].processes.size == 1
+  })
+}
+
+test "the recorder stops and says so if the disk is full" with scenarios {
+  with_campaigns(() => {
+    show(0, [blender(0)])
+    process = start_recorder()
+    wait(10s)
+    scenarios.set_disk_fault(:full)
+    expect process.wait_for_exit(1m) == 1 and process.stderr().contains("2027-03-01.samples")
+    scenarios.set_disk_fault(:ok)
+    expect samples_in(first_day_file).size == 1
+  })
+}
+
+test "no kill, power cut or failing disk spoils what was recorded" with scenarios {
+  with_campaigns(() => {
+    show(0, [blender(0)])
+    _ = run_command("books record blender --count 2")
+    saved = read_file(first_day_file) else ""
+    simulate(() => { _ = run_command("books record blender --count 3") })
+    expect run_command("books record blender --count 1").exit_code == 0
+    expect (read_file(first_day_file) else "").starts_with(saved)
+    expect 3 <= samples_in(first_day_file).size <= 6
+  })
 }
