@@ -62,12 +62,20 @@ pub data Project { folder: Text, campaign: Text }
 
 // Returns the innermost project folder that `path` is, or is inside.
 pub fn Catalog.project_of(self, path: Str) -> Project? {
+  claim if result is some(project) {
+    @folders.get(project.folder) == project.campaign and is_within(path, project.folder)
+  }
+
   var folder: Str = path
   loop {
     if @folders.get(folder) is some(campaign) { return Project { folder, campaign } }
     (above, some(_)) = folder.cut_last('/') else return none
     folder = above
   }
+}
+
+spec fn is_within(path: Str, folder: Str) -> Bool {
+  path.starts_with(folder) and (path.size == folder.size or path[folder.size] == '/')
 }
 
 // Returns a heading, and then a row for each folder, or for a campaign that has none.

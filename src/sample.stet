@@ -21,6 +21,9 @@ pub data Process {
 
 pub Process is Json
 
+// How a process is named in reports and corrections.
+pub fn Process.id(self) -> Text { "{@pid}@{@started}" }
+
 pub data Reading { pid: Int, used: Usage }
 
 // One interval. A sample that's read from the journal leaves out of `processes` those that are just

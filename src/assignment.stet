@@ -1,0 +1,115 @@
+// The rules that say whose work a process was doing.
+import ./campaigns { Catalog, overhead }
+import ./sample { Context }
+
+// The kinds of evidence, strongest first.
+pub table Basis | words: Str {
+  tag           | "tag"
+  open_files    | "open files"
+  folder        | "working folder"
+  parent        | "parent"
+  no_evidence   | "no evidence"
+}
+
+// One equal part of a process's use.
+pub data Stake {
+  campaign: Text,     // or `overhead`
+  source: Text,       // the tag or project folder that points to it
+  detail: Text = "",  // what exactly was seen, such as one of the open files
+}
+
+pub type Stakes = List<Stake> where it.size > 0
+
+pub data Assignment { basis: Basis, stakes: Stakes }
+
+// Returns what a process's own tag, files or folder say, if they say anything.
+pub fn by_own_evidence(catalog: Catalog, context: Context) -> Assignment? {
+  claim result?.basis == strongest_evidence(catalog, context)
+
+  if context.tag is some(tag) {
+    return Assignment { basis: :tag, stakes: tagged(catalog, tag) }
+  }
+
+  if Stakes.of(open_projects(catalog, context.open_files)) is some(stakes) {
+    return Assignment { basis: :open_files, stakes }
+  }
+
+  folder = try context.folder
+  project = try catalog.project_of(folder)
+  stake = Stake { campaign: project.campaign, source: project.folder, detail: folder }
+  Assignment { basis: :folder, stakes: [stake] }
+}
+
+spec fn strongest_evidence(catalog: Catalog, context: Context) -> Basis? {
+  if context.tag is not none {
+    :tag
+  } else if any file in context.open_files { catalog.project_of(file) is not none } {
+    :open_files
+  } else if context.folder is some(folder) and catalog.project_of(folder) is not none {
+    :folder
+  } else {
+    none
+  }
+}
+
+// A tag may name several campaigns, with commas between them. A name that isn't known goes to
+// overhead and not to weaker evidence, since it says that the work was somebody else's.
+fn tagged(catalog: Catalog, tag: Str) -> Stakes {
+  var names = tag.split(',').map(name => copy name.trim()).filter(name => name != "").sorted()
+  names.dedup()
+  if names.is_empty() { names.push(tag) }
+  names.map(name => {
+    if catalog.clients.has(name) or name == overhead {
+      Stake { campaign: name, source: name }
+    } else {
+      Stake { campaign: overhead, source: "{name} (not a campaign)" }
+    }
+  })
+}
+
+// Returns one stake for each campaign that has a file open, however many it has.
+fn open_projects(catalog: Catalog, files: [Text]) -> List<Stake> {
+  claim every file in files {
+    if catalog.project_of(file) is some(project) {
+      result.any(stake => stake.campaign == project.campaign)
+    }
+  }
+
+  claim every stake in result {
+    files.has(stake.detail) and catalog.project_of(stake.detail)?.campaign == stake.campaign
+  }
+
+  claim every i in 0..result.size {
+    every j in 0..i { result[i].campaign != result[j].campaign }
+  }
+
+  var stakes = List<Stake>()
+  for file in files {
+    project = catalog.project_of(file) else continue
+    if not stakes.any(stake => stake.campaign == project.campaign) {
+      stakes.push(Stake { campaign: project.campaign, source: project.folder, detail: file })
+    }
+  }
+
+  stakes
+}
+
+// Returns a child's assignment, given that of the ancestor called `name`.
+pub fn Assignment.inherited(self, name: Str, id: Str) -> Assignment {
+  claim result.basis == :parent
+  claim result.stakes.map(stake => stake.campaign) == @stakes.map(stake => stake.campaign)
+
+  stakes = @stakes.map(stake => Stake {
+    campaign: stake.campaign,
+    source: "{name}, by {@basis.words} {stake.source}",
+    detail: "process {id}",
+  })
+
+  Assignment { basis: :parent, stakes }
+}
+
+// The working folder is shown, as a hint to whoever looks for use to correct.
+pub fn without_evidence(context: Context) -> Assignment {
+  stake = Stake { campaign: overhead, source: "", detail: context.folder else "" }
+  Assignment { basis: :no_evidence, stakes: [stake] }
+}
