@@ -4,10 +4,13 @@
 import cli
 import io
 import system
+import time
 import unicode
 import ./campaigns { CampaignId }
 import ./ledger { Ledger }
+import ./measurements { Condition }
 import ./recorder
+import ./reports
 
 // Divides a workstation's processor and memory use among client campaigns.
 data Options {
@@ -19,6 +22,7 @@ type Command =
   | campaign(id: CampaignId, CampaignOptions)          // add a campaign, or change one
   | campaigns                                          // list the campaigns and their folders
   | record(applications: Applications, RecordOptions)  // sample these programs and what they start
+  | evidence(month: time.YearMonth, EvidenceOptions)   // print each assignment in a month, as CSV
 
 data CampaignOptions {
   client: Text?,            // who pays for it
@@ -39,6 +43,10 @@ data RecordOptions {
 type Period = Duration where it > 0s, "must be more than 0s"
 type Count = Int where it >= 1
 
+data EvidenceOptions {
+  campaign: Text?,  // only this campaign's, or overhead's
+}
+
 Options is cli.Cli { ledger as "LEDGER", command as "COMMAND" }
 
 CampaignOptions is cli.Cli {
@@ -48,6 +56,7 @@ CampaignOptions is cli.Cli {
 }
 
 RecordOptions is cli.Cli { period as "--every DURATION" }
+EvidenceOptions is cli.Cli { campaign as "--campaign ID" }
 
 // The kernel reports real paths, so links are resolved here, once. A folder that's missing, as when
 // it has been archived, is taken as it's written.
@@ -72,12 +81,23 @@ fn change_campaign(books: Ledger, id: CampaignId, options: CampaignOptions) {
   })
 }
 
+// Returns the exit code of a report, which is 3 if it had to leave out damaged measurements.
+fn report_damage(condition: Condition) -> u8 {
+  for name, count in condition.damaged_lines {
+    Log.line("machine-time: {name}: damaged lines left out: {count}")
+  }
+
+  if condition.damaged_lines.is_empty() { 0 } else { 3 }
+}
+
 fn run(books: Ledger, command: Command) -> u8 {
   match command {
     :campaign(id, options) => change_campaign(books, id, options)
     :campaigns => io.write_stdout(unicode.format_table(books.catalog().rows(), []))
     :record(applications, options) =>
       recorder.record(books, applications, options.period, options.count)
+    :evidence(month, options) =>
+      return report_damage(reports.print_evidence(books, month, options.campaign))
   }
 
   0

@@ -1,11 +1,13 @@
 // These tests run the real main on a simulated machine.
+import csv
 import server/scenarios {
   CommandResult, HostProcess, check_all_or_nothing, check_concurrent, read_file, run_command,
   start_command, wait, write_file,
 }
 import ./fake_proc { FakeProcess }
+import ./fixtures { minute, process }
 import ./journal
-import ./sample { Sample }
+import ./sample { Context, Process, Sample }
 
 // Runs a command on the ledger, checks that it succeeds quietly, and returns what it prints.
 fn output_of(command: Str) -> Text {
@@ -109,20 +111,20 @@ fn samples_in(path: Str) -> List<Sample> {
 }
 
 fn start_recorder(options: Str = "") -> HostProcess {
-  process = start_command("books record blender ffmpeg {options}")
+  running = start_command("books record blender ffmpeg {options}")
   wait(1s)
-  process
+  running
 }
 
 test "the recorder saves each interval, and the unfinished one when it's stopped" with scenarios {
   with_campaigns(() => {
     show(0, [blender(500)])
-    process = start_recorder()
+    running = start_recorder()
     show(300, [blender(700)])
     wait(12s)
     show(400, [blender(750)])
-    process.signal(each(:term, :int, :hup))
-    expect process.wait_for_exit(1s) == 0
+    running.signal(each(:term, :int, :hup))
+    expect running.wait_for_exit(1s) == 0
     samples = samples_in(first_day_file)
     expect samples.map(interval => interval.readings[0].used.cpu_micros) == [2_000_000, 500_000]
     expect samples.map(interval => interval.machine.cpu_micros) == [3_000_000, 1_000_000]
@@ -154,8 +156,8 @@ test "the recorder cuts off a line that a crash tore, and keeps the others" with
 test "each day's file can be read by itself" with scenarios {
   with_campaigns(() => {
     show(0, [blender(0)])
-    process = start_recorder("--every 10h --count 3")
-    expect process.wait_for_exit(31h) == 0
+    running = start_recorder("--every 10h --count 3")
+    expect running.wait_for_exit(31h) == 0
     expect samples_in("books/2027-03/2027-03-02.samples")[0].processes.size == 1
   })
 }
@@ -163,10 +165,10 @@ test "each day's file can be read by itself" with scenarios {
 test "the recorder stops and says so if the disk is full" with scenarios {
   with_campaigns(() => {
     show(0, [blender(0)])
-    process = start_recorder()
+    running = start_recorder()
     wait(10s)
     scenarios.set_disk_fault(:full)
-    expect process.wait_for_exit(1m) == 1 and process.stderr().contains("2027-03-01.samples")
+    expect running.wait_for_exit(1m) == 1 and running.stderr().contains("2027-03-01.samples")
     scenarios.set_disk_fault(:ok)
     expect samples_in(first_day_file).size == 1
   })
@@ -181,5 +183,58 @@ test "no kill, power cut or failing disk spoils what was recorded" with scenario
     expect run_command("books record blender --count 1").exit_code == 0
     expect (read_file(first_day_file) else "").starts_with(saved)
     expect 3 <= samples_in(first_day_file).size <= 6
+  })
+}
+
+const january_file = "books/1970-01/1970-01-01.samples"
+
+// Two minutes of a tagged render with a child, a helper for two campaigns, and a stray process.
+fn with_january(scene: fn()) {
+  helper = process(4, Context { open_files: ["/jobs/boots/heel.mov", "/jobs/soda/can.mov"] })
+  processes = [
+    process(2, Context { tag: "soda" }),
+    Process { ..process(3, parent: 2), name: "denoise" },
+    Process { ..helper, name: "ffmpeg", application: "ffmpeg" },
+    process(5, Context { folder: "/home/ann" }),
+  ]
+
+  with_campaigns(() => {
+    var writer = journal.Writer.new()
+    write_file(january_file, writer.line(minute(0, processes)) + writer.line(minute(1, processes)))
+    scene()
+  })
+}
+
+const two_minutes = "1970-01-01T00:00:00.000Z,1970-01-01T00:02:00.000Z"
+
+test "the evidence has a row for each stake in each span" with scenarios {
+  with_january(() => {
+    write_file("books/1970-01/copy of 1970-01-01.samples", read_file(january_file) else "")
+    expected = """
+      campaign,application,process,name,from,until,basis,source,detail,shared_by,cpu_seconds,memory_kib_seconds
+      soda,blender,2@100,blender,{two_minutes},tag,soda,,1,12.000000,44236800
+      soda,blender,3@100,denoise,{two_minutes},parent,"blender, by tag soda",process 2@100,1,12.000000,44236800
+      boots,ffmpeg,4@100,ffmpeg,{two_minutes},open files,/jobs/boots,/jobs/boots/heel.mov,2,6.000000,22118400
+      soda,ffmpeg,4@100,ffmpeg,{two_minutes},open files,/jobs/soda,/jobs/soda/can.mov,2,6.000000,22118400
+      overhead,blender,5@100,blender,{two_minutes},no evidence,,/home/ann,1,12.000000,44236800
+
+      """
+    expect csv.rows(output_of("evidence 1970-01"), ',') == csv.rows(expected, ',')
+    expect not output_of("evidence 1970-01 --campaign boots").contains("soda")
+    expect_refusal("evidence 1970-01 --campaign sdoa", "there's no campaign called sdoa")
+    expect_refusal("evidence 1970-02", "nothing was recorded in 1970-02")
+  })
+}
+
+fn damage_second_minute() {
+  write_file(january_file, (read_file(january_file) else "").replace("00:02:00", "00:03:00"))
+}
+
+test "damaged measurements are left out of the evidence, and reported" with scenarios {
+  with_january(() => {
+    damage_second_minute()
+    result = run_command("books evidence 1970-01")
+    expect result.exit_code == 3 and csv.rows(result.stdout, ',')[1][10] == "6.000000"
+    expect result.stderr == "machine-time: 1970-01-01.samples: damaged lines left out: 1\n"
   })
 }

@@ -1,5 +1,7 @@
 // The ledger's files of measurements. This is the only module that writes them, and it only adds.
+import codec
 import io
+import sha256
 import time
 import ./journal
 import ./ledger { Ledger }
@@ -29,7 +31,7 @@ pub fn Recording.add(edit self, interval: Sample) {
   day = time.date(interval.until)
   folder = @books.month_folder(day.year_month())
   io.make_folders(folder)
-  var log = io.open_appender("{folder}/{day}.samples", @bookmark.take())
+  var log = io.open_appender("{folder}/{file_name(day)}", @bookmark.take())
   if log.change is not :same or @day != day {
     @writer = journal.Writer.new()
     log.cut_to(journal.whole_size(log.file.read_all()))
@@ -39,4 +41,39 @@ pub fn Recording.add(edit self, interval: Sample) {
   log.sync()
   @day = day
   @bookmark = log.into_bookmark()
+}
+
+// The files of a month in which something was recorded.
+pub type Month { folder: Path, names: List<Text> }
+
+pub fn find_month(books: Ledger, month: time.YearMonth) -> Month {
+  folder = books.month_folder(month)
+  present = io.list_names(folder) catch io.Error { reason: :missing, .. } { [] }
+
+  // Going by the calendar leaves out stray copies, which would be counted twice.
+  days = month.first_day().through(month.last_day())
+  names = days.map(day => file_name(day)).filter(name => present.has(name))
+  if names.is_empty() { fail Refusal { message: "nothing was recorded in {month}" } }
+  Month { folder, names }
+}
+
+fn file_name(day: time.Date) -> Text { "{day}.samples" }
+
+// The state that a month's files were found in.
+pub data Condition {
+  sha256: Text,                   // of their whole lines, in order
+  damaged_lines: Map<Text, Int>,  // by file, for those that have any
+}
+
+// Passes each sound sample to `visit`, in order. A recorder may be adding more meanwhile.
+pub fn Month.read<E>(self, visit: fn(Sample) fails E | io.Error) -> Condition fails E | io.Error {
+  var digest = sha256.Sha256.new(), damaged_lines = Map<Text, Int>()
+  for name in @names {
+    contents = io.read("{@folder}/{name}")
+    digest.add(contents[..journal.whole_size(contents)])
+    damaged = journal.read(contents, visit)
+    if damaged > 0 { damaged_lines[name] = damaged }
+  }
+
+  Condition { sha256: codec.hex(digest.digest()), damaged_lines }
 }
