@@ -1,0 +1,113 @@
+// Adds up a month's spans, and prices them.
+import ./assignment { Basis }
+import ./campaigns { overhead }
+import ./sample { Sample }
+import ./split { Cents, Charge, Percent }
+import ./timeline { Span }
+import ./usage { Usage }
+
+// Why some use was assigned to a campaign.
+pub data Reason { application: Text, basis: Basis, source: Text, shared_by: Int }
+
+pub type Tally {
+  pub readonly intervals: Int = 0,
+  pub readonly measured: Duration = 0s,
+  machine: Usage = Usage {},
+  watched: Usage = Usage {},
+  reasons: Map<Text, Map<Reason, Usage>> = Map(),  // by campaign, or for overhead
+}
+
+pub fn Tally.new() -> Tally { Tally {} }
+
+pub fn Tally.add_sample(edit self, interval: Sample) {
+  @intervals += 1
+  @measured += Duration.from_ms(interval.elapsed_ms)
+  @machine = @machine.plus(interval.machine)
+}
+
+pub fn Tally.add_span(edit self, span: Span) {
+  @watched = @watched.plus(span.used)
+  shared_by = span.assignment.stakes.size
+  for stake in span.assignment.stakes {
+    reason = Reason {
+      application: span.process.application,
+      basis: span.assignment.basis,
+      source: stake.source,
+      shared_by,
+    }
+
+    edit used = @reasons.get_or_insert(stake.campaign, Map()).get_or_insert(reason, Usage {})
+    used = used.plus(span.used.divided(shared_by))
+  }
+}
+
+// Returns the evidence behind a campaign's share, or overhead's, with the heaviest first.
+pub fn Tally.reasons_for(self, campaign: Str) -> List<(Reason, Usage)> {
+  reasons = @reasons.get(campaign) else return []
+  reasons.map((reason, used) => (reason, used)).sorted_by(((reason, used)) => {
+    (
+      -used.cpu_micros,
+      Int(reason.basis),
+      reason.application[..],
+      reason.source[..],
+      reason.shared_by,
+    )
+  })
+}
+
+// Returns what the machine used outside the given applications. The two are measured in different
+// ways, so the applications' use can come out as the greater, and then this is nothing.
+pub fn Tally.unwatched(self) -> Usage { @machine.excess_over(@watched) }
+
+fn Tally.used_by(self, campaign: Str) -> Usage {
+  var total = Usage {}
+  for (_, used) in @reasons_for(campaign) { total = total.plus(used) }
+  total
+}
+
+pub data Share { campaign: Text, used: Usage, charge: Charge }
+
+pub type Statement {
+  pub readonly cost: Cents,
+  pub readonly cpu_percent: Percent,
+  pub readonly pools: Charge,
+  pub readonly whole: Usage,
+  pub readonly shares: List<Share>,
+  pub readonly overhead: Share,
+}
+  // Campaign shares and overhead add up to the machine's cost.
+  claim @shares.sum(share => share.charge.cpu + share.charge.memory)
+      + @overhead.charge.cpu
+      + @overhead.charge.memory
+    == @cost
+
+  // A campaign's charge follows from its own use and the machine's, and from nothing else.
+  claim every share in @shares { split.is_fair(share.charge, @pools, share.used, @whole) }
+  claim @pools.cpu + @pools.memory == @cost and split.is_share(@pools.cpu, @cost, @cpu_percent, 100)
+
+pub fn Tally.price(self, cost: Cents, cpu_percent: Percent) -> Statement {
+  claim if succeeds { result.cost == cost and result.cpu_percent == cpu_percent }
+
+  names = @reasons.keys().filter(name => name != overhead).sorted()
+  uses = names.map(name => @used_by(name))
+  var assigned = Usage {}
+  for used in uses { assigned = assigned.plus(used) }
+
+  whole = @watched.plus(@unwatched())
+  pools = split.pools(cost, cpu_percent)
+  divided = split.split(pools, uses, whole)
+  Statement {
+    cost,
+    cpu_percent,
+    pools,
+    whole,
+    shares: List.filled_by(names.size, i => {
+      Share { campaign: names[i], used: uses[i], charge: divided.charges[i] }
+    }),
+    overhead: Share {
+      campaign: overhead,
+      used: whole.excess_over(assigned),
+      charge: divided.overhead,
+    },
+  }
+}
