@@ -11,6 +11,7 @@ import ./ledger { Ledger }
 import ./measurements { Condition }
 import ./recorder
 import ./reports
+import ./split { Percent }
 
 // Divides a workstation's processor and memory use among client campaigns.
 data Options {
@@ -19,10 +20,11 @@ data Options {
 }
 
 type Command =
-  | campaign(id: CampaignId, CampaignOptions)          // add a campaign, or change one
-  | campaigns                                          // list the campaigns and their folders
-  | record(applications: Applications, RecordOptions)  // sample these programs and what they start
-  | evidence(month: time.YearMonth, EvidenceOptions)   // print each assignment in a month, as CSV
+  | campaign(id: CampaignId, CampaignOptions)           // add a campaign, or change one
+  | campaigns                                           // list the campaigns and their folders
+  | record(applications: Applications, RecordOptions)   // sample these programs and what they start
+  | statement(month: time.YearMonth, StatementOptions)  // split a month's cost
+  | evidence(month: time.YearMonth, EvidenceOptions)    // print each assignment in a month, as CSV
 
 data CampaignOptions {
   client: Text?,            // who pays for it
@@ -43,6 +45,15 @@ data RecordOptions {
 type Period = Duration where it > 0s, "must be more than 0s"
 type Count = Int where it >= 1
 
+data StatementOptions {
+  cost: Cost,                 // what the machine cost that month
+  cpu_percent: Percent = 70,  // how much of that is for the processor, and not for memory
+  client: Text?,              // show only this client's campaigns
+}
+
+type Money = Decimal(2)
+type Cost = Money where it >= 0, "can't be negative"
+
 data EvidenceOptions {
   campaign: Text?,  // only this campaign's, or overhead's
 }
@@ -56,6 +67,7 @@ CampaignOptions is cli.Cli {
 }
 
 RecordOptions is cli.Cli { period as "--every DURATION" }
+StatementOptions is cli.Cli { cost as "--cost AMOUNT", client as "--client NAME" }
 EvidenceOptions is cli.Cli { campaign as "--campaign ID" }
 
 // The kernel reports real paths, so links are resolved here, once. A folder that's missing, as when
@@ -96,6 +108,8 @@ fn run(books: Ledger, command: Command) -> u8 {
     :campaigns => io.write_stdout(unicode.format_table(books.catalog().rows(), []))
     :record(applications, options) =>
       recorder.record(books, applications, options.period, options.count)
+    :statement(month, StatementOptions { cost, cpu_percent, client }) =>
+      return report_damage(reports.print_statement(books, month, cost.units, cpu_percent, client))
     :evidence(month, options) =>
       return report_damage(reports.print_evidence(books, month, options.campaign))
   }

@@ -1,5 +1,7 @@
 // These tests run the real main on a simulated machine.
+import codec
 import csv
+import sha256
 import server/scenarios {
   CommandResult, HostProcess, check_all_or_nothing, check_concurrent, read_file, run_command,
   start_command, wait, write_file,
@@ -236,5 +238,91 @@ test "damaged measurements are left out of the evidence, and reported" with scen
     result = run_command("books evidence 1970-01")
     expect result.exit_code == 3 and csv.rows(result.stdout, ',')[1][10] == "6.000000"
     expect result.stderr == "machine-time: 1970-01-01.samples: damaged lines left out: 1\n"
+  })
+}
+
+const january_statement = "statement 1970-01 --cost 1200.01"
+
+test "a statement has each share, and the evidence behind it" with scenarios {
+  with_january(() => {
+    expect output_of(january_statement) == """
+      Machine time for 1970-01 (UTC)
+
+      Cost          1,200.01
+        Processor   840.00 (70%) for 120.00 CPU seconds
+        Memory      360.01 for 120.00 MiB-hours
+      Measured      0.03 of 744 hours, in 2 intervals
+      Measurements  SHA-256 {codec.hex(sha256.sha256(read_file(january_file) else ""))}
+
+      Campaign  Client  CPU seconds  MiB-hours  Processor  Memory     Total
+      soda      Fizz          30.00      30.00     210.00   90.00    300.00
+      boots     Stride         6.00       6.00      42.00   18.00     60.00
+      overhead                84.00      84.00     588.00  252.01    840.01
+      Total                  120.00     120.00     840.00  360.01  1,200.01
+
+      Evidence for soda
+        CPU seconds  MiB-hours  Share  Application  Evidence
+              12.00      12.00    all  blender      tag: soda
+              12.00      12.00    all  blender      parent: blender, by tag soda
+               6.00       6.00    1/2  ffmpeg       open files: /jobs/soda
+
+      Evidence for boots
+        CPU seconds  MiB-hours  Share  Application  Evidence
+               6.00       6.00    1/2  ffmpeg       open files: /jobs/boots
+
+      Evidence for overhead
+        CPU seconds  MiB-hours  Share  Application  Evidence
+              12.00      12.00    all  blender      no evidence
+              72.00      72.00    all               the rest of the machine
+
+      """
+  })
+}
+
+// Returns the last column of the row that begins with `label`.
+fn total_in(statement: Str, label: Str) -> Text? {
+  row = try statement.lines().first_where(line => line.starts_with("{label} "))
+  copy try row.words().last()
+}
+
+test "a client's statement has the same charge, and names nobody else" with scenarios {
+  with_january(() => {
+    printed = output_of("{january_statement} --client Stride")
+    expect total_in(printed, "boots") == "60.00" and total_in(printed, "Total") == "60.00"
+    expect not printed.contains("soda") and not printed.contains("Fizz")
+    expect_refusal("{january_statement} --client Nobody", "there's no client called Nobody")
+  })
+}
+
+test "the order in which campaigns were added makes no difference" with scenarios {
+  with_january(() => {
+    before = output_of(january_statement)
+    scenarios.remove_file("books/campaigns.json")
+    _ = output_of("campaign boots --client Stride --folder /jobs/boots")
+    _ = output_of("campaign soda --client Fizz --folder /jobs/soda")
+    expect output_of(january_statement) == before
+  })
+}
+
+test "a folder that's added later counts for what was already recorded" with scenarios {
+  with_january(() => {
+    _ = output_of("campaign boots --folder /home/ann")
+    expect total_in(output_of(january_statement), "boots") == "180.00"
+  })
+}
+
+test "a cost has to be a whole number of cents, and a percentage at most 100" with scenarios {
+  with_january(() => {
+    options = each("", "--cost -1", "--cost 1.005", "--cost ten", "--cost 1 --cpu-percent 101")
+    expect run_command("books statement 1970-01 {options}").exit_code == 2
+  })
+}
+
+test "a statement says when damaged measurements were left out" with scenarios {
+  with_january(() => {
+    damage_second_minute()
+    result = run_command("books {january_statement}")
+    expect result.exit_code == 3 and total_in(result.stdout, "Total") == "1,200.01"
+    expect result.stdout.contains("INCOMPLETE    1970-01-01.samples: damaged lines left out: 1")
   })
 }

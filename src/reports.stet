@@ -6,6 +6,9 @@ import ./evidence
 import ./ledger { Ledger }
 import ./measurements { Condition }
 import ./refusal { Refusal }
+import ./split { Cents, Percent }
+import ./statement { Tally }
+import ./statement_text { Report }
 import ./timeline { Timeline }
 
 pub fn print_evidence(books: Ledger, month: time.YearMonth, campaign: Text?) -> Condition {
@@ -26,4 +29,29 @@ pub fn print_evidence(books: Ledger, month: time.YearMonth, campaign: Text?) -> 
   })
 
   condition else panic("the closure has run")
+}
+
+pub fn print_statement(
+  books: Ledger,
+  month: time.YearMonth,
+  cost: Cents,
+  cpu_percent: Percent,
+  client: Text?,
+) -> Condition {
+  catalog = books.catalog()
+  if client is some(name) and not catalog.clients.values().has(name) {
+    fail Refusal { message: "there's no client called {name}" }
+  }
+
+  var spans = Timeline.new(catalog), tally = Tally.new()
+  condition = measurements.find_month(books, month).read(interval => {
+    tally.add_sample(interval)
+    for span in spans.add(interval) { tally.add_span(span) }
+  })
+
+  for span in spans.finish() { tally.add_span(span) }
+  priced = tally.price(cost, cpu_percent)
+  report = Report { month, catalog, condition, tally, priced }
+  io.write_stdout(if client is some(name) { report.for_client(name) } else { report.in_full() })
+  condition
 }

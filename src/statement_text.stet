@@ -1,0 +1,125 @@
+// Lays out a statement for people to read.
+import time
+import unicode
+import ./campaigns { Catalog, overhead }
+import ./measurements { Condition }
+import ./split { Charge }
+import ./statement { Share, Statement, Tally }
+import ./usage { Usage }
+
+type Hundredths = Decimal(2)
+
+pub data Report {
+  month: time.YearMonth,
+  catalog: Catalog,
+  condition: Condition,
+  tally: Tally,
+  priced: Statement,
+}
+
+pub fn Report.in_full(self) -> Text {
+  shares = @priced.shares.sorted_by(share => (@client_of(share), copy share.campaign))
+  total = amounts(["Total", ""], @priced.whole, @priced.pools)
+  all = shares + [@priced.overhead]
+  ([@heading(), @charges(all, total)] + all.map(share => @evidence(share))).join("\n")
+}
+
+// This names no other client or campaign, so it can be sent out as it is.
+pub fn Report.for_client(self, client: Str) -> Text {
+  shares = @priced.shares.filter(share => @client_of(share) == client)
+  var used = Usage {}
+  for share in shares { used = used.plus(share.used) }
+  charge = Charge {
+    cpu: shares.sum(share => share.charge.cpu),
+    memory: shares.sum(share => share.charge.memory),
+  }
+
+  total = amounts(["Total", ""], used, charge)
+  ([@heading(), @charges(shares, total)] + shares.map(share => @evidence(share))).join("\n")
+}
+
+fn Report.client_of(self, share: Share) -> Text {
+  if share.campaign == overhead { return "" }
+  @catalog.clients.get(share.campaign) else panic("only known campaigns are assigned use")
+}
+
+fn Report.heading(self) -> Text {
+  pools = @priced.pools
+  hours = ratio(@tally.measured.ms(), 3_600_000)
+  var rows: List<List<Text>> = [
+    ["Cost", money(@priced.cost)],
+    [
+      "  Processor",
+      "{money(pools.cpu)} ({@priced.cpu_percent}%) for {seconds(@priced.whole)} CPU seconds",
+    ],
+    ["  Memory", "{money(pools.memory)} for {mib_hours(@priced.whole)} MiB-hours"],
+    [
+      "Measured",
+      "{hours} of {@month.last_day().day * 24} hours, in {@tally.intervals.with_noun("interval", "intervals")}",
+    ],
+    ["Measurements", "SHA-256 {@condition.sha256}"],
+  ]
+
+  for name, count in @condition.damaged_lines {
+    rows.push(["INCOMPLETE", "{name}: damaged lines left out: {count}"])
+  }
+
+  "Machine time for {@month} (UTC)\n\n{unicode.format_table(rows, [])}"
+}
+
+fn Report.charges(self, shares: [Share], total: List<Text>) -> Text {
+  var rows: List<List<Text>> = [
+    ["Campaign", "Client", "CPU seconds", "MiB-hours", "Processor", "Memory", "Total"],
+  ]
+  for share in shares {
+    rows.push(amounts([share.campaign, @client_of(share)], share.used, share.charge))
+  }
+
+  rows.push(total)
+  unicode.format_table(rows, [:left, :left, :right, :right, :right, :right, :right])
+}
+
+fn amounts(labels: List<Text>, used: Usage, charge: Charge) -> List<Text> {
+  labels + [
+    seconds(used),
+    mib_hours(used),
+    money(charge.cpu),
+    money(charge.memory),
+    money(charge.total()),
+  ]
+}
+
+fn Report.evidence(self, share: Share) -> Text {
+  var rows: List<List<Text>> = [
+    ["", "CPU seconds", "MiB-hours", "Share", "Application", "Evidence"],
+  ]
+  for (reason, used) in @tally.reasons_for(share.campaign) {
+    part = if reason.shared_by == 1 { "all" } else { "1/{reason.shared_by}" }
+    why = if reason.source == "" { "" } else { ": {reason.source}" }
+    rows.push([
+      "",
+      seconds(used),
+      mib_hours(used),
+      part,
+      reason.application,
+      reason.basis.words + why,
+    ])
+  }
+
+  if share.campaign == overhead {
+    rest = @tally.unwatched()
+    rows.push(["", seconds(rest), mib_hours(rest), "all", "", "the rest of the machine"])
+  }
+
+  "Evidence for {share.campaign}\n{unicode.format_table(rows, [:left, :right, :right, :right])}"
+}
+
+fn money(cents: Int) -> Text { two_places(cents) }
+fn seconds(used: Usage) -> Text { ratio(used.cpu_micros, 1_000_000) }
+fn mib_hours(used: Usage) -> Text { ratio(used.memory_kib_seconds, 1024 * 3600) }
+
+fn two_places(hundredths: Int) -> Text { Hundredths.units(hundredths).text().with_commas() }
+
+fn ratio(amount: Int, unit: Int) -> Text {
+  two_places(amount.mul_div(100, unit, :half_even) else panic("every unit is over 100"))
+}
