@@ -4,6 +4,7 @@ import ./sample { Context }
 
 // The kinds of evidence, strongest first.
 pub table Basis | words: Str {
+  correction    | "correction"
   tag           | "tag"
   open_files    | "open files"
   folder        | "working folder"

@@ -5,8 +5,8 @@ import ./sample { Context }
 // Returns the basis and the campaigns of the last of these processes.
 fn last_of(processes: [Process]) -> (Basis, Text) {
   var family = Family.new()
-  family.advance(three_campaigns(), minute(0, processes))
-  found = family.assign(family.members[processes[processes.size - 1].pid])
+  family.advance(three_campaigns(), Corrections.new(), minute(0, processes))
+  found = family.assign(family.members[processes[processes.size - 1].pid], Moment.epoch())
   (found.basis, found.stakes.map(stake => stake.campaign).join("+"))
 }
 
@@ -59,7 +59,15 @@ test "reused pids don't make a parent" {
 test "a parent that has ended is no longer evidence" {
   var family = Family.new()
   child = process(3, parent: 2)
-  family.advance(three_campaigns(), minute(0, [process(2, Context { tag: "soda" }), child]))
-  family.advance(three_campaigns(), Sample { ..minute(1, [child]), processes: [] })
-  expect family.assign(family.members[3]).basis == :no_evidence
+  family.advance(
+    three_campaigns(),
+    Corrections.new(),
+    minute(0, [process(2, Context { tag: "soda" }), child]),
+  )
+  family.advance(three_campaigns(), Corrections.new(), Sample {
+    ..minute(1, [child]),
+    processes: [],
+  })
+
+  expect family.assign(family.members[3], Moment.epoch()).basis == :no_evidence
 }

@@ -3,10 +3,12 @@
 //     campaigns.json               the campaigns and their project folders
 //     recorder.lock                held by the recorder that's running
 //     2027-01/2027-01-07.samples   the intervals that ended on that day, in UTC
+//     2027-01/corrections.json     that month's corrections
 import io
 import json
 import time
 import ./campaigns { Catalog }
+import ./corrections { Corrections }
 import ./refusal { Refusal }
 
 pub data Ledger { folder: Path }
@@ -34,5 +36,23 @@ pub fn Ledger.change_catalog(self, change: fn(edit Catalog) fails Refusal) {
 fn decode_catalog(saved: [u8]) -> Catalog {
   json.decode_saved<Catalog>(saved) catch e {
     fail Refusal { message: "campaigns.json is damaged: {e}" }
+  }
+}
+
+fn Ledger.corrections_file(self, month: time.YearMonth) -> Path {
+  "{@month_folder(month)}/corrections.json"
+}
+
+pub fn Ledger.corrections(self, month: time.YearMonth) -> Corrections {
+  saved = io.read(@corrections_file(month)) catch io.Error { reason: :missing, .. } {
+    return Corrections.new()
+  }
+
+  decode_corrections(saved)
+}
+
+fn decode_corrections(saved: [u8]) -> Corrections {
+  json.decode_saved<Corrections>(saved) catch e {
+    fail Refusal { message: "corrections.json is damaged: {e}" }
   }
 }

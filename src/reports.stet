@@ -18,7 +18,7 @@ pub fn print_evidence(books: Ledger, month: time.YearMonth, campaign: Text?) -> 
   }
 
   recorded = measurements.find_month(books, month)
-  var spans = Timeline.new(catalog), condition: Condition? = none
+  var spans = Timeline.new(catalog, books.corrections(month)), condition: Condition? = none
   io.with_stdout(print => {
     print(evidence.heading())
     condition = recorded.read(interval => {
@@ -43,7 +43,7 @@ pub fn print_statement(
     fail Refusal { message: "there's no client called {name}" }
   }
 
-  var spans = Timeline.new(catalog), tally = Tally.new()
+  var spans = Timeline.new(catalog, books.corrections(month)), tally = Tally.new()
   condition = measurements.find_month(books, month).read(interval => {
     tally.add_sample(interval)
     for span in spans.add(interval) { tally.add_span(span) }

@@ -1,9 +1,10 @@
+import ./corrections { Corrections }
 import ./fixtures { minute, process, three_campaigns }
 import ./sample { Context, Process, Reading }
 import ./timeline { Timeline }
 
 fn statement_of(samples: [Sample], cost: Cents) -> Statement {
-  var spans = Timeline.new(three_campaigns()), tally = Tally.new()
+  var spans = Timeline.new(three_campaigns(), Corrections.new()), tally = Tally.new()
   for interval in samples {
     tally.add_sample(interval)
     for span in spans.add(interval) { tally.add_span(span) }

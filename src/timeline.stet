@@ -2,6 +2,7 @@
 // same.
 import ./assignment { Assignment }
 import ./campaigns { Catalog }
+import ./corrections { Corrections }
 import ./family { Family }
 import ./refusal { Refusal }
 import ./sample { Process, Sample }
@@ -10,22 +11,22 @@ import ./usage { TooMuchUse, Usage }
 // An unbroken run of one process's intervals. `process` is as it was in the first of them.
 pub data Span { process: Process, from: Moment, until: Moment, assignment: Assignment, used: Usage }
 
-pub type Timeline { catalog: Catalog, family: Family, open: Map<Int, Span> }
+pub type Timeline { catalog: Catalog, corrected: Corrections, family: Family, open: Map<Int, Span> }
 
-pub fn Timeline.new(take catalog: Catalog) -> Timeline {
-  Timeline { catalog, family: Family.new(), open: Map() }
+pub fn Timeline.new(take catalog: Catalog, take corrected: Corrections) -> Timeline {
+  Timeline { catalog, corrected, family: Family.new(), open: Map() }
 }
 
 // Takes in the next sample, and returns the spans that it ends.
 pub fn Timeline.add(edit self, interval: Sample) -> List<Span> fails Refusal | TooMuchUse {
-  @family.advance(@catalog, interval)
+  @family.advance(@catalog, @corrected, interval)
   var ended = List<Span>()
   for reading in interval.readings {
     member = @family.members.get(reading.pid) else fail Refusal {
       message: "the sample of {interval.until} doesn't say what process {reading.pid} is",
     }
 
-    assignment = @family.assign(member)
+    assignment = @family.assign(member, interval.until)
     if edit @open.get(reading.pid) is some(span)
         and span.until == interval.from
         and span.assignment == assignment

@@ -1,9 +1,10 @@
+import ./corrections { Correction, Note, Period, Scope }
 import ./fixtures { minute, process, three_campaigns }
 import ./sample { Context }
 
 // Returns a line for each span: its process, its minutes, its first campaign and its seconds.
-fn spans_of(samples: [Sample]) -> List<Text> {
-  var timeline = Timeline.new(three_campaigns()), spans = List<Span>()
+fn spans_of(samples: [Sample], corrected: Corrections = Corrections.new()) -> List<Text> {
+  var timeline = Timeline.new(three_campaigns(), corrected), spans = List<Span>()
   for interval in samples { spans.append(timeline.add(interval)) }
   (spans + timeline.finish()).map(span => {
     minutes = "{span.from.ms() / 60_000}-{span.until.ms() / 60_000}"
@@ -31,4 +32,44 @@ test "a span ends when the evidence changes, the process ends or the recorder pa
 
 test "a reading of an unknown process is refused" {
   expect spans_of([Sample { ..minute(0, [process(2)]), processes: [] }]) fails Refusal { .. }
+}
+
+fn correction(scope: Scope, campaign: Text) -> Correction {
+  Correction { scope, campaigns: [campaign], made: Note { at: Moment.epoch(), reason: "asked" } }
+}
+
+// Three minutes of a tagged parent, its child and another application.
+fn three_minutes() -> List<Sample> {
+  other = Process { ..process(4), application: "ffmpeg" }
+  List.filled_by(3, i => minute(i, [
+    process(2, Context { tag: "soda" }),
+    process(3, parent: 2),
+    other,
+  ]))
+}
+
+test "a correction covers just its period, and children follow it" {
+  var corrected = Corrections.new()
+  period = Period { from: Moment.epoch() + 1m, until: Moment.epoch() + 2m }
+  scope = each(Scope { process: "2@100", period }, Scope { tag: "soda", period })
+  _ = corrected.add(correction(scope, "tea"))
+  expect spans_of(three_minutes(), corrected).sorted() == [
+    "2@100 0-1 soda 6",
+    "2@100 1-2 tea 6",
+    "2@100 2-3 soda 6",
+    "3@100 0-1 soda 6",
+    "3@100 1-2 tea 6",
+    "3@100 2-3 soda 6",
+    "4@100 0-3 overhead 18",
+  ]
+}
+
+test "the latest correction that stands is the one that counts" {
+  var corrected = Corrections.new()
+  _ = corrected.add(correction(Scope { application: "ffmpeg" }, "tea"))
+  latest = corrected.add(correction(Scope { process: "4@100" }, "boots"))
+  _ = corrected.add(correction(Scope { process: "4@100", application: "blender" }, "soda"))
+  expect spans_of(three_minutes(), corrected)[2] == "4@100 0-3 boots 18"
+  corrected.withdraw(latest, Note { at: Moment.epoch(), reason: "a slip" })
+  expect spans_of(three_minutes(), corrected)[2] == "4@100 0-3 tea 18"
 }
