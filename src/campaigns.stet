@@ -32,6 +32,13 @@ pub fn Catalog.register(edit self, campaign: CampaignId, client: Text?) {
   }
 }
 
+// Fails unless `name` is a campaign, or overhead.
+pub fn Catalog.check_name(self, name: Str) {
+  if name != overhead and not @clients.has(name) {
+    fail Refusal { message: "there's no campaign called {name}" }
+  }
+}
+
 pub fn Catalog.add_folder(edit self, campaign: CampaignId, folder: Str) {
   if not is_plain_path(folder) {
     fail Refusal { message: "{folder} isn't the full path of a folder below /" }

@@ -51,6 +51,18 @@ pub fn Ledger.corrections(self, month: time.YearMonth) -> Corrections {
   decode_corrections(saved)
 }
 
+pub fn Ledger.change_corrections(
+  self,
+  month: time.YearMonth,
+  change: fn(edit Corrections) fails Refusal,
+) {
+  io.update(@corrections_file(month), contents => {
+    var all = if contents is some(saved) { decode_corrections(saved) } else { Corrections.new() }
+    change(edit all)
+    json.encode(all).into_bytes()
+  })
+}
+
 fn decode_corrections(saved: [u8]) -> Corrections {
   json.decode_saved<Corrections>(saved) catch e {
     fail Refusal { message: "corrections.json is damaged: {e}" }

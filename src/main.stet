@@ -7,6 +7,8 @@ import system
 import time
 import unicode
 import ./campaigns { CampaignId }
+import ./correcting
+import ./corrections { Period, Scope, Targets }
 import ./ledger { Ledger }
 import ./measurements { Condition }
 import ./recorder
@@ -20,11 +22,13 @@ data Options {
 }
 
 type Command =
-  | campaign(id: CampaignId, CampaignOptions)           // add a campaign, or change one
-  | campaigns                                           // list the campaigns and their folders
-  | record(applications: Applications, RecordOptions)   // sample these programs and what they start
+  | campaign(id: CampaignId, CampaignOptions)  // add a campaign, or change one
+  | campaigns  // list the campaigns and their folders
+  | record(applications: Applications, RecordOptions)  // sample these programs and what they start
   | statement(month: time.YearMonth, StatementOptions)  // split a month's cost
-  | evidence(month: time.YearMonth, EvidenceOptions)    // print each assignment in a month, as CSV
+  | evidence(month: time.YearMonth, EvidenceOptions)  // print each assignment in a month, as CSV
+  | correct(month: time.YearMonth, CorrectOptions)  // assign some recorded use differently
+  | withdraw(month: time.YearMonth, number: Int, WithdrawOptions)  // take a correction back
 
 data CampaignOptions {
   client: Text?,            // who pays for it
@@ -38,11 +42,11 @@ type Application = Text
   where not it.is_empty() and not it.contains("/"), "must be a program's name, without its folder"
 
 data RecordOptions {
-  period: Period = 10s,  // the time between samples
-  count: Count?,         // stop after this many
+  period: Spacing = 10s,  // the time between samples
+  count: Count?,          // stop after this many
 }
 
-type Period = Duration where it > 0s, "must be more than 0s"
+type Spacing = Duration where it > 0s, "must be more than 0s"
 type Count = Int where it >= 1
 
 data StatementOptions {
@@ -58,6 +62,22 @@ data EvidenceOptions {
   campaign: Text?,  // only this campaign's, or overhead's
 }
 
+data CorrectOptions {
+  process: Text?,      // this process, as the evidence names it
+  application: Text?,  // this application's processes
+  tag: Text?,          // the processes with exactly this tag
+  from: Moment?,       // only intervals that end after this time
+  until: Moment?,      // only intervals that end by this time
+  to: Targets,         // a campaign or overhead; with several, they share equally
+  reason: Reason,
+}
+  where process is not none or application is not none or tag is not none,
+    "a --process, an --application or a --tag is needed"
+
+data WithdrawOptions { reason: Reason }
+
+type Reason = Text where not it.is_blank(), "can't be blank"
+
 Options is cli.Cli { ledger as "LEDGER", command as "COMMAND" }
 
 CampaignOptions is cli.Cli {
@@ -69,6 +89,15 @@ CampaignOptions is cli.Cli {
 RecordOptions is cli.Cli { period as "--every DURATION" }
 StatementOptions is cli.Cli { cost as "--cost AMOUNT", client as "--client NAME" }
 EvidenceOptions is cli.Cli { campaign as "--campaign ID" }
+
+CorrectOptions is cli.Cli {
+  process as "--process PID@START"
+  application as "--application NAME"
+  tag as "--tag TAG"
+  from as "--from TIME"
+  until as "--until TIME"
+  to as "--to CAMPAIGN"
+}
 
 // The kernel reports real paths, so links are resolved here, once. A folder that's missing, as when
 // it has been archived, is taken as it's written.
@@ -112,6 +141,12 @@ fn run(books: Ledger, command: Command) -> u8 {
       return report_damage(reports.print_statement(books, month, cost.units, cpu_percent, client))
     :evidence(month, options) =>
       return report_damage(reports.print_evidence(books, month, options.campaign))
+    :correct(month, CorrectOptions { process, application, tag, from, until, to, reason }) => {
+      scope = Scope { process, application, tag, period: Period { from, until } }
+      number = correcting.correct(books, month, scope, to, reason)
+      Console.print("Saved correction #{number} of {month}.")
+    }
+    :withdraw(month, number, options) => correcting.withdraw(books, month, number, options.reason)
   }
 
   0

@@ -1,7 +1,6 @@
 // The commands that read a month's measurements and print what follows from them.
 import io
 import time
-import ./campaigns { overhead }
 import ./evidence
 import ./ledger { Ledger }
 import ./measurements { Condition }
@@ -13,10 +12,7 @@ import ./timeline { Timeline }
 
 pub fn print_evidence(books: Ledger, month: time.YearMonth, campaign: Text?) -> Condition {
   catalog = books.catalog()
-  if campaign is some(name) and name != overhead and not catalog.clients.has(name) {
-    fail Refusal { message: "there's no campaign called {name}" }
-  }
-
+  if campaign is some(name) { catalog.check_name(name) }
   recorded = measurements.find_month(books, month)
   var spans = Timeline.new(catalog, books.corrections(month)), condition: Condition? = none
   io.with_stdout(print => {
@@ -38,12 +34,14 @@ pub fn print_statement(
   cpu_percent: Percent,
   client: Text?,
 ) -> Condition {
+  // In this order, the catalog has every campaign that the corrections name.
+  corrected = books.corrections(month)
   catalog = books.catalog()
   if client is some(name) and not catalog.clients.values().has(name) {
     fail Refusal { message: "there's no client called {name}" }
   }
 
-  var spans = Timeline.new(catalog, books.corrections(month)), tally = Tally.new()
+  var spans = Timeline.new(catalog, corrected), tally = Tally.new()
   condition = measurements.find_month(books, month).read(interval => {
     tally.add_sample(interval)
     for span in spans.add(interval) { tally.add_span(span) }
@@ -51,7 +49,8 @@ pub fn print_statement(
 
   for span in spans.finish() { tally.add_span(span) }
   priced = tally.price(cost, cpu_percent)
-  report = Report { month, catalog, condition, tally, priced }
+  for share in priced.shares { catalog.check_name(share.campaign) }
+  report = Report { month, catalog, corrected, condition, tally, priced }
   io.write_stdout(if client is some(name) { report.for_client(name) } else { report.in_full() })
   condition
 }

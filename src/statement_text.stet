@@ -2,6 +2,7 @@
 import time
 import unicode
 import ./campaigns { Catalog, overhead }
+import ./corrections { Corrections, Note }
 import ./measurements { Condition }
 import ./split { Charge }
 import ./statement { Share, Statement, Tally }
@@ -12,6 +13,7 @@ type Hundredths = Decimal(2)
 pub data Report {
   month: time.YearMonth,
   catalog: Catalog,
+  corrected: Corrections,
   condition: Condition,
   tally: Tally,
   priced: Statement,
@@ -21,7 +23,9 @@ pub fn Report.in_full(self) -> Text {
   shares = @priced.shares.sorted_by(share => (@client_of(share), copy share.campaign))
   total = amounts(["Total", ""], @priced.whole, @priced.pools)
   all = shares + [@priced.overhead]
-  ([@heading(), @charges(all, total)] + all.map(share => @evidence(share))).join("\n")
+  var sections = [@heading(), @charges(all, total)] + all.map(share => @evidence(share))
+  if not @corrected.all.is_empty() { sections.push(@corrections()) }
+  sections.join("\n")
 }
 
 // This names no other client or campaign, so it can be sent out as it is.
@@ -40,7 +44,7 @@ pub fn Report.for_client(self, client: Str) -> Text {
 
 fn Report.client_of(self, share: Share) -> Text {
   if share.campaign == overhead { return "" }
-  @catalog.clients.get(share.campaign) else panic("only known campaigns are assigned use")
+  @catalog.clients.get(share.campaign) else panic("a report's campaigns are all in its catalog")
 }
 
 fn Report.heading(self) -> Text {
@@ -113,6 +117,23 @@ fn Report.evidence(self, share: Share) -> Text {
 
   "Evidence for {share.campaign}\n{unicode.format_table(rows, [:left, :right, :right, :right])}"
 }
+
+fn Report.corrections(self) -> Text {
+  var rows = List<List<Text>>()
+  for index, correction in @corrected.all {
+    rows.push([
+      "",
+      "#{index + 1}",
+      "{correction.scope.words()} to {correction.campaigns.join(", ")}",
+    ])
+    rows.push(["", "", noted("made", correction.made)])
+    if correction.withdrawn is some(note) { rows.push(["", "", noted("withdrawn", note)]) }
+  }
+
+  "Corrections\n{unicode.format_table(rows, [])}"
+}
+
+fn noted(action: Str, note: Note) -> Text { "{action} on {time.date(note.at)}: {note.reason}" }
 
 fn money(cents: Int) -> Text { two_places(cents) }
 fn seconds(used: Usage) -> Text { ratio(used.cpu_micros, 1_000_000) }
