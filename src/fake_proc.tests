@@ -16,6 +16,7 @@ pub fn FakeProcess.files(self) -> List<(Text, Text)> {
     ("/proc/{@pid}/stat", stat),
     ("/proc/{@pid}/environ", "MACHINE_TIME_CAMPAIGN={@tag}\u{0}"),
     ("/proc/{@pid}/smaps_rollup", "Pss: 1048576 kB\n"),
+    ("/proc/{@pid}/status", "VmRSS: 1048576 kB\n"),
     ("/proc/{@pid}/fd/0", ""),
   ]
 }

@@ -134,6 +134,20 @@ test "the recorder saves each interval, and the unfinished one when it's stopped
   })
 }
 
+test "the recorder says once which applications it can't find, or can't inspect" with scenarios {
+  with_campaigns(() => {
+    show(0, [blender(0)])
+    scenarios.main_host().edit_disk((edit disk) => disk.denied = ["/proc/20/environ"])
+    result = run_command("books record blender fmpeg --count 2")
+    expect result.exit_code == 0 and result.stderr == """
+      machine-time: recording every 10s
+      machine-time: fmpeg isn't running yet
+      machine-time: can't see the tag, files or folder of a process of blender; run as root to meter other users
+
+      """
+  })
+}
+
 test "a second recorder is refused" with scenarios {
   with_campaigns(() => {
     show(0, [blender(0)])

@@ -13,6 +13,7 @@ pub fn record(books: Ledger, applications: [Text], period: Duration, count: Int?
     var gauge = Meter.new(snapshot.capture(applications, none))
     var recorded = 0, warned = Set<Text>()
     Log.line("machine-time: recording every {period}")
+    warn_of_absent(gauge.last, applications)
     while recorded != count {
       wait = max(gauge.last.awake + period - Clock.monotonic(), 0s)
       is_stopping = signals.next(wait) is not none
@@ -23,6 +24,15 @@ pub fn record(books: Ledger, applications: [Text], period: Duration, count: Int?
       if is_stopping { break }
     }
   })
+}
+
+// A mistyped name would otherwise go unnoticed until the end of the month.
+fn warn_of_absent(first: Snapshot, applications: [Text]) {
+  for name in applications {
+    if not first.processes.any((_, observed) => observed.watched?.application == name) {
+      Log.line("machine-time: {name} isn't running yet")
+    }
+  }
 }
 
 fn warn_of_hidden(now: Snapshot, edit warned: Set<Text>) {
