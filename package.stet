@@ -5,3 +5,5 @@ stet 55 sha384:26ddffcae810c9e652173bd82c143449b901fbec22662ef3d37be99e9c436ea6b
 limits src/main.stet
   may read anything
   may edit $1
+  only src/procfs may use system.Path.any_links
+  only src/measurements may use io.open_appender

@@ -27,6 +27,17 @@ pub data Assignment { basis: Basis, stakes: Stakes }
 pub fn by_own_evidence(catalog: Catalog, context: Context) -> Assignment? {
   claim result?.basis == strongest_evidence(catalog, context)
 
+  // Every campaign with a file open has a stake, and no other does.
+  claim if result is some(found) and found.basis == :open_files {
+    is_one_stake_each(found.stakes, catalog, context.open_files)
+  }
+
+  claim if result is some(found) and found.basis == :folder {
+    context.folder is some(folder)
+      and found.stakes.size == 1
+      and catalog.project_of(folder)?.campaign == found.stakes[0].campaign
+  }
+
   if context.tag is some(tag) {
     return Assignment { basis: :tag, stakes: tagged(catalog, tag) }
   }
@@ -70,19 +81,7 @@ fn tagged(catalog: Catalog, tag: Str) -> Stakes {
 
 // Returns one stake for each campaign that has a file open, however many it has.
 fn open_projects(catalog: Catalog, files: [Text]) -> List<Stake> {
-  claim every file in files {
-    if catalog.project_of(file) is some(project) {
-      result.any(stake => stake.campaign == project.campaign)
-    }
-  }
-
-  claim every stake in result {
-    files.has(stake.detail) and catalog.project_of(stake.detail)?.campaign == stake.campaign
-  }
-
-  claim every i in 0..result.size {
-    every j in 0..i { result[i].campaign != result[j].campaign }
-  }
+  claim is_one_stake_each(result, catalog, files)
 
   var stakes = List<Stake>()
   for file in files {
@@ -93,6 +92,24 @@ fn open_projects(catalog: Catalog, files: [Text]) -> List<Stake> {
   }
 
   stakes
+}
+
+spec fn is_one_stake_each(stakes: [Stake], catalog: Catalog, files: [Text]) -> Bool {
+  leaves_none_out = every file in files {
+    if catalog.project_of(file) is some(project) {
+      stakes.any(stake => stake.campaign == project.campaign)
+    }
+  }
+
+  has_evidence = every stake in stakes {
+    files.has(stake.detail) and catalog.project_of(stake.detail)?.campaign == stake.campaign
+  }
+
+  has_no_repeats = every i in 0..stakes.size {
+    every j in 0..i { stakes[i].campaign != stakes[j].campaign }
+  }
+
+  leaves_none_out and has_evidence and has_no_repeats
 }
 
 // Returns a child's assignment, given that of the ancestor called `name`.

@@ -56,6 +56,10 @@ pub fn Ledger.change_corrections(
   month: time.YearMonth,
   change: fn(edit Corrections) fails Refusal,
 ) {
+  // It writes the month's file of corrections, and no other.
+  claim never uses files except [io.update]
+  claim before io.update(path: updated) { updated.bytes == @corrections_file(month).bytes }
+
   io.update(@corrections_file(month), contents => {
     var all = if contents is some(saved) { decode_corrections(saved) } else { Corrections.new() }
     change(edit all)

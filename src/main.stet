@@ -15,6 +15,14 @@ import ./recorder
 import ./reports
 import ./split { Percent }
 
+// Nothing else writes to the ledger.
+claim never uses files except [
+  files.read,
+  Ledger.change_catalog,
+  Ledger.change_corrections,
+  recorder.record,
+]
+
 // Divides a workstation's processor and memory use among client campaigns.
 data Options {
   ledger: cli.File,  // the folder for campaigns, measurements and corrections
