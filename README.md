@@ -62,7 +62,7 @@ and 8 seconds.
 ## What's proved
 - In a computed statement, the campaigns' charges and overhead add up to the cost, to the cent.
 - A campaign's charge for each resource is its exact share of the machine's use, rounded down to a
-  cent. Given those two uses, nothing else can change it, so neither can the order of clients.
+  cent. Only those two uses and the resource's cost decide it, so the order of clients can't.
   Adding up the uses, and printing the statement, are only tested.
 - A tag comes before open files, and they come before the working folder. A helper gets one equal
   part for each campaign that it has open, and none for any other. Reading a tag's names, and finding
