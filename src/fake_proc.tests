@@ -7,11 +7,13 @@ pub data FakeProcess {
   started: Int = 0,
   state: Text = "S",
   ticks: Int = 0,
+  reaped: Int = 0,
   tag: Text = "",
 }
 
 pub fn FakeProcess.files(self) -> List<(Text, Text)> {
-  stat = "{@pid} ({@name}) {@state} {@parent} 0 0 0 0 0 0 0 0 0 {@ticks} 0 0 0 0 0 1 0 {@started} 0"
+  times = "{@ticks} 0 {@reaped} 0"
+  stat = "{@pid} ({@name}) {@state} {@parent} 0 0 0 0 0 0 0 0 0 {times} 0 0 1 0 {@started} 0"
   [
     ("/proc/{@pid}/stat", stat),
     ("/proc/{@pid}/environ", "MACHINE_TIME_CAMPAIGN={@tag}\u{0}"),

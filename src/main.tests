@@ -416,3 +416,66 @@ test "whatever fails, a correction is saved whole or not at all" with scenarios 
     "books {january_statement}",
   ]))
 }
+
+// Records a queue and its jobs, with one sample of each round.
+fn record_rounds(rounds: [List<FakeProcess>]) {
+  show(0, rounds[0])
+  running = start_recorder("--count {rounds.size - 1}")
+  for index in 1..rounds.size {
+    scenarios.main_host().edit_disk((edit disk) => {
+      disk.files.retain((path, _) => not path.starts_with("/proc/"))
+      disk.folders.retain((path, _) => not path.starts_with("/proc/"))
+    })
+
+    show(0, rounds[index])
+    wait(10s)
+  }
+
+  expect running.wait_for_exit(1m) == 0
+}
+
+fn queue(reaped: Int, tag: Str = "") -> FakeProcess {
+  FakeProcess { pid: 20, name: "blender", tag, reaped }
+}
+
+fn job(pid: Int, tag: Str, ticks: Int) -> FakeProcess {
+  FakeProcess { pid, name: "render", parent: 20, started: 10_000, tag, ticks }
+}
+
+const march_statement = "statement 2027-03 --cost 100"
+
+// Returns the CPU seconds of soda, boots and overhead.
+fn seconds_charged() -> List<Text> {
+  printed = output_of(march_statement)
+  ["soda ", "boots ", "overhead "].map(label => {
+    row = printed.lines().first_where(line => line.starts_with(label)) else return "no share"
+    copy row.words().list().reversed()[4]
+  })
+}
+
+test "a job that one sample saw isn't charged for the jobs that came after it" with scenarios {
+  with_campaigns(() => {
+    // Soda's job uses 1 second, and then three of boots's use 2 seconds each.
+    record_rounds([[queue(0)], [queue(0), job(21, "soda", 60)], [queue(700)]])
+    expect seconds_charged() == ["0.60", "no share", "6.40"]
+  })
+}
+
+test "long jobs aren't charged for the short ones that ran beside them" with scenarios {
+  with_campaigns(() => {
+    // Three of soda's jobs use 20 seconds each. Two streams of boots's use 2 seconds a job, and
+    // each sample sees two of those, half done.
+    var rounds: List<List<FakeProcess>> = [[queue(0)]]
+    for round in 0..6 {
+      rounds.push([
+        queue(round / 2 * 2000 + round * 2000 + 1600),
+        job(21 + round / 2, "soda", 900 + round % 2 * 1000),
+        job(30 + round, "boots", 100),
+        job(40 + round, "boots", 100),
+      ])
+    }
+
+    record_rounds(rounds + [[queue(18_000)]])
+    expect seconds_charged() == ["57.00", "12.00", "111.00"]
+  })
+}
