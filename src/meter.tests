@@ -1,5 +1,9 @@
 import tasks
+import ./corrections { Correction, Corrections, Note, Scope }
+import ./fixtures { three_campaigns }
 import ./procfs { Machine }
+import ./sample { Context }
+import ./timeline { Span, Timeline }
 
 fn job(
   pid: Int,
@@ -88,11 +92,48 @@ test "a circle of parents doesn't hang the meter" {
 }
 
 // A model of the kernel. Each number picks one of the living processes.
-type Step = fork(u8) | work(u8, ticks: u8) | end(u8) | look | look_during_end(u8)
+type Step = fork(u8, Tag) | work(u8, ticks: u8) | end(u8) | look | look_during_end(u8)
 
-type Kernel { living: List<Observed> = [job(2, 1, 0)], next_pid: Int = 3, worked: Int = 0 }
+table Tag  | text: Str?   | campaigns: List<Text> {
+  untagged | none         | []
+  soda     | "soda"       | ["soda"]
+  boots    | "boots"      | ["boots"]
+  both     | "soda,boots" | ["boots", "soda"]
+  mistaken | "tea"        | ["soda"]  // It's corrected.
+}
+
+// What only the kernel could know about a process.
+data Account {
+  campaigns: List<Text>,
+  seen_ticks: Int? = none,       // its own, when a sample last saw it
+  unseen_ticks: Int = 0,         // its finished children's, since the last sample
+  ended: List<List<Text>> = [],  // the campaigns of those of them that a sample saw
+}
+
+type Kernel {
+  living: List<Observed> = [],
+  accounts: Map<Int, Account> = Map(),
+  round: Quantity = 0,
+  worked: Int = 0,
+  owed: Map<Text, Int> = Map(),  // by campaign, in microseconds
+}
+
+fn Kernel.new(tag: Tag) -> Kernel {
+  var kernel = Kernel {}
+  kernel.fork(1, tag)
+  kernel
+}
 
 fn Kernel.index(self, choice: u8) -> Int { Int(choice) % @living.size }
+
+fn Kernel.fork(edit self, parent: Int, tag: Tag) {
+  pid = @accounts.size + 2
+  context = Context { tag: tag.text }
+  status = job(pid, parent, 0, started: @round * 1000 + 1).status
+  @living.push(Observed { status, watched: Watched { application: "job", context } })
+  inherited: List<Text> = @accounts.get(parent)?.campaigns else ["overhead"]
+  @accounts[pid] = Account { campaigns: if tag == :untagged { inherited } else { tag.campaigns } }
+}
 
 // Ends a process after its descendants, unless it's the first one.
 fn Kernel.end(edit self, pid: Int) {
@@ -106,38 +147,90 @@ fn Kernel.end(edit self, pid: Int) {
   edit parent = @living.first_where(other => other.status.pid == ended.status.parent)
     else panic("children end first")
   parent.status.reaped_ticks += ended.status.own_ticks + ended.status.reaped_ticks
+
+  account = copy @accounts[pid]
+  edit above = @accounts[ended.status.parent]
+  above.unseen_ticks += account.unseen_ticks + ended.status.own_ticks - (account.seen_ticks else 0)
+  above.ended.extend(account.ended)
+  if account.seen_ticks is not none { above.ended.push(account.campaigns) }
 }
 
-test "each tick of a family of processes is recorded exactly once" (steps: List<Step>) {
-  var kernel = Kernel {}, round = 1, recorded = 0
-  var meter = Meter.new(snapshot_of(round, kernel.living))
-  for step in steps + [Step.look] {
-    var seen: List<Observed>? = none
-    match step {
-      :fork(choice) => {
-        parent = kernel.living[kernel.index(choice)].status.pid
-        kernel.living.push(job(kernel.next_pid, parent, 0, started: round * 1000 + 1))
-        kernel.next_pid += 1
-      }
-      :work(choice, ticks) => {
-        kernel.living[kernel.index(choice)].status.own_ticks += ticks
-        kernel.worked += ticks
-      }
-      :end(choice) => kernel.end(kernel.living[kernel.index(choice)].status.pid)
-      :look => seen = kernel.living
-      :look_during_end(choice) => {
-        before = copy kernel.living
-        kernel.end(before[kernel.index(choice)].status.pid)
-        seen = before.filter(was => kernel.living.any(other => other.status.pid == was.status.pid))
-      }
+fn charge(edit totals: Map<Text, Int>, campaigns: [Text], micros: Int) {
+  if micros == 0 { return }
+  for campaign in campaigns { totals.get_or_insert(campaign, 0) += micros / campaigns.size }
+}
+
+// Shows these processes to the meter, and notes what's owed for them by the owner's rule.
+fn Kernel.show(edit self, processes: [Observed]) -> Snapshot {
+  for Observed { status, .. } in processes {
+    Account { campaigns, seen_ticks, unseen_ticks, ended } = copy @accounts[status.pid]
+    charge(edit @owed, campaigns, (status.own_ticks - (seen_ticks else 0)) * 10_000)
+    payers: List<Text> = if ended.all(other => other == campaigns) {
+      campaigns
+    } else {
+      ["overhead"]
     }
 
-    processes = seen else continue
-    round += 1
-    readings = meter.advance(snapshot_of(round, processes)).readings
-    recorded += readings.sum(reading => reading.used.cpu_micros) / 10_000
-    expect recorded <= kernel.worked
+    charge(edit @owed, payers, unseen_ticks * 10_000)
+    @accounts[status.pid] = Account { campaigns, seen_ticks: status.own_ticks }
   }
 
-  expect recorded == kernel.worked
+  @round += 1
+  snapshot_of(@round, processes)
+}
+
+// Returns a snapshot if the step takes one.
+fn Kernel.step(edit self, step: Step) -> Snapshot? {
+  match step {
+    :fork(choice, tag) => @fork(@living[@index(choice)].status.pid, tag)
+    :work(choice, ticks) => {
+      @living[@index(choice)].status.own_ticks += ticks
+      @worked += ticks
+    }
+    :end(choice) => @end(@living[@index(choice)].status.pid)
+    :look => return @show(@living)
+    :look_during_end(choice) => {
+      before = copy @living
+      @end(@living[@index(choice)].status.pid)
+      return @show(before.filter(was => @living.any(other => other.status.pid == was.status.pid)))
+    }
+  }
+
+  none
+}
+
+// Meters these steps, and returns the microseconds that each campaign is charged.
+fn Kernel.run(edit self, steps: List<Step>) -> Map<Text, Int> {
+  var corrected = Corrections.new()
+  made = Note { at: Moment.epoch(), reason: "a slip" }
+  _ = corrected.add(Correction { scope: Scope { tag: "tea" }, campaigns: ["soda"], made })
+
+  var meter = Meter.new(@show(@living)), spans = Timeline.new(three_campaigns(), corrected)
+  var ended = List<Span>()
+  for step in steps + [Step.look] {
+    ended.append(spans.add(meter.advance(@step(step) else continue)))
+    expect (ended + spans.finish()).sum(span => span.used.cpu_micros) <= @worked * 10_000
+  }
+
+  var charged = Map<Text, Int>()
+  for span in ended + spans.finish() {
+    charge(edit charged, span.assignment.stakes.map(stake => stake.campaign), span.used.cpu_micros)
+  }
+
+  charged
+}
+
+test "each tick of a family of processes is recorded exactly once" (first: Tag, steps: List<Step>) {
+  var kernel = Kernel.new(first)
+  charged = kernel.run(steps)
+  expect charged.values().sum() == kernel.worked * 10_000
+}
+
+test "each campaign is charged just what the evidence gives it" (first: Tag, steps: List<Step>) {
+  var kernel = Kernel.new(first)
+
+  // When a child ends during a snapshot, the rule doesn't say which interval that's in.
+  charged =
+    kernel.run(steps.map(step => if step is :look_during_end(_) { Step.look } else { step }))
+  expect charged == kernel.owed
 }
