@@ -479,3 +479,72 @@ test "long jobs aren't charged for the short ones that ran beside them" with sce
     expect seconds_charged() == ["57.00", "12.00", "111.00"]
   })
 }
+
+// Before finished children had rows of their own, their time was saved in a process's reading.
+const older_lines: List<Text> = [
+  `=b219d11d {"from": "2027-01-01T09:00:00Z", "until": "2027-01-01T09:00:10Z", "elapsed_ms": 10000, "machine": {"cpu_micros": 10000000, "memory_kib_seconds": 36864000}, "processes": [{"pid": 100, "started": 100, "parent": 1, "name": "queue", "application": "queue", "context": {"open_files": [], "folder": "/srv"}}, {"pid": 101, "started": 101, "parent": 100, "name": "render", "application": "queue", "context": {"tag": "soda", "open_files": [], "folder": "/srv"}}, {"pid": 102, "started": 102, "parent": 100, "name": "render", "application": "queue", "context": {"tag": "boots", "open_files": [], "folder": "/srv"}}], "readings": [[100, 1000000, 3686400], [101, 4000000, 11059200], [102, 2000000, 7372800]]}`,
+  `+30ef9110 {"from": "2027-01-01T09:00:10Z", "until": "2027-01-01T09:00:20Z", "elapsed_ms": 10000, "machine": {"cpu_micros": 10000000, "memory_kib_seconds": 36864000}, "processes": [], "readings": [[101, 3000000, 0], [100, 1000000, 3686400], [102, 2000000, 7372800]]}`,
+]
+
+test "older measurements give the answers that they always gave" with scenarios {
+  with_campaigns(() => {
+    write_file("books/2027-01/2027-01-01.samples", older_lines.join("\n") + "\n")
+    expect output_of("statement 2027-01 --cost 1000.01") == """
+      Machine time for 2027-01 (UTC)
+
+      Cost          1,000.01
+        Processor   700.00 (70%) for 20.00 CPU seconds
+        Memory      300.01 for 20.00 MiB-hours
+      Measured      0.01 of 744 hours, in 2 intervals
+      Measurements  SHA-256 e69fc2bcdea28756e41947021a748c9a92a78fa7542cfb55b08d3348cf018a1a
+
+      Campaign  Client  CPU seconds  MiB-hours  Processor  Memory     Total
+      soda      Fizz           7.00       3.00     245.00   45.00    290.00
+      boots     Stride         4.00       4.00     140.00   60.00    200.00
+      overhead                 9.00      13.00     315.00  195.01    510.01
+      Total                   20.00      20.00     700.00  300.01  1,000.01
+
+      Evidence for soda
+        CPU seconds  MiB-hours  Share  Application  Evidence
+               7.00       3.00    all  queue        tag: soda
+
+      Evidence for boots
+        CPU seconds  MiB-hours  Share  Application  Evidence
+               4.00       4.00    all  queue        tag: boots
+
+      Evidence for overhead
+        CPU seconds  MiB-hours  Share  Application  Evidence
+               2.00       2.00    all  queue        no evidence
+               7.00      11.00    all               the rest of the machine
+
+      """
+    expect output_of("evidence 2027-01") == """
+      campaign,application,process,name,from,until,basis,source,detail,shared_by,cpu_seconds,memory_kib_seconds
+      "overhead","queue","100@100","queue","2027-01-01T09:00:00.000Z","2027-01-01T09:00:20.000Z","no evidence","","/srv","1","2.000000","7372800"
+      "soda","queue","101@101","render","2027-01-01T09:00:00.000Z","2027-01-01T09:00:20.000Z","tag","soda","","1","7.000000","11059200"
+      "boots","queue","102@102","render","2027-01-01T09:00:00.000Z","2027-01-01T09:00:20.000Z","tag","boots","","1","4.000000","14745600"
+
+      """
+    correct =
+      "correct 2027-01 --process 101@101 --from 2027-01-01T09:00:10Z --to overhead --reason slip"
+    expect output_of(correct) == "Saved correction #1 of 2027-01.\n"
+    expect output_of("statement 2027-01 --cost 1000.01 --client Fizz") == """
+      Machine time for 2027-01 (UTC)
+
+      Cost          1,000.01
+        Processor   700.00 (70%) for 20.00 CPU seconds
+        Memory      300.01 for 20.00 MiB-hours
+      Measured      0.01 of 744 hours, in 2 intervals
+      Measurements  SHA-256 e69fc2bcdea28756e41947021a748c9a92a78fa7542cfb55b08d3348cf018a1a
+
+      Campaign  Client  CPU seconds  MiB-hours  Processor  Memory   Total
+      soda      Fizz           4.00       3.00     140.00   45.00  185.00
+      Total                    4.00       3.00     140.00   45.00  185.00
+
+      Evidence for soda
+        CPU seconds  MiB-hours  Share  Application  Evidence
+               4.00       3.00    all  queue        tag: soda
+
+      """
+  })
+}
