@@ -2,14 +2,15 @@
 import ./campaigns { Catalog, overhead }
 import ./sample { Context }
 
-// The kinds of evidence, strongest first.
-pub table Basis | words: Str {
-  correction    | "correction"
-  tag           | "tag"
-  open_files    | "open files"
-  folder        | "working folder"
-  parent        | "parent"
-  no_evidence   | "no evidence"
+// Why some use is assigned as it is. The kinds of evidence are listed strongest first.
+pub table Basis     | words: Str {
+  correction        | "correction"
+  tag               | "tag"
+  open_files        | "open files"
+  folder            | "working folder"
+  parent            | "parent"
+  no_evidence       | "no evidence"
+  finished_children | "finished children"
 }
 
 // One equal part of a process's use.
@@ -130,4 +131,38 @@ pub fn Assignment.inherited(self, name: Str, id: Str) -> Assignment {
 pub fn without_evidence(context: Context) -> Assignment {
   stake = Stake { campaign: overhead, source: "", detail: context.folder else "" }
   Assignment { basis: :no_evidence, stakes: [stake] }
+}
+
+// The order of the stakes doesn't matter, and nor does the evidence for them.
+pub fn Assignment.has_same_campaigns(self, other: Assignment) -> Bool {
+  @stakes.all(stake => other.names(stake.campaign))
+    and other.stakes.all(stake => @names(stake.campaign))
+}
+
+fn Assignment.names(self, campaign: Str) -> Bool {
+  @stakes.any(stake => stake.campaign == campaign)
+}
+
+// Returns the assignment of finished children that follow the parent called `name`.
+pub fn Assignment.for_finished_children(self, name: Str) -> Assignment {
+  stakes = @stakes.map(stake => Stake {
+    ..stake,
+    source: if @basis == :no_evidence {
+      "{name}, with no evidence"
+    } else {
+      "{name}, by {@basis.words} {stake.source}"
+    },
+  })
+
+  Assignment { basis: :finished_children, stakes }
+}
+
+// Returns the assignment of finished children that can't follow the parent called `name`, since the
+// one called `id` had other campaigns.
+pub fn for_mixed_children(name: Str, id: Str) -> Assignment {
+  source = "{name}, whose jobs had other campaigns"
+  Assignment {
+    basis: :finished_children,
+    stakes: [Stake { campaign: overhead, source, detail: "process {id}" }],
+  }
 }

@@ -7,6 +7,11 @@ import ./sample { Process, Sample }
 // A process's own evidence is weighed once for each time that it changes.
 pub data Member { process: Process, own: Assignment?, rulings: List<Ruling> }
 
+pub fn Member.new(catalog: Catalog, corrected: Corrections, process: Process) -> Member {
+  own = assignment.by_own_evidence(catalog, process.context)
+  Member { process, own, rulings: corrected.rulings_on(process) }
+}
+
 pub type Family { pub readonly members: Map<Int, Member> = Map() }
 
 pub fn Family.new() -> Family { Family {} }
@@ -14,8 +19,7 @@ pub fn Family.new() -> Family { Family {} }
 // Moves on to the next sample in a journal.
 pub fn Family.advance(edit self, catalog: Catalog, corrected: Corrections, interval: Sample) {
   for process in interval.processes {
-    own = assignment.by_own_evidence(catalog, process.context)
-    @members[process.pid] = Member { process, own, rulings: corrected.rulings_on(process) }
+    @members[process.pid] = Member.new(catalog, corrected, process)
   }
 
   if @members.size != interval.readings.size {
@@ -79,4 +83,54 @@ pub fn Family.assign(self, member: Member, interval_end: Moment) -> Assignment {
   }
 
   assignment.without_evidence(member.process.context)
+}
+
+// Finished children's time is assigned as their parent is, provided that all of them that were
+// `seen` have just its campaigns. One with no direct assignment has those of an ancestor, which is
+// the parent or another of them, so it can't be the only one that differs.
+pub fn Family.assign_finished(
+  self,
+  parent: Member,
+  seen: [Member],
+  interval_end: Moment,
+) -> Assignment {
+  claim result.basis == :finished_children
+  claim if seen.all(child => agrees(child, @assign(parent, interval_end), interval_end)) {
+    result.stakes.map(stake => stake.campaign)
+      == @assign(parent, interval_end).stakes.map(stake => stake.campaign)
+  } else {
+    result.stakes.all(stake => stake.campaign == overhead)
+  }
+
+  // No client pays for time that may be a job's whose evidence doesn't name that client's campaign.
+  claim every stake in result.stakes {
+    every child in seen {
+      if stake.campaign != overhead and child.direct(interval_end) is some(found) {
+        found.stakes.any(held => held.campaign == stake.campaign)
+      }
+    }
+  }
+
+  assigned = @assign(parent, interval_end)
+  for child in seen {
+    if child.direct(interval_end) is some(found) and not found.has_same_campaigns(assigned) {
+      return assignment.for_mixed_children(parent.process.name, child.process.id())
+    }
+  }
+
+  assigned.for_finished_children(parent.process.name)
+}
+
+spec fn agrees(child: Member, parent: Assignment, interval_end: Moment) -> Bool {
+  if child.direct(interval_end) is some(found) {
+    is_among(found, parent) and is_among(parent, found)
+  } else {
+    true
+  }
+}
+
+spec fn is_among(part: Assignment, whole: Assignment) -> Bool {
+  every stake in part.stakes {
+    any other in whole.stakes { other.campaign == stake.campaign }
+  }
 }

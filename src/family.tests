@@ -71,3 +71,29 @@ test "a parent that has ended is no longer evidence" {
 
   expect family.assign(family.members[3], Moment.epoch()).basis == :no_evidence
 }
+
+// Returns the campaigns of a parent's finished children, of which these were seen to end.
+fn finished_of(parent: Context, seen: [Context]) -> Text {
+  var family = Family.new()
+  family.advance(three_campaigns(), Corrections.new(), minute(0, [process(2, context: parent)]))
+  children = seen.map(context => {
+    Member.new(three_campaigns(), Corrections.new(), process(3, context, 2))
+  })
+
+  found = family.assign_finished(family.members[2], children, Moment.epoch())
+  found.stakes.map(stake => stake.campaign).join("+")
+}
+
+test "finished children follow a parent whose campaigns they have, by any evidence" {
+  helper = Context { open_files: ["/jobs/soda/a", "/jobs/boots/a"] }
+  expect finished_of(helper, []) == "soda+boots"
+  expect finished_of(helper, [Context {}, Context { tag: "boots,soda" }]) == "soda+boots"
+  expect finished_of(Context {}, [Context {}]) == "overhead"
+}
+
+test "finished children are overhead if one had more campaigns, fewer or others" {
+  parent = Context { tag: "soda,boots" }
+  tag = each("soda", "soda,boots,tea", "soda,boots,zzz", "tea", "overhead")
+  expect finished_of(parent, [parent, Context { tag }, parent]) == "overhead"
+  expect finished_of(Context {}, [Context { tag }]) == "overhead"
+}

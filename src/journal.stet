@@ -6,7 +6,7 @@
 // evidence because that line was damaged or removed.
 import crc
 import json { Json }
-import ./sample { Process, Reading, Sample }
+import ./sample { FinishedChildren, Process, Reading, Sample }
 import ./usage { Quantity, Usage }
 
 // A line stands alone this often, which bounds what one damaged line can take with it.
@@ -20,6 +20,7 @@ data Entry {
   machine: Usage,
   processes: List<Process>,
   readings: List<(Int, Quantity, Quantity)>,
+  finished: List<FinishedChildren> = [],  // Older lines count this time in their readings.
 }
 
 Entry is Json { is_saved = true }
@@ -39,6 +40,7 @@ pub fn Writer.line(edit self, interval: Sample) -> Text {
     readings: interval.readings.map(
       one => (one.pid, one.used.cpu_micros, one.used.memory_kib_seconds)
     ),
+    finished: interval.finished,
   })
 
   mark = if @chain_size == 0 { "=" } else { "+" }
@@ -91,6 +93,7 @@ fn read_line(line: [u8], chain: u32?) -> (Sample, u32)? {
     machine: entry.machine,
     processes: take entry.processes,
     readings,
+    finished: take entry.finished,
   }
 
   (interval, checksum)

@@ -78,3 +78,9 @@ test "reading picks up again at the next line that stands alone" {
   (samples, damaged) = read_back(lines.join(""))
   expect samples.size == 20 and damaged == 50
 }
+
+test "finished children read back" (seen: List<Process>, cpu_micros: Quantity) {
+  finished: List<FinishedChildren> = [FinishedChildren { parent: 2, cpu_micros, seen }]
+  samples = four_samples().map(interval => Sample { ..interval, finished })
+  expect read_back(lines_of(samples).join("")) == (samples, 0)
+}

@@ -1,7 +1,7 @@
 // What the meter records. A sample holds measurements and evidence, and never an assignment, so
 // that assignments can be worked out again.
 import json { Json }
-import ./usage { Usage }
+import ./usage { Quantity, Usage }
 
 // What a process shows about whose work it's doing.
 pub data Context {
@@ -26,13 +26,24 @@ pub fn Process.id(self) -> Text { "{@pid}@{@started}" }
 
 pub data Reading { pid: Int, used: Usage }
 
+// Processor time that a parent collected from its finished children, and that no sample saw. Linux
+// doesn't say which of them used it.
+pub data FinishedChildren {
+  parent: Int,
+  cpu_micros: Quantity,
+  seen: List<Process>,  // the descendants in it that a sample did see, as they last were
+}
+
+pub FinishedChildren is Json
+
 // One interval. A sample that's read from the journal leaves out of `processes` those that are just
 // as they were in the sample before it.
 pub data Sample {
   from: Moment,
   until: Moment,
   elapsed_ms: Size,  // how long the machine was awake, whatever was done to its clock
-  machine: Usage,    // all that the machine used, including the readings
+  machine: Usage,    // all that the machine used, including the readings and finished children
   processes: List<Process>,
   readings: List<Reading>,
+  finished: List<FinishedChildren> = [],
 }
