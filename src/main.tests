@@ -548,3 +548,51 @@ test "older measurements give the answers that they always gave" with scenarios 
       """
   })
 }
+
+// A queue for boots runs a job for soda, of which a sample sees 1 second out of 1.5. Then it runs
+// 2 seconds of jobs that no sample sees.
+fn with_mixed_queue(scene: fn()) {
+  with_campaigns(() => {
+    record_rounds([
+      [queue(0, "boots")],
+      [queue(0, "boots"), job(21, "soda", 100)],
+      [queue(150, "boots")],
+      [queue(350, "boots")],
+    ])
+    scene()
+  })
+}
+
+test "finished children have rows of their own in the statement and the evidence" with scenarios {
+  with_mixed_queue(() => {
+    expect output_of(march_statement).ends_with("""
+      Evidence for boots
+        CPU seconds  MiB-hours  Share  Application  Evidence
+               2.00       0.00    all  blender      finished children: blender, by tag boots
+               0.00       8.53    all  blender      tag: boots
+
+      Evidence for overhead
+        CPU seconds  MiB-hours  Share  Application  Evidence
+               0.50       0.00    all  blender      finished children: blender, whose jobs had other campaigns
+               0.00      25.60    all               the rest of the machine
+
+      """)
+    rows = csv.rows(output_of("evidence 2027-03"), ',').filter(row => row[6] == "finished children")
+    expect rows.map(row => "{row[0]} {row[2]} {row[8]}: {row[10]}")
+      == ["overhead 20@0 process 21@10000: 0.500000", "boots 20@0 : 2.000000"]
+  })
+}
+
+test "correcting a job decides afresh who pays for finished children" with scenarios {
+  with_mixed_queue(() => {
+    measured = read_file(first_day_file)
+    expect seconds_charged() == ["1.00", "2.00", "0.50"]
+    row = csv.rows(output_of("evidence 2027-03 --campaign soda"), ',')[1]
+    scope = each("--tag soda", "--process {row[2]} --from {row[4]} --until {row[5]}")
+    _ = output_of("correct 2027-03 {scope} --to boots --reason slip")
+    expect seconds_charged() == ["no share", "3.50", "0.00"]
+    _ = output_of("withdraw 2027-03 1 --reason undone")
+    expect seconds_charged() == ["1.00", "2.00", "0.50"]
+    expect read_file(first_day_file) == measured
+  })
+}

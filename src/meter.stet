@@ -3,17 +3,15 @@
 // When a parent waits for a child, Linux adds the child's whole life to the parent's count of
 // reaped time. That's the only trace of a child's last moments, and of a child that came and went
 // between snapshots. But it also repeats all that was already recorded for the child, which has to
-// be taken off.
+// be taken off. Nobody can know which child used what's left, so it's recorded apart from any
+// process's own time.
 import ./procfs { Status }
-import ./sample { Process, Reading, Sample }
+import ./sample { FinishedChildren, Process, Reading, Sample }
 import ./snapshot { Observed, Snapshot, Watched }
-import ./split
 import ./usage { Quantity, TooMuchUse, Usage }
 
 pub type Meter {
   pub readonly last: Snapshot,
-  // By pid, the ticks that were recorded for a process in the last interval.
-  recent: Map<Int, Quantity> = Map(),
   // By pid, the recorded ticks of ended children that its count didn't yet show. A child can be
   // reaped just after its parent is read. Those that don't arrive by the next snapshot never will.
   awaited: Map<Int, Quantity> = Map(),
@@ -25,7 +23,7 @@ pub fn Meter.advance(edit self, take now: Snapshot) -> Sample {
   elapsed_ms = Size((now.awake - @last.awake).ms())
   ended_below = @ended_by_reaper(now)
   var processes = List<Process>(), readings = List<Reading>()
-  var recent = Map<Int, Quantity>(), awaited = Map<Int, Quantity>()
+  var finished = List<FinishedChildren>(), awaited = Map<Int, Quantity>()
   for pid, observed in now.processes {
     watched = observed.watched else continue
     ended = ended_below.get(pid) else []
@@ -36,29 +34,40 @@ pub fn Meter.advance(edit self, take now: Snapshot) -> Sample {
       ended.sum(child => @accounted_for(child.status)),
     )
 
-    // Linux doesn't say which child used that time. It's put down to those that were busy until
-    // they ended, and otherwise to the parent.
-    weights: List<Quantity> = ended.map(child => @recent.get(child.status.pid) else 0)
-    (tails, rest) = split.shares(unrecorded, weights, weights.sum())
-    for index, child in ended {
-      // A sample can't have two processes with one pid, so then this is left unassigned.
-      if now.processes.has(child.status.pid) { continue }
-      processes.push(describe(child.status, child.watched else continue))
-      readings.push(Reading { pid: child.status.pid, used: usage_of(tails[index], 0, 0) })
+    seen = ended.filter_map(child => describe(child.status, try child.watched))
+    if unrecorded > 0 {
+      finished.push(FinishedChildren { parent: pid, cpu_micros: micros(unrecorded), seen })
+    }
+
+    // An empty reading takes a child's row of evidence up to the interval in which it ended, so
+    // that a correction with that row's times covers it. A sample can't have two processes with one
+    // pid.
+    for child in seen {
+      if now.processes.has(child.pid) { continue }
+      processes.push(child)
+      readings.push(Reading { pid: child.pid, used: Usage {} })
     }
 
     age_ms = max(now.machine.uptime_ticks - observed.status.started, 0) * ms_per_tick
     lived_ms = if @is_new(observed.status) { min(age_ms, elapsed_ms) } else { elapsed_ms }
     processes.push(describe(observed.status, watched))
-    readings.push(Reading { pid, used: usage_of(growth.own + rest, watched.memory_kib, lived_ms) })
-    recent[pid] = growth.own + rest
+    readings.push(Reading { pid, used: usage_of(growth.own, watched.memory_kib, lived_ms) })
     awaited[pid] = still_awaited
   }
 
   busy_ticks = increase(@last.machine.busy_ticks, now.machine.busy_ticks)
   machine = usage_of(busy_ticks, now.machine.used_kib, elapsed_ms)
-  interval = Sample { from: @last.at, until: now.at, elapsed_ms, machine, processes, readings }
-  self = Meter { last: now, recent, awaited }
+  interval = Sample {
+    from: @last.at,
+    until: now.at,
+    elapsed_ms,
+    machine,
+    processes,
+    readings,
+    finished,
+  }
+
+  self = Meter { last: now, awaited }
   interval
 }
 
@@ -134,7 +143,11 @@ fn describe(status: Status, watched: Watched) -> Process {
 
 fn usage_of(ticks: Quantity, memory_kib: Quantity, held_ms: Quantity) -> Usage {
   Usage {
-    cpu_micros: ticks.checked_mul(procfs.micros_per_tick) else fail TooMuchUse {},
+    cpu_micros: micros(ticks),
     memory_kib_seconds: memory_kib.mul_div(held_ms, 1000, :floor) else fail TooMuchUse {},
   }
+}
+
+fn micros(ticks: Quantity) -> Quantity {
+  ticks.checked_mul(procfs.micros_per_tick) else fail TooMuchUse {}
 }

@@ -29,15 +29,27 @@ fn snapshot_of(round: Quantity, processes: [Observed]) -> Snapshot {
   }
 }
 
+fn samples_of(rounds: [List<Observed>]) -> List<Sample> {
+  var meter = Meter.new(snapshot_of(1, rounds[0]))
+  List.filled_by(rounds.size - 1, i => meter.advance(snapshot_of(i + 2, rounds[i + 1])))
+}
+
 // Returns the pids and ticks that are recorded for each interval between these snapshots.
 fn ticks_in(rounds: [List<Observed>]) -> List<List<(Int, Int)>> {
-  var meter = Meter.new(snapshot_of(1, rounds[0])), recorded = List<List<(Int, Int)>>()
-  for index in 1..rounds.size {
-    readings = meter.advance(snapshot_of(index + 1, rounds[index])).readings
-    recorded.push(readings.map(reading => (reading.pid, reading.used.cpu_micros / 10_000)).sorted())
-  }
+  samples_of(rounds).map(interval => {
+    interval.readings.map(reading => (reading.pid, reading.used.cpu_micros / 10_000)).sorted()
+  })
+}
 
-  recorded
+// Returns each interval's totals for finished children, with the pids of those that were seen.
+fn finished_in(rounds: [List<Observed>]) -> List<Text> {
+  samples_of(rounds).map(interval => {
+    interval.finished
+      .map(total => {
+        "{total.cpu_micros / 10_000} under {total.parent} {total.seen.map(child => child.pid).sorted()}"
+      })
+      .join(", ")
+  })
 }
 
 test "only the interval's own use is recorded, and memory only since a process began" {
@@ -61,30 +73,55 @@ test "an old process that comes into view isn't charged for its past" {
     == [[(2, 5)]]
 }
 
-test "a child that was never seen is put down to its parent" {
-  expect ticks_in([[job(2, 1, 0)], [job(2, 1, 1, reaped: 40)]]) == [[(2, 41)]]
+test "a child that was never seen is listed under its parent, apart from the parent's own time" {
+  rounds: List<List<Observed>> = [[job(2, 1, 0)], [job(2, 1, 1, reaped: 40)]]
+  expect ticks_in(rounds) == [[(2, 1)]] and finished_in(rounds) == ["40 under 2 []"]
 }
 
-test "a busy child's last moments are its own, and not its idle wrapper's or its parent's" {
-  expect ticks_in([
+test "a busy child's last moments aren't put down to it, its idle wrapper or its parent" {
+  rounds: List<List<Observed>> = [
     [job(2, 1, 0), job(3, 2, 1), job(4, 3, 100)],
     [job(2, 1, 0), job(3, 2, 1), job(4, 3, 900)],
     [job(2, 1, 0, reaped: 951)],
-  ])[1] == [(2, 0), (3, 0), (4, 50)]
+  ]
+  expect ticks_in(rounds)[1] == [(2, 0), (3, 0), (4, 0)]
+  expect finished_in(rounds) == ["", "50 under 2 [3, 4]"]
+}
+
+test "a descendant is listed only in the total that it went into" {
+  expect finished_in([
+    [job(2, 1, 0), job(3, 2, 0), job(4, 3, 10), job(5, 1, 10)],
+    [job(2, 1, 0, reaped: 7), job(3, 2, 0, reaped: 15)],
+    [job(2, 1, 0, reaped: 9), job(3, 2, 0, reaped: 15)],
+  ]) == ["7 under 2 [], 5 under 3 [4]", "2 under 2 []"]
+}
+
+test "a child is listed even if another process already has its pid" {
+  rounds: List<List<Observed>> = [
+    [job(2, 1, 0), job(3, 2, 10)],
+    [job(2, 1, 0, reaped: 15), job(3, 2, 1, started: 1500)],
+  ]
+  expect ticks_in(rounds) == [[(2, 0), (3, 1)]] and finished_in(rounds) == ["5 under 2 [3]"]
+  expect samples_of(rounds)[0].finished[0].seen[0].started == 0
 }
 
 test "a child that's reaped just after its parent was read isn't counted twice" {
-  expect ticks_in([[job(2, 1, 0), job(3, 2, 900)], [job(2, 1, 0)], [job(2, 1, 0, reaped: 905)]])
-    == [[(2, 0), (3, 0)], [(2, 5)]]
+  rounds: List<List<Observed>> = [
+    [job(2, 1, 0), job(3, 2, 900)],
+    [job(2, 1, 0)],
+    [job(2, 1, 0, reaped: 905)],
+  ]
+  expect ticks_in(rounds) == [[(2, 0), (3, 0)], [(2, 0)]]
+  expect finished_in(rounds) == ["", "5 under 2 []"]
 }
 
 test "a child that's never reaped doesn't hide later ones" {
-  expect ticks_in([
+  expect finished_in([
     [job(2, 1, 0), job(3, 2, 900)],
     [job(2, 1, 0)],
     [job(2, 1, 0)],
     [job(2, 1, 0, reaped: 5)],
-  ])[2] == [(2, 5)]
+  ])[2] == "5 under 2 []"
 }
 
 test "a circle of parents doesn't hang the meter" {

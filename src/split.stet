@@ -33,7 +33,7 @@ fn share(amount: Quantity, part: Quantity, whole: Quantity) -> Quantity {
 }
 
 // Returns each part's share of `amount`, rounded down, and what's left of it.
-pub fn shares(amount: Quantity, parts: [Quantity], whole: Quantity) -> (List<Quantity>, Quantity) {
+fn shares(amount: Quantity, parts: [Quantity], whole: Quantity) -> (List<Quantity>, Quantity) {
   require parts.sum() <= whole
   claim result.0.size == parts.size and result.0.sum() + result.1 == amount
   claim every i in 0..parts.size { is_share(result.0[i], amount, parts[i], whole) }
