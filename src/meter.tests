@@ -105,14 +105,14 @@ test "a child is listed even if another process already has its pid" {
   expect samples_of(rounds)[0].finished[0].seen[0].started == 0
 }
 
-test "a child that's reaped just after its parent was read isn't counted twice" {
+test "a child that's reaped just after its parent was read is counted once, and listed" {
   rounds: List<List<Observed>> = [
     [job(2, 1, 0), job(3, 2, 900)],
     [job(2, 1, 0)],
     [job(2, 1, 0, reaped: 905)],
   ]
   expect ticks_in(rounds) == [[(2, 0), (3, 0)], [(2, 0)]]
-  expect finished_in(rounds) == ["", "5 under 2 []"]
+  expect finished_in(rounds) == ["", "5 under 2 [3]"]
 }
 
 test "a child that's never reaped doesn't hide later ones" {
@@ -141,7 +141,9 @@ table Tag  | text: Str?   | campaigns: List<Text> {
 
 // What only the kernel could know about a process.
 data Account {
+  parent: Int,
   campaigns: List<Text>,
+  worked: Int = 0,
   seen_ticks: Int? = none,       // its own, when a sample last saw it
   unseen_ticks: Int = 0,         // its finished children's, since the last sample
   ended: List<List<Text>> = [],  // the campaigns of those of them that a sample saw
@@ -151,7 +153,6 @@ type Kernel {
   living: List<Observed> = [],
   accounts: Map<Int, Account> = Map(),
   round: Quantity = 0,
-  worked: Int = 0,
   owed: Map<Text, Int> = Map(),  // by campaign, in microseconds
 }
 
@@ -163,13 +164,18 @@ fn Kernel.new(tag: Tag) -> Kernel {
 
 fn Kernel.index(self, choice: u8) -> Int { Int(choice) % @living.size }
 
+fn Kernel.worked(self) -> Int { @accounts.values().sum(account => account.worked) }
+
 fn Kernel.fork(edit self, parent: Int, tag: Tag) {
   pid = @accounts.size + 2
   context = Context { tag: tag.text }
   status = job(pid, parent, 0, started: @round * 1000 + 1).status
   @living.push(Observed { status, watched: Watched { application: "job", context } })
   inherited: List<Text> = @accounts.get(parent)?.campaigns else ["overhead"]
-  @accounts[pid] = Account { campaigns: if tag == :untagged { inherited } else { tag.campaigns } }
+  @accounts[pid] = Account {
+    parent,
+    campaigns: if tag == :untagged { inherited } else { tag.campaigns },
+  }
 }
 
 // Ends a process after its descendants, unless it's the first one.
@@ -200,7 +206,7 @@ fn charge(edit totals: Map<Text, Int>, campaigns: [Text], micros: Int) {
 // Shows these processes to the meter, and notes what's owed for them by the owner's rule.
 fn Kernel.show(edit self, processes: [Observed]) -> Snapshot {
   for Observed { status, .. } in processes {
-    Account { campaigns, seen_ticks, unseen_ticks, ended } = copy @accounts[status.pid]
+    Account { campaigns, seen_ticks, unseen_ticks, ended, .. } = copy @accounts[status.pid]
     charge(edit @owed, campaigns, (status.own_ticks - (seen_ticks else 0)) * 10_000)
     payers: List<Text> = if ended.all(other => other == campaigns) {
       campaigns
@@ -209,7 +215,12 @@ fn Kernel.show(edit self, processes: [Observed]) -> Snapshot {
     }
 
     charge(edit @owed, payers, unseen_ticks * 10_000)
-    @accounts[status.pid] = Account { campaigns, seen_ticks: status.own_ticks }
+    @accounts[status.pid] = Account {
+      ..@accounts[status.pid],
+      seen_ticks: status.own_ticks,
+      unseen_ticks: 0,
+      ended: [],
+    }
   }
 
   @round += 1
@@ -222,7 +233,7 @@ fn Kernel.step(edit self, step: Step) -> Snapshot? {
     :fork(choice, tag) => @fork(@living[@index(choice)].status.pid, tag)
     :work(choice, ticks) => {
       @living[@index(choice)].status.own_ticks += ticks
-      @worked += ticks
+      @accounts[@living[@index(choice)].status.pid].worked += ticks
     }
     :end(choice) => @end(@living[@index(choice)].status.pid)
     :look => return @show(@living)
@@ -246,7 +257,7 @@ fn Kernel.run(edit self, steps: List<Step>) -> Map<Text, Int> {
   var ended = List<Span>()
   for step in steps + [Step.look] {
     ended.append(spans.add(meter.advance(@step(step) else continue)))
-    expect (ended + spans.finish()).sum(span => span.used.cpu_micros) <= @worked * 10_000
+    expect (ended + spans.finish()).sum(span => span.used.cpu_micros) <= @worked() * 10_000
   }
 
   var charged = Map<Text, Int>()
@@ -260,7 +271,7 @@ fn Kernel.run(edit self, steps: List<Step>) -> Map<Text, Int> {
 test "each tick of a family of processes is recorded exactly once" (first: Tag, steps: List<Step>) {
   var kernel = Kernel.new(first)
   charged = kernel.run(steps)
-  expect charged.values().sum() == kernel.worked * 10_000
+  expect charged.values().sum() == kernel.worked() * 10_000
 }
 
 test "each campaign is charged just what the evidence gives it" (first: Tag, steps: List<Step>) {
@@ -270,4 +281,25 @@ test "each campaign is charged just what the evidence gives it" (first: Tag, ste
   charged =
     kernel.run(steps.map(step => if step is :look_during_end(_) { Step.look } else { step }))
   expect charged == kernel.owed
+}
+
+// Returns the most that each campaign could fairly be charged. The only evidence for a job that no
+// sample saw is its nearest ancestor's that one did.
+fn Kernel.evidenced(self) -> Map<Text, Int> {
+  var totals = Map<Text, Int>()
+  for pid, account in @accounts {
+    var witness = pid
+    while @accounts[witness].seen_ticks is none { witness = @accounts[witness].parent }
+    charge(edit totals, @accounts[witness].campaigns, account.worked * 10_000)
+  }
+
+  totals
+}
+
+test "no client pays for another's job, whenever it ends" (first: Tag, steps: List<Step>) {
+  var kernel = Kernel.new(first)
+  charged = kernel.run(steps)
+  for campaign in ["soda", "boots"] {
+    expect (charged.get(campaign) else 0) <= (kernel.evidenced().get(campaign) else 0)
+  }
 }
