@@ -10,11 +10,13 @@ import ./sample { FinishedChildren, Process, Reading, Sample }
 import ./snapshot { Observed, Snapshot, Watched }
 import ./usage { Quantity, TooMuchUse, Usage }
 
-pub type Meter {
-  pub readonly last: Snapshot,
-  // By pid, the recorded ticks of ended children that its count didn't yet show. A child can be
-  // reaped just after its parent is read. Those that don't arrive by the next snapshot never will.
-  awaited: Map<Int, Quantity> = Map(),
+pub type Meter { pub readonly last: Snapshot, awaited: Map<Int, Awaited> = Map() }
+
+// A child can be reaped just after its parent is read. This is what a parent's count may not yet
+// show. What doesn't arrive by the next snapshot never will.
+data Awaited {
+  ticks: Quantity = 0,       // those that were recorded
+  seen: List<Process> = [],  // the descendants that the next total may be for
 }
 
 pub fn Meter.new(take first: Snapshot) -> Meter { Meter { last: first } }
@@ -23,36 +25,27 @@ pub fn Meter.advance(edit self, take now: Snapshot) -> Sample {
   elapsed_ms = Size((now.awake - @last.awake).ms())
   ended_below = @ended_by_reaper(now)
   var processes = List<Process>(), readings = List<Reading>()
-  var finished = List<FinishedChildren>(), awaited = Map<Int, Quantity>()
+  var finished = List<FinishedChildren>(), awaited = Map<Int, Awaited>()
   for pid, observed in now.processes {
     watched = observed.watched else continue
     ended = ended_below.get(pid) else []
     growth = @growth(observed.status)
-    (unrecorded, still_awaited) = settle(
-      growth.reaped,
-      if @last.find(observed.status) is none { 0 } else { @awaited.get(pid) else 0 },
-      ended.sum(child => @accounted_for(child.status)),
-    )
-
-    seen = ended.filter_map(child => describe(child.status, try child.watched))
-    if unrecorded > 0 {
-      finished.push(FinishedChildren { parent: pid, cpu_micros: micros(unrecorded), seen })
-    }
+    (children, still_awaited) = @collect(observed.status, growth.reaped, ended, now.vanished)
+    if children.cpu_micros > 0 { finished.push(children) }
+    awaited[pid] = still_awaited
 
     // An empty reading takes a child's row of evidence up to the interval in which it ended, so
-    // that a correction with that row's times covers it. A sample can't have two processes with one
-    // pid.
-    for child in seen {
-      if now.processes.has(child.pid) { continue }
-      processes.push(child)
-      readings.push(Reading { pid: child.pid, used: Usage {} })
+    // that a correction with that row's times covers it.
+    for child in ended {
+      if now.processes.has(child.status.pid) { continue }  // A sample has one process for each pid.
+      processes.push(describe(child.status, child.watched else continue))
+      readings.push(Reading { pid: child.status.pid, used: Usage {} })
     }
 
     age_ms = max(now.machine.uptime_ticks - observed.status.started, 0) * ms_per_tick
     lived_ms = if @is_new(observed.status) { min(age_ms, elapsed_ms) } else { elapsed_ms }
     processes.push(describe(observed.status, watched))
     readings.push(Reading { pid, used: usage_of(growth.own, watched.memory_kib, lived_ms) })
-    awaited[pid] = still_awaited
   }
 
   busy_ticks = increase(@last.machine.busy_ticks, now.machine.busy_ticks)
@@ -72,6 +65,34 @@ pub fn Meter.advance(edit self, take now: Snapshot) -> Sample {
 }
 
 const ms_per_tick = procfs.micros_per_tick / 1000
+
+// Works out a parent's total for an interval in which its count grew by `reaped`.
+fn Meter.collect(
+  self,
+  parent: Status,
+  reaped: Quantity,
+  ended: [Observed],
+  vanished: Set<Int>,
+) -> (FinishedChildren, Awaited) {
+  late = @awaited_by(parent)
+  recorded = ended.sum(child => @accounted_for(child.status))
+  (unrecorded, ticks) = settle(reaped, late.ticks, recorded)
+  newly_ended = ended.filter_map(child => describe(child.status, try child.watched))
+    + ended.flat_map(child => @awaited_by(child.status).seen)
+  seen = late.seen + newly_ended
+
+  // If one ended during the snapshot, the count may only seem to show it, because others' time has
+  // filled its place. So time of any of them may turn up in the next total.
+  is_in_doubt = ended.any(child => vanished.has(child.status.pid))
+  (
+    FinishedChildren { parent: parent.pid, cpu_micros: micros(unrecorded), seen },
+    Awaited { ticks, seen: if is_in_doubt { seen } else if ticks > 0 { newly_ended } else { [] } },
+  )
+}
+
+fn Meter.awaited_by(self, parent: Status) -> Awaited {
+  if @last.find(parent) is none { Awaited {} } else { @awaited.get(parent.pid) else Awaited {} }
+}
 
 // Given how much a process's reaped time has grown, returns the part that's not yet recorded, and
 // how much of what's `recorded` for its newly ended children is still to arrive.
@@ -105,7 +126,7 @@ fn Meter.growth(self, status: Status) -> Ticks {
 
 // Returns the ticks of an ended process that were recorded, or that came before the meter started.
 fn Meter.accounted_for(self, ended: Status) -> Quantity {
-  ended.own_ticks + ended.reaped_ticks + (@awaited.get(ended.pid) else 0)
+  ended.own_ticks + ended.reaped_ticks + @awaited_by(ended).ticks
 }
 
 // Groups the processes that have ended by the pid of their nearest ancestor that hasn't.

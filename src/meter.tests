@@ -115,6 +115,17 @@ test "a child that's reaped just after its parent was read is counted once, and 
   expect finished_in(rounds) == ["", "5 under 2 [3]"]
 }
 
+test "a child that ends during a snapshot is listed again, even if others' time hid its absence" {
+  var meter = Meter.new(snapshot_of(1, [job(2, 1, 0), job(3, 2, 10)]))
+  _ = meter.advance(Snapshot {
+    ..snapshot_of(2, [job(2, 1, 0, reaped: 40)]),
+    vanished: Set.of([3]),
+  })
+
+  expect meter.advance(snapshot_of(3, [job(2, 1, 0, reaped: 940)])).finished[0].seen[0].pid == 3
+  expect meter.advance(snapshot_of(4, [job(2, 1, 0, reaped: 950)])).finished[0].seen == []
+}
+
 test "a child that's never reaped doesn't hide later ones" {
   expect finished_in([
     [job(2, 1, 0), job(3, 2, 900)],
@@ -239,8 +250,10 @@ fn Kernel.step(edit self, step: Step) -> Snapshot? {
     :look => return @show(@living)
     :look_during_end(choice) => {
       before = copy @living
-      @end(@living[@index(choice)].status.pid)
-      return @show(before.filter(was => @living.any(other => other.status.pid == was.status.pid)))
+      pid = @living[@index(choice)].status.pid
+      @end(pid)
+      read_first = before.filter(was => @living.any(other => other.status.pid == was.status.pid))
+      return Snapshot { ..@show(read_first), vanished: Set.of([pid]) }
     }
   }
 

@@ -19,6 +19,7 @@ pub data Snapshot {
   awake: MonotonicTime,
   machine: Machine,
   processes: Map<Int, Observed>,
+  vanished: Set<Int> = Set(),  // the pids that ended while it was being taken
 }
 
 // Finds the same process, and not merely one with its pid.
@@ -42,7 +43,8 @@ pub fn capture(applications: [Text], previous: read Snapshot?) -> Snapshot {
     processes: Map(),
   }
 
-  listed = procfs.pids().filter_map(pid => procfs.status(pid))
+  pids = procfs.pids()
+  listed = pids.filter_map(pid => procfs.status(pid))
   for found in listed.sorted_by(status => (status.started, status.pid)) {
     // Reading it again puts each parent's counters before its children's. Otherwise a child could
     // be read, and then be reaped, and be counted again in its parent.
@@ -56,6 +58,7 @@ pub fn capture(applications: [Text], previous: read Snapshot?) -> Snapshot {
     snapshot.processes[status.pid] = Observed { status, watched }
   }
 
+  snapshot.vanished = Set.of(pids.filter(pid => not snapshot.processes.has(pid)))
   snapshot
 }
 

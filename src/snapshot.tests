@@ -55,3 +55,10 @@ test "a zombie keeps the evidence that it last showed, and has no memory" {
   expect capture(["blender"], first).processes[2].watched
     == Watched { application: "blender", context: Context { tag: "soda" } }
 }
+
+test "a process that's listed, but gone before it's read, is noted" {
+  show([FakeProcess { pid: 2, name: "blender" }, FakeProcess { pid: 3, name: "sh", parent: 2 }])
+  expect capture(["blender"], none).vanished.is_empty()
+  _ = Fs.files.swap_remove("/proc/3/stat")
+  expect capture(["blender"], none).vanished == Set.of([3])
+}
