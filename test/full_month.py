@@ -35,6 +35,12 @@ def describe(pid, frame):
     }
 
 
+def finished(index):
+    """The first parent collects 5% of the machine's time, and a job in it has another campaign."""
+    job = {**describe(10_002, index), "started": index, "parent": 100}
+    return [{"parent": 100, "cpu_micros": PROCESSES * 100_000, "seen": [job]}]
+
+
 def stamp(seconds):
     return time.strftime("%Y-%m-%dT%H:%M:%SZ", time.gmtime(seconds))
 
@@ -55,7 +61,8 @@ for day in range(31):
             stands_alone = index % 60 == 0
             described = [describe(pid, index) for pid in (pids if stands_alone else pids[:1])]
             head = {"from": stamp(end - 10), "until": stamp(end), "elapsed_ms": 10_000}
-            body = json.dumps({**head, "machine": machine, "processes": described})
+            rest = {"machine": machine, "processes": described, "finished": finished(index)}
+            body = json.dumps({**head, **rest})
             body = f'{body[:-1]},"readings":{readings}}}'
             checksum = zlib.crc32(body.encode(), 0 if stands_alone else checksum)
             file.write(f"{'=' if stands_alone else '+'}{checksum:08x} {body}\n")
@@ -69,10 +76,10 @@ def totals():
 
 assert totals() == ["45.00"] * CAMPAIGNS + ["450.00", "900.00"]
 
-# There's a row for each file that a parent had open, and one for each child.
+# There's a row for each file that a parent had open, and one for each child and finished job.
 intervals, parents = 31 * SAMPLES_PER_DAY, PROCESSES // 2
-rows = intervals + (parents - 1) * intervals // 60 + parents
+rows = 2 * intervals + (parents - 1) * intervals // 60 + parents
 assert meter("evidence", "1971-01").count("\n") == 1 + rows
 
 meter("correct", "1971-01", "--application", "blender", "--to", "c3", "--reason", "all theirs")
-assert totals() == ["450.00", "450.00", "900.00"]
+assert totals() == ["481.50", "418.50", "900.00"]
