@@ -26,6 +26,15 @@ Ctrl-C, SIGTERM or SIGHUP. Each process's interval is assigned by the first of t
 
 Use without evidence goes to overhead, and so does whatever else the machine ran.
 
+A process is charged only the processor time that samples saw it use. So a job loses what it uses
+after its last sample, and one that's shorter than an interval may never be seen, whatever its tag.
+Linux only adds that time to a total for the parent, and it's listed there as **finished children**.
+It follows the parent if every job that was seen to end, and went into that total, has just the
+parent's campaigns. That includes an interval in which none was seen, so a queue with evidence of its
+own pays for unseen jobs even if they were tagged for another campaign. Otherwise the time goes to
+overhead. Corrections count in that comparison. A shorter `--every` helps, as samples then see more
+of each job.
+
     machine-time books statement 2027-01 --cost 1200.01
     machine-time books statement 2027-01 --cost 1200.01 --client Fizz
     machine-time books evidence 2027-01 > evidence.csv
@@ -57,7 +66,7 @@ The exit code is 1 if a command fails, 2 for a wrong command line, and 3 for a r
 leave out damaged measurements. NOTES.md has the finer rules.
 
 With 20 busy processes, a month takes about 300 MB, and its statement 2 seconds. With 200 it's 1.6 GB
-and 8 seconds.
+and 8 seconds. A job that ends in every interval adds about 150 MB.
 
 ## What's proved
 - In a computed statement, the campaigns' charges and overhead add up to the cost, to the cent.
@@ -70,10 +79,15 @@ and 8 seconds.
 - The latest correction that applies overrules the evidence. Which ones apply is only tested.
 - A process with neither evidence nor a correction goes to overhead, or to campaigns that another
   process of that interval has. That this is its nearest such ancestor is only tested.
+- Finished children's time gets the parent's campaigns if each job that's listed with it, and has
+  evidence or a correction of its own, has just those campaigns. Otherwise it all goes to overhead.
+  Measuring that time, and listing the right jobs, are only tested.
 - Making or withdrawing a correction writes the month's file of corrections, and no other.
 
 ## What's only tested
-- Reading /proc and counting each tick once, against a model of the kernel and with real processes.
+- Reading /proc, counting each tick once and charging a process only what samples saw, against a
+  model of the kernel and with real processes.
+- That older measurements, which have no rows for finished children, give the answers that they did.
 - The charges as a whole, against a plain model of the spec.
 - That saved measurements, campaigns and corrections survive kills, power cuts, a failing disk and
   commands that run at once.
