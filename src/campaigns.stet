@@ -40,6 +40,15 @@ pub fn Catalog.check_name(self, name: Str) {
 }
 
 pub fn Catalog.add_folder(edit self, campaign: CampaignId, folder: Str) {
+  claim if succeeds { @folders.get(folder) == campaign }
+
+  // No campaign loses a folder to another, and none gains one that it didn't ask for.
+  claim every other: Text {
+    if other != folder or (old @folders).has(other) {
+      @folders.get(other) == (old @folders).get(other)
+    }
+  }
+
   if not is_plain_path(folder) {
     fail Refusal { message: "{folder} isn't the full path of a folder below /" }
   }
@@ -52,6 +61,12 @@ pub fn Catalog.add_folder(edit self, campaign: CampaignId, folder: Str) {
 }
 
 pub fn Catalog.drop_folder(edit self, campaign: CampaignId, folder: Str) {
+  claim succeeds == ((old @folders).get(folder) == campaign)
+  claim every other: Text {
+    @folders.get(other)
+      == if succeeds and other == folder { none } else { (old @folders).get(other) }
+  }
+
   if @folders.get(folder) != campaign {
     fail Refusal { message: "{folder} isn't one of {campaign}'s folders" }
   }
@@ -71,6 +86,13 @@ pub data Project { folder: Text, campaign: Text }
 pub fn Catalog.project_of(self, path: Str) -> Project? {
   claim if result is some(project) {
     @folders.get(project.folder) == project.campaign and is_within(path, project.folder)
+  }
+
+  // If any project folder is around it, one is found, and none is further in than that one.
+  claim every other, _ in @folders {
+    if is_within(path, other) {
+      result is some(project) and other.size <= project.folder.size
+    }
   }
 
   var folder: Str = path
