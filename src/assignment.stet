@@ -28,6 +28,18 @@ pub data Assignment { basis: Basis, stakes: Stakes }
 pub fn by_own_evidence(catalog: Catalog, context: Context) -> Assignment? {
   claim result?.basis == strongest_evidence(catalog, context)
 
+  claim if context.tag is some(tag) {
+    result is some(found) and is_one_stake_per_name(found.stakes, catalog, names_in(tag))
+  }
+
+  // No client pays for a process whose tag leaves its campaign out, whatever else the process
+  // shows.
+  claim if context.tag is some(tag) and result is some(found) {
+    every stake in found.stakes {
+      stake.campaign == overhead or is_named_in(tag, stake.campaign)
+    }
+  }
+
   // Every campaign with a file open has a stake, and no other does.
   claim if result is some(found) and found.basis == :open_files {
     is_one_stake_each(found.stakes, catalog, context.open_files)
@@ -68,16 +80,49 @@ spec fn strongest_evidence(catalog: Catalog, context: Context) -> Basis? {
 // A tag may name several campaigns, with commas between them. A name that isn't known goes to
 // overhead and not to weaker evidence, since it says that the work was somebody else's.
 fn tagged(catalog: Catalog, tag: Str) -> Stakes {
-  var names = tag.split(',').map(name => copy name.trim()).filter(name => name != "").sorted()
-  names.dedup()
-  if names.is_empty() { names.push(tag) }
+  claim is_one_stake_per_name(result, catalog, names_in(tag))
+
+  names = names_in(tag)
+  if names.is_empty() { return [not_a_campaign(tag)] }
   names.map(name => {
     if catalog.clients.has(name) or name == overhead {
       Stake { campaign: name, source: name }
     } else {
-      Stake { campaign: overhead, source: "{name} (not a campaign)" }
+      not_a_campaign(name)
     }
   })
+}
+
+fn not_a_campaign(name: Str) -> Stake {
+  Stake { campaign: overhead, source: "{name} (not a campaign)" }
+}
+
+spec fn is_one_stake_per_name(stakes: [Stake], catalog: Catalog, names: [Text]) -> Bool {
+  if names.size == 0 { return stakes.size == 1 and stakes[0].campaign == overhead }
+  stakes.size == names.size and every i, name in names {
+    stakes[i].campaign == if catalog.clients.has(name) { name } else { overhead }
+  }
+}
+
+// Returns each of a tag's names once, and in order, so that it doesn't matter how they were listed.
+fn names_in(tag: Str) -> List<Text> {
+  claim every name in result { is_named_in(tag, name) }
+  claim every name: Text {
+    if is_named_in(tag, name) { result.has(name) }
+  }
+
+  claim every j in 0..result.size {
+    every i in 0..j { result[i] < result[j] }
+  }
+
+  var names = tag.split(',').map(name => copy name.trim()).filter(name => name != "").sorted()
+  names.dedup()
+  names
+}
+
+// A name is what's between commas, without the space around it.
+spec fn is_named_in(tag: Str, name: Str) -> Bool {
+  name != "" and any part in tag.parts(',') { part.trim() == name }
 }
 
 // Returns one stake for each campaign that has a file open, however many it has.
