@@ -24,6 +24,9 @@ pub type Stakes = List<Stake> where it.size > 0
 
 pub data Assignment { basis: Basis, stakes: Stakes }
 
+// Who pays, with an item for each equal part.
+pub spec fn Assignment.campaigns(self) -> [Text] { @stakes.map(stake => stake.campaign) }
+
 // Returns what a process's own tag, files or folder say, if they say anything.
 pub fn by_own_evidence(catalog: Catalog, context: Context) -> Assignment? {
   claim result?.basis == strongest_evidence(catalog, context)
@@ -161,7 +164,7 @@ spec fn is_one_stake_each(stakes: [Stake], catalog: Catalog, files: [Text]) -> B
 // Returns a child's assignment, given that of the ancestor called `name`.
 pub fn Assignment.inherited(self, name: Str, id: Str) -> Assignment {
   claim result.basis == :parent
-  claim result.stakes.map(stake => stake.campaign) == @stakes.map(stake => stake.campaign)
+  claim result.campaigns() == @campaigns()
 
   stakes = @stakes.map(stake => Stake {
     campaign: stake.campaign,

@@ -44,6 +44,17 @@ pub type Targets = List<Text> where it.size > 0
 
 pub data Correction { scope: Scope, campaigns: Targets, made: Note, withdrawn: Note? = none }
 
+// Whether it applies to this process, in the interval that ends then.
+pub spec fn Correction.applies(self, candidate: Process, interval_end: Moment) -> Bool {
+  if @withdrawn is not none { return false }
+  if @scope.process is some(id) and id != candidate.id() { return false }
+  if @scope.application is some(name) and name != candidate.application { return false }
+  if @scope.tag is some(tag) and candidate.context.tag != tag { return false }
+  if @scope.period.from is some(start) and interval_end <= start { return false }
+  if @scope.period.until is some(end) and interval_end > end { return false }
+  true
+}
+
 // Corrections are numbered from 1, in the order that they were made. None is ever removed.
 pub type Corrections { pub readonly all: List<Correction> = [] }
 
@@ -60,6 +71,12 @@ pub fn Corrections.add(edit self, take correction: Correction) -> Int {
 }
 
 pub fn Corrections.withdraw(edit self, number: Int, take note: Note) {
+  claim succeeds == (1 <= number <= @all.size and (old @all)[number - 1].withdrawn is none)
+  claim if succeeds {
+    @all[number - 1] == Correction { ..(old @all)[number - 1], withdrawn: old note }
+  }
+
+  claim if fails { @all == old @all }
   claim @all.size == old @all.size
   claim every i in 0..@all.size {
     if i != number - 1 { @all[i] == (old @all)[i] }
@@ -74,13 +91,28 @@ pub fn Corrections.withdraw(edit self, number: Int, take note: Note) {
   correction.withdrawn = note
 }
 
+// The latest correction that applies.
+pub spec fn Corrections.in_force(self, process: Process, interval_end: Moment) -> Correction? {
+  @all.last_where(correction => correction.applies(process, interval_end))
+}
+
 // What a correction says about one process.
 pub data Ruling { period: Period, assignment: Assignment }
 
 // Returns the rulings that stand, oldest first.
 pub fn Corrections.rulings_on(self, process: Process) -> List<Ruling> {
+  claim every ruling in result { ruling.assignment.basis == :correction }
+  claim every interval_end: Moment {
+    ruled(result, interval_end) == @in_force(process, interval_end)?.campaigns
+  }
+
   var rulings = List<Ruling>()
   for index, correction in @all {
+    invariant every interval_end: Moment {
+      ruled(rulings, interval_end)
+        == @all[..index].last_where(earlier => earlier.applies(process, interval_end))?.campaigns
+    }
+
     if correction.withdrawn is not none or not correction.scope.has(process) { continue }
     stakes = correction.campaigns.map(campaign => {
       Stake { campaign, source: "#{index + 1}", detail: correction.made.reason }
@@ -91,4 +123,8 @@ pub fn Corrections.rulings_on(self, process: Process) -> List<Ruling> {
   }
 
   rulings
+}
+
+spec fn ruled(rulings: [Ruling], interval_end: Moment) -> [Text]? {
+  rulings.last_where(ruling => ruling.period.has(interval_end))?.assignment.campaigns()
 }

@@ -8,6 +8,19 @@ import ./sample { Process, Sample }
 pub data Member { process: Process, own: Assignment?, rulings: List<Ruling> }
 
 pub fn Member.new(catalog: Catalog, corrected: Corrections, process: Process) -> Member {
+  claim result.process == process
+
+  // The latest correction that applies decides. If none does, the process's own evidence stands.
+  claim every interval_end: Moment {
+    if corrected.in_force(process, interval_end) is some(correction) {
+      result.direct(interval_end) is some(found)
+        and found.basis == :correction
+        and found.campaigns() == correction.campaigns
+    } else {
+      result.direct(interval_end) == assignment.by_own_evidence(catalog, process.context)
+    }
+  }
+
   own = assignment.by_own_evidence(catalog, process.context)
   Member { process, own, rulings: corrected.rulings_on(process) }
 }

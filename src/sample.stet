@@ -24,6 +24,11 @@ pub Process is Json
 // How a process is named in reports and corrections.
 pub fn Process.id(self) -> Text { "{@pid}@{@started}" }
 
+// So a correction for one process never moves another's use.
+pub proof fn ids_differ(a: Process, b: Process) {
+  claim (a.id() == b.id()) == (a.pid == b.pid and a.started == b.started)
+}
+
 pub data Reading { pid: Int, used: Usage }
 
 // Processor time that a parent collected from its finished children, and that no sample saw. Linux
