@@ -1,4 +1,6 @@
 // The processes that were running in an interval, and the assignment of each.
+part proofs/family
+
 import ./assignment { Assignment }
 import ./campaigns { Catalog, overhead }
 import ./corrections { Corrections, Ruling }
@@ -26,6 +28,7 @@ pub fn Member.new(catalog: Catalog, corrected: Corrections, process: Process) ->
 }
 
 pub type Family { pub readonly members: Map<Int, Member> = Map() }
+  claim every pid, member in @members { member.process.pid == pid }
 
 pub fn Family.new() -> Family { Family {} }
 
@@ -72,6 +75,21 @@ pub fn Family.assign(self, member: Member, interval_end: Moment) -> Assignment {
     result.basis is :parent | :no_evidence
   }
 
+  // It has just the campaigns of the nearest, however distant that is.
+  claim every generations: Generations {
+    if member.direct(interval_end) is none
+        and @held_above(member, generations, interval_end) is some(found)
+        and @is_silent(member, generations - 1, interval_end) {
+      result.basis == :parent and result.campaigns() == found.campaigns()
+    }
+  }
+
+  claim if member.direct(interval_end) is none and every generations: Generations {
+    @held_above(member, generations, interval_end) is none
+  } {
+    result.basis == :no_evidence and result.campaigns() == [overhead]
+  }
+
   // A campaign is only ever charged on some process's evidence for it, or on a correction.
   claim if member.direct(interval_end) is none {
     every stake in result.stakes {
@@ -86,16 +104,49 @@ pub fn Family.assign(self, member: Member, interval_end: Moment) -> Assignment {
   var pid = member.process.pid
 
   // The bound only matters if reused pids have made a circle of parents.
-  for _ in 0..@members.size {
+  for passed in 0..@members.size {
+    invariant identical(@members.get(pid), @ancestor(member, passed))
+    invariant @is_silent(member, passed, interval_end)
+
+    proof has_no_gaps(self, member, passed + 1)
     ancestor = @parent_of((@members.get(pid) else break).process) else break
     if ancestor.direct(interval_end) is some(found) {
+      prove @held_above(member, passed + 1, interval_end) == found
       return found.inherited(ancestor.process.name, ancestor.process.id())
     }
 
     pid = ancestor.process.pid
   }
 
+  proof search_is_complete(self, member, interval_end)
   assignment.without_evidence(member.process.context)
+}
+
+type Generations = Int where it >= 1
+
+// Generation 0 is the process itself, 1 is its parent, and so on.
+spec fn Family.ancestor(self, member: Member, generations: Int) -> Member? {
+  claim if result is some(found) { identical(@members.get(found.process.pid), result) }
+
+  if generations <= 0 { return @members.get(member.process.pid) }
+  child = (try @ancestor(member, generations - 1)).process
+  parent = try @members.get(child.parent)
+  if parent.process.started <= child.started { parent } else { none }
+}
+
+// The direct assignment of the ancestor that's this many generations up.
+spec fn Family.held_above(
+  self,
+  member: Member,
+  generations: Int,
+  interval_end: Moment,
+) -> Assignment? {
+  (try @ancestor(member, generations)).direct(interval_end)
+}
+
+// Whether no ancestor within this many generations has a direct assignment.
+spec fn Family.is_silent(self, member: Member, generations: Int, interval_end: Moment) -> Bool {
+  every nearer in 1..=generations { @held_above(member, nearer, interval_end) is none }
 }
 
 // Finished children's time is assigned as their parent is, provided that all of them that were
