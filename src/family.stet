@@ -34,6 +34,27 @@ pub fn Family.new() -> Family { Family {} }
 
 // Moves on to the next sample in a journal.
 pub fn Family.advance(edit self, catalog: Catalog, corrected: Corrections, interval: Sample) {
+  // Each process has the evidence that it last showed.
+  claim every pid, member in @members {
+    if interval.processes.last_where(process => process.pid == pid) is some(latest) {
+      member == Member.new(catalog, corrected, latest)
+    } else {
+      (old @members).get(pid) == member
+    }
+  }
+
+  // None that's running is forgotten, and none that has ended stays on as somebody's parent.
+  claim every reading in interval.readings {
+    @members.has(reading.pid)
+      == ((old @members).has(reading.pid)
+        or interval.processes.any(process => process.pid == reading.pid))
+  }
+
+  claim if interval.readings.all_distinct(reading => reading.pid)
+      and every reading in interval.readings { @members.has(reading.pid) } {
+    every pid, _ in @members { interval.readings.any(reading => reading.pid == pid) }
+  }
+
   for process in interval.processes {
     @members[process.pid] = Member.new(catalog, corrected, process)
   }
@@ -41,6 +62,13 @@ pub fn Family.advance(edit self, catalog: Catalog, corrected: Corrections, inter
   if @members.size != interval.readings.size {
     present = Set.of(interval.readings.map(reading => reading.pid))
     @members.retain((pid, _) => present.has(pid))
+  }
+
+  prove if interval.readings.all_distinct(reading => reading.pid)
+      and every reading in interval.readings { @members.has(reading.pid) } {
+    every pid, _ in @members { interval.readings.any(reading => reading.pid == pid) }
+  } by {
+    pigeonhole(interval.readings, reading => reading.pid, @members.keys())
   }
 }
 

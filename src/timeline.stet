@@ -19,6 +19,10 @@ pub type Timeline {
   own: OpenSpans = OpenSpans {},
   finished: OpenSpans = OpenSpans {},
 }
+  // What's remembered of a process is never out of date.
+  claim every _, member in @family.members {
+    member == Member.new(@catalog, @corrected, member.process)
+  }
 
 pub fn Timeline.new(take catalog: Catalog, take corrected: Corrections) -> Timeline {
   Timeline { catalog, corrected, family: Family.new() }
