@@ -1,16 +1,21 @@
 // Assigns each interval, and joins a process's intervals for as long as their assignment is the
 // same.
+import ./accounts { Account, Piece }
 import ./assignment { Assignment }
 import ./campaigns { Catalog }
 import ./corrections { Corrections }
 import ./family { Family, Member }
 import ./refusal { Refusal }
-import ./sample { Process, Sample }
+import ./sample { FinishedChildren, Process, Reading, Sample }
 import ./usage { TooMuchUse, Usage }
 
 // An unbroken run of intervals, of one process or of its finished children. `process` is as it was
 // in the first of them.
 pub data Span { process: Process, from: Moment, until: Moment, assignment: Assignment, used: Usage }
+
+pub spec fn total_in(spans: [Span], account: Account) -> Int {
+  spans.sum(span => account.part_of(span.assignment, span.used))
+}
 
 pub type Timeline {
   catalog: Catalog,
@@ -18,6 +23,7 @@ pub type Timeline {
   family: Family,
   own: OpenSpans = OpenSpans {},
   finished: OpenSpans = OpenSpans {},
+  pub readonly pieces: ProofOnly<List<Piece>> = proof_only([]),  // those of the latest sample
 }
   // What's remembered of a process is never out of date.
   claim every _, member in @family.members {
@@ -25,25 +31,87 @@ pub type Timeline {
   }
 
 pub fn Timeline.new(take catalog: Catalog, take corrected: Corrections) -> Timeline {
+  claim every account: Account { result.pending(account) == 0 }
+
   Timeline { catalog, corrected, family: Family.new() }
+}
+
+// The account's use in the spans that haven't yet been returned.
+pub spec fn Timeline.pending(self, account: Account) -> Int {
+  @own.total(account) + @finished.total(account)
 }
 
 // Takes in the next sample, and returns the spans that it ends.
 pub fn Timeline.add(edit self, interval: Sample) -> List<Span> fails Refusal | TooMuchUse {
+  // There's one piece for each reading, and then one for each total of finished children.
+  claim if succeeds { @is_itemized(interval) }
+
+  // However they're joined into spans, no piece is lost, repeated or moved to another account.
+  claim every account: Account {
+    if succeeds {
+      account.is_total(
+        total_in(result, account) + @pending(account) - (old self).pending(account),
+        @pieces,
+      )
+    }
+  }
+
+  spec before = self
   @family.advance(@catalog, @corrected, interval)
+  @pieces = proof_only([])
   var ended = List<Span>()
-  for reading in interval.readings {
+  for index, reading in interval.readings {
+    invariant @pieces.size == index
+    invariant every i in 0..index {
+      is_piece_of_reading(@pieces[i], @family, interval.readings[i], interval.until)
+    }
+
+    invariant every account: Account {
+      account.is_total(
+        total_in(ended, account) + @own.total(account) - before.own.total(account),
+        @pieces,
+      )
+    }
+
     member = @family.members.get(reading.pid) else fail unknown_process(interval, reading.pid)
     assignment = @family.assign(member, interval.until)
+    @pieces = proof_only(@pieces + [Piece { assignment, used: reading.used }])
     @own.add(interval, member.process, assignment, reading.used, edit ended)
   }
 
-  for children in interval.finished {
+  for index, children in interval.finished {
+    invariant @pieces.size == interval.readings.size + index
+    invariant every i, reading in interval.readings {
+      is_piece_of_reading(@pieces[i], @family, reading, interval.until)
+    }
+
+    invariant every i in 0..index {
+      is_piece_of_children(
+        @pieces[interval.readings.size + i],
+        @family,
+        @catalog,
+        @corrected,
+        interval.finished[i],
+        interval.until,
+      )
+    }
+
+    invariant every account: Account {
+      account.is_total(
+        total_in(ended, account)
+          + @own.total(account)
+          + @finished.total(account)
+          - before.pending(account),
+        @pieces,
+      )
+    }
+
     parent =
       @family.members.get(children.parent) else fail unknown_process(interval, children.parent)
     seen = children.seen.map(process => Member.new(@catalog, @corrected, process))
     assignment = @family.assign_finished(parent, seen, interval.until)
     used = Usage { cpu_micros: children.cpu_micros }
+    @pieces = proof_only(@pieces + [Piece { assignment, used }])
     @finished.add(interval, parent.process, assignment, used, edit ended)
   }
 
@@ -55,17 +123,66 @@ pub fn Timeline.add(edit self, interval: Sample) -> List<Span> fails Refusal | T
   ended
 }
 
+pub spec fn Timeline.is_itemized(self, interval: Sample) -> Bool {
+  @pieces.size == interval.readings.size + interval.finished.size
+    and (every i, reading in interval.readings {
+      is_piece_of_reading(@pieces[i], @family, reading, interval.until)
+    })
+    and every i, children in interval.finished {
+      is_piece_of_children(
+        @pieces[interval.readings.size + i],
+        @family,
+        @catalog,
+        @corrected,
+        children,
+        interval.until,
+      )
+    }
+}
+
+spec fn is_piece_of_reading(
+  piece: Piece,
+  family: Family,
+  reading: Reading,
+  interval_end: Moment,
+) -> Bool {
+  piece.used == reading.used
+    and family.members.get(reading.pid) is some(member)
+    and family.assign(member, interval_end) == piece.assignment
+}
+
+spec fn is_piece_of_children(
+  piece: Piece,
+  family: Family,
+  catalog: Catalog,
+  corrected: Corrections,
+  children: FinishedChildren,
+  interval_end: Moment,
+) -> Bool {
+  piece.used == Usage { cpu_micros: children.cpu_micros }
+    and family.members.get(children.parent) is some(parent)
+    and family.assign_finished(
+      parent,
+      children.seen.map(process => Member.new(catalog, corrected, process)),
+      interval_end,
+    ) == piece.assignment
+}
+
 fn unknown_process(interval: Sample, pid: Int) -> Refusal {
   Refusal { message: "the sample of {interval.until} doesn't say what process {pid} is" }
 }
 
 // Returns the spans that haven't yet been returned.
 pub fn Timeline.finish(self) -> List<Span> {
+  claim every account: Account { total_in(result, account) == @pending(account) }
+
   (@own.by_pid.values() + @finished.by_pid.values()).sorted_by(span => span.process.pid)
 }
 
 // The latest span of each process.
 type OpenSpans { by_pid: Map<Int, Span> = Map() }
+
+spec fn OpenSpans.total(self, account: Account) -> Int { total_in(@by_pid.values(), account) }
 
 fn OpenSpans.add(
   edit self,
@@ -75,12 +192,38 @@ fn OpenSpans.add(
   used: Usage,
   edit ended: List<Span>,
 ) {
+  claim every account: Account {
+    if succeeds {
+      account.part_of(old assignment, used)
+        <= total_in(ended, account)
+          + @total(account)
+          - total_in(old ended, account)
+          - (old self).total(account)
+        <= account.most_of(old assignment, used)
+    }
+  }
+
+  prove every account: Account {
+    account.part_of(assignment, used) <= account.most_of(assignment, used)
+  } by {
+    accounts.part_is_at_most(account, assignment, used)
+  }
+
   if edit @by_pid.get(process.pid) is some(span)
       and span.until == interval.from
       and span.assignment == assignment
       and is_same_program(span.process, process) {
     span.until = interval.until
+    spec earlier = span.used
     span.used = span.used.plus(used)
+    prove every account: Account {
+      account.part_of(assignment, used)
+        <= account.part_of(assignment, span.used) - account.part_of(assignment, earlier)
+        <= account.most_of(assignment, used)
+    } by {
+      accounts.parts_add_up(account, assignment, earlier, used, span.used)
+    }
+
     return
   }
 
@@ -95,6 +238,11 @@ fn OpenSpans.add(
 }
 
 fn OpenSpans.end_absent(edit self, present: Family, edit ended: List<Span>) {
+  claim every account: Account {
+    total_in(ended, account) + @total(account)
+      == total_in(old ended, account) + (old self).total(account)
+  }
+
   for pid in @by_pid.keys().filter(pid => not present.members.has(pid)) {
     ended.push(@by_pid.swap_remove(pid) else panic("that's one of its keys"))
   }
