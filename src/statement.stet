@@ -1,4 +1,5 @@
 // Adds up a month's spans, and prices them.
+import ./accounts { Account, Resource, amount }
 import ./assignment { Basis }
 import ./campaigns { overhead }
 import ./sample { Sample }
@@ -12,23 +13,76 @@ pub data Reason { application: Text, basis: Basis, source: Text, shared_by: Int 
 pub type Tally {
   pub readonly intervals: Int = 0,
   pub readonly measured: Duration = 0s,
-  machine: Usage = Usage {},
+  pub readonly machine: Usage = Usage {},
   watched: Usage = Usage {},
   reasons: Map<Text, Map<Reason, Usage>> = Map(),  // by campaign, or for overhead
 }
+  // However use is shared, the campaigns together are given no more than there was.
+  claim every resource: Resource { all_given(@reasons, resource) <= amount(@watched, resource) }
 
-pub fn Tally.new() -> Tally { Tally {} }
+spec fn given(reasons: Map<Reason, Usage>, resource: Resource) -> Int {
+  reasons.values().sum(used => amount(used, resource))
+}
+
+spec fn all_given(reasons: Map<Text, Map<Reason, Usage>>, resource: Resource) -> Int {
+  reasons.values().sum(its => given(its, resource))
+}
+
+pub spec fn Tally.total(self, account: Account) -> Int {
+  campaign = account.campaign else return amount(@watched, account.resource)
+  given_to(@reasons, campaign, account.resource)
+}
+
+spec fn given_to(reasons: Map<Text, Map<Reason, Usage>>, campaign: Str, resource: Resource) -> Int {
+  if reasons.get(campaign) is some(its) { given(its, resource) } else { 0 }
+}
+
+pub fn Tally.new() -> Tally {
+  claim result.machine == Usage {} and every account: Account { result.total(account) == 0 }
+
+  Tally {}
+}
 
 pub fn Tally.add_sample(edit self, interval: Sample) {
+  claim every account: Account { @total(account) == (old self).total(account) }
+  claim every resource: Resource {
+    if succeeds {
+      amount(@machine, resource)
+        == amount(old @machine, resource) + amount(interval.machine, resource)
+    }
+  }
+
   @intervals += 1
   @measured += Duration.from_ms(interval.elapsed_ms)
   @machine = @machine.plus(interval.machine)
 }
 
 pub fn Tally.add_span(edit self, span: Span) {
+  claim @machine == old @machine
+  claim every account: Account {
+    if succeeds {
+      @total(account) == (old self).total(account) + account.part_of(span.assignment, span.used)
+    }
+  }
+
+  spec before = @reasons
   @watched = @watched.plus(span.used)
   shared_by = span.assignment.stakes.size
-  for stake in span.assignment.stakes {
+  for index, stake in span.assignment.stakes {
+    invariant every resource: Resource {
+      all_given(@reasons, resource)
+        == all_given(before, resource) + index * (amount(span.used, resource) / shared_by)
+    }
+
+    invariant every resource: Resource {
+      every campaign: Text {
+        given_to(@reasons, campaign, resource)
+          == given_to(before, campaign, resource)
+            + span.assignment.stakes[..index].count(earlier => earlier.campaign == campaign)
+              * (amount(span.used, resource) / shared_by)
+      }
+    }
+
     reason = Reason {
       application: span.process.application,
       basis: span.assignment.basis,
@@ -43,6 +97,10 @@ pub fn Tally.add_span(edit self, span: Span) {
 
 // Returns the evidence behind a campaign's share, or overhead's, with the heaviest first.
 pub fn Tally.reasons_for(self, campaign: Str) -> List<(Reason, Usage)> {
+  claim every resource: Resource {
+    result.sum(row => amount(row.1, resource)) == given_to(@reasons, campaign, resource)
+  }
+
   reasons = @reasons.get(campaign) else return []
   reasons.map((reason, used) => (reason, used)).sorted_by(((reason, used)) => {
     (
@@ -60,8 +118,22 @@ pub fn Tally.reasons_for(self, campaign: Str) -> List<(Reason, Usage)> {
 pub fn Tally.unwatched(self) -> Usage { @machine.excess_over(@watched) }
 
 fn Tally.used_by(self, campaign: Str) -> Usage {
+  claim every resource: Resource {
+    if succeeds {
+      amount(result, resource) == given_to(@reasons, campaign, resource)
+    }
+  }
+
   var total = Usage {}
-  for (_, used) in @reasons_for(campaign) { total = total.plus(used) }
+  rows = @reasons_for(campaign)
+  for index, (_, used) in rows {
+    invariant every resource: Resource {
+      amount(total, resource) == rows[..index].sum(row => amount(row.1, resource))
+    }
+
+    total = total.plus(used)
+  }
+
   total
 }
 
