@@ -60,6 +60,10 @@ pub fn split(cost: Charge, uses: [Usage], whole: Usage) -> Split {
   require uses.sum(used => used.cpu_micros) <= whole.cpu_micros
   require uses.sum(used => used.memory_kib_seconds) <= whole.memory_kib_seconds
 
+  // Callers prove it too, so that no measurements can make a statement crash here.
+  proved require uses.sum(used => used.cpu_micros) <= whole.cpu_micros
+  proved require uses.sum(used => used.memory_kib_seconds) <= whole.memory_kib_seconds
+
   // The shares and overhead add up to the cost.
   claim result.charges.sum(charge => charge.cpu) + result.overhead.cpu == cost.cpu
   claim result.charges.sum(charge => charge.memory) + result.overhead.memory == cost.memory

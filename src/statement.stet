@@ -21,6 +21,8 @@ pub type Tally {
   claim every resource: Resource { all_given(@reasons, resource) <= amount(@watched, resource) }
 
 spec fn given(reasons: Map<Reason, Usage>, resource: Resource) -> Int {
+  claim result >= 0
+
   reasons.values().sum(used => amount(used, resource))
 }
 
@@ -137,6 +139,35 @@ fn Tally.used_by(self, campaign: Str) -> Usage {
   total
 }
 
+fn Tally.charged_campaigns(self) -> List<Text> {
+  claim result.all_distinct(name => name)
+  claim every name: Text {
+    result.has(name) == (name != overhead and @reasons.has(name))
+  }
+
+  claim every resource: Resource {
+    result.sum(name => given_to(@reasons, name, resource)) <= amount(@watched, resource)
+  }
+
+  prove every resource: Resource {
+    @reasons.keys().sum(name => given_to(@reasons, name, resource)) == all_given(@reasons, resource)
+  }
+
+  names = @reasons.keys().filter(name => name != overhead)
+  prove every resource: Resource {
+    names.sum(name => given_to(@reasons, name, resource)) <= all_given(@reasons, resource)
+  } by {
+    prove every name in @reasons.keys() { given_to(@reasons, name, resource) >= 0 }
+    filter_sum(
+      @reasons.keys(),
+      name => name != overhead,
+      name => given_to(@reasons, name, resource),
+    )
+  }
+
+  names.sorted()
+}
+
 pub data Share { campaign: Text, used: Usage, charge: Charge }
 
 pub type Statement {
@@ -157,13 +188,58 @@ pub type Statement {
   claim every share in @shares { split.is_fair(share.charge, @pools, share.used, @whole) }
   claim @pools.cpu + @pools.memory == @cost and split.is_share(@pools.cpu, @cost, @cpu_percent, 100)
 
+  // No campaign has two shares, and whatever use no campaign has is overhead.
+  claim @shares.all_distinct(share => share.campaign)
+  claim every share in @shares { share.campaign != campaigns.overhead }
+  claim every resource: Resource {
+    @shares.sum(share => amount(share.used, resource)) + amount(@overhead.used, resource)
+      == amount(@whole, resource)
+  }
+
+// The use that a campaign is charged for, which is none if it has no share.
+pub spec fn Statement.use_of(self, campaign: Str, resource: Resource) -> Int {
+  if @shares.first_where(share => share.campaign == campaign) is some(share) {
+    amount(share.used, resource)
+  } else {
+    0
+  }
+}
+
 pub fn Tally.price(self, cost: Cents, cpu_percent: Percent) -> Statement {
   claim if succeeds { result.cost == cost and result.cpu_percent == cpu_percent }
+  claim every resource: Resource {
+    if succeeds {
+      amount(result.whole, resource)
+        == max(amount(@machine, resource), @total(Account { resource }))
+    }
+  }
 
-  names = @reasons.keys().filter(name => name != overhead).sorted()
+  claim every resource: Resource {
+    every campaign: Text {
+      if succeeds and campaign != overhead {
+        result.use_of(campaign, resource) == @total(Account { resource, campaign })
+      }
+    }
+  }
+
+  names = @charged_campaigns()
   uses = names.map(name => @used_by(name))
+  prove every resource: Resource {
+    uses.sum(used => amount(used, resource))
+      == names.sum(name => given_to(@reasons, name, resource))
+  }
+
+  prove uses.sum(used => used.cpu_micros) == uses.sum(used => amount(used, :cpu))
+  prove uses.sum(used => used.memory_kib_seconds) == uses.sum(used => amount(used, :memory))
+
   var assigned = Usage {}
-  for used in uses { assigned = assigned.plus(used) }
+  for index, used in uses {
+    invariant every resource: Resource {
+      amount(assigned, resource) == uses[..index].sum(earlier => amount(earlier, resource))
+    }
+
+    assigned = assigned.plus(used)
+  }
 
   whole = @watched.plus(@unwatched())
   pools = split.pools(cost, cpu_percent)
