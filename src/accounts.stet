@@ -1,5 +1,6 @@
 // The terms in which claims say where use has gone. None of this is built into the program.
 import ./assignment { Assignment }
+import ./sample { Sample }
 import ./usage { Usage }
 
 pub type Resource = cpu | memory
@@ -12,6 +13,12 @@ pub spec fn amount(used: Usage, resource: Resource) -> Int {
     :cpu => used.cpu_micros
     :memory => used.memory_kib_seconds
   }
+}
+
+// All that a sample says that the applications used.
+pub spec fn recorded_in(interval: Sample, resource: Resource) -> Int {
+  interval.readings.sum(reading => amount(reading.used, resource))
+    + interval.finished.sum(children => if resource == :cpu { children.cpu_micros } else { 0 })
 }
 
 // One reading, or one total for finished children, with its assignment.
@@ -61,4 +68,10 @@ pub proof fn parts_add_up(
 
 pub proof fn part_is_at_most(account: Account, assignment: Assignment, used: Usage) {
   claim 0 <= account.part_of(assignment, used) <= account.most_of(assignment, used)
+}
+
+// Nothing is rounded in the applications' total.
+pub proof fn whole_is_exact(resource: Resource, total: Int, pieces: [Piece]) {
+  require Account { resource }.is_total(total, pieces)
+  claim total == pieces.sum(piece => amount(piece.used, resource))
 }

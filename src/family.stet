@@ -35,6 +35,7 @@ pub fn Family.new() -> Family { Family {} }
 // Moves on to the next sample in a journal.
 pub fn Family.advance(edit self, catalog: Catalog, corrected: Corrections, interval: Sample) {
   // Each process has the evidence that it last showed.
+  claim @follows(old self, interval)
   claim every pid, member in @members {
     if interval.processes.last_where(process => process.pid == pid) is some(latest) {
       member == Member.new(catalog, corrected, latest)
@@ -69,6 +70,17 @@ pub fn Family.advance(edit self, catalog: Catalog, corrected: Corrections, inter
     every pid, _ in @members { interval.readings.any(reading => reading.pid == pid) }
   } by {
     pigeonhole(interval.readings, reading => reading.pid, @members.keys())
+  }
+}
+
+// Whether each process is as the sample describes it, or if it doesn't, as it was `earlier`.
+pub spec fn Family.follows(self, earlier: Family, interval: Sample) -> Bool {
+  every pid, member in @members {
+    if interval.processes.last_where(process => process.pid == pid) is some(latest) {
+      member.process == latest
+    } else {
+      earlier.members.get(pid)?.process == member.process
+    }
   }
 }
 

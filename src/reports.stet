@@ -1,12 +1,12 @@
 // The commands that read a month's measurements and print what follows from them.
 import io
 import time
+import ./billing { Billing }
 import ./evidence
 import ./ledger { Ledger }
 import ./measurements { Condition }
 import ./refusal { Refusal }
 import ./split { Cents, Percent }
-import ./statement { Tally }
 import ./statement_text { Report }
 import ./timeline { Timeline }
 
@@ -41,14 +41,14 @@ pub fn print_statement(
     fail Refusal { message: "there's no client called {name}" }
   }
 
-  var spans = Timeline.new(catalog, corrected), tally = Tally.new()
+  var bill = Billing.new(catalog, corrected)
   condition = measurements.find_month(books, month).read(interval => {
-    tally.add_sample(interval)
-    for span in spans.add(interval) { tally.add_span(span) }
+    invariant bill.is_balanced()
+
+    bill.add(interval)
   })
 
-  for span in spans.finish() { tally.add_span(span) }
-  priced = tally.price(cost, cpu_percent)
+  (priced, tally) = bill.finish(cost, cpu_percent)
   for share in priced.shares { catalog.check_name(share.campaign) }
   report = Report { month, catalog, corrected, condition, tally, priced }
   io.write_stdout(if client is some(name) { report.for_client(name) } else { report.in_full() })

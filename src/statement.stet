@@ -59,7 +59,18 @@ pub fn Tally.add_sample(edit self, interval: Sample) {
   @machine = @machine.plus(interval.machine)
 }
 
-pub fn Tally.add_span(edit self, span: Span) {
+pub fn Tally.add_spans(edit self, spans: [Span]) {
+  claim @machine == old @machine
+  claim every account: Account {
+    if succeeds {
+      @total(account) == (old self).total(account) + timeline.total_in(spans, account)
+    }
+  }
+
+  for span in spans { @add_span(span) }
+}
+
+fn Tally.add_span(edit self, span: Span) {
   claim @machine == old @machine
   claim every account: Account {
     if succeeds {
@@ -219,6 +230,12 @@ pub fn Tally.price(self, cost: Cents, cpu_percent: Percent) -> Statement {
       if succeeds and campaign != overhead {
         result.use_of(campaign, resource) == @total(Account { resource, campaign })
       }
+    }
+  }
+
+  claim every resource: Resource {
+    if succeeds {
+      result.shares.sum(share => amount(share.used, resource)) <= @total(Account { resource })
     }
   }
 

@@ -1,17 +1,12 @@
+import ./billing { Billing }
 import ./corrections { Corrections }
 import ./fixtures { minute, process, three_campaigns }
 import ./sample { Context, Process, Reading }
-import ./timeline { Timeline }
 
 fn statement_of(samples: [Sample], cost: Cents) -> Statement {
-  var spans = Timeline.new(three_campaigns(), Corrections.new()), tally = Tally.new()
-  for interval in samples {
-    tally.add_sample(interval)
-    for span in spans.add(interval) { tally.add_span(span) }
-  }
-
-  for span in spans.finish() { tally.add_span(span) }
-  tally.price(cost, 70)
+  var bill = Billing.new(three_campaigns(), Corrections.new())
+  for interval in samples { bill.add(interval) }
+  bill.finish(cost, 70).0
 }
 
 fn Statement.total_of(self, campaign: Str) -> Int {

@@ -1,6 +1,6 @@
 // Assigns each interval, and joins a process's intervals for as long as their assignment is the
 // same.
-import ./accounts { Account, Piece }
+import ./accounts { Account, Piece, Resource, amount }
 import ./assignment { Assignment }
 import ./campaigns { Catalog }
 import ./corrections { Corrections }
@@ -30,7 +30,12 @@ pub type Timeline {
     member == Member.new(@catalog, @corrected, member.process)
   }
 
+  claim every method {
+    identical(@catalog, old @catalog) and @corrected == old @corrected
+  }
+
 pub fn Timeline.new(take catalog: Catalog, take corrected: Corrections) -> Timeline {
+  claim result.catalog == old catalog and result.corrected == old corrected
   claim every account: Account { result.pending(account) == 0 }
 
   Timeline { catalog, corrected, family: Family.new() }
@@ -45,6 +50,14 @@ pub spec fn Timeline.pending(self, account: Account) -> Int {
 pub fn Timeline.add(edit self, interval: Sample) -> List<Span> fails Refusal | TooMuchUse {
   // There's one piece for each reading, and then one for each total of finished children.
   claim if succeeds { @is_itemized(interval) }
+  claim every resource: Resource {
+    if succeeds {
+      @pieces.sum(piece => amount(piece.used, resource)) == accounts.recorded_in(interval, resource)
+    }
+  }
+
+  // They're assigned by the evidence that each process last showed.
+  claim @family.follows(old @family, interval)
 
   // However they're joined into spans, no piece is lost, repeated or moved to another account.
   claim every account: Account {
@@ -62,6 +75,11 @@ pub fn Timeline.add(edit self, interval: Sample) -> List<Span> fails Refusal | T
   var ended = List<Span>()
   for index, reading in interval.readings {
     invariant @pieces.size == index
+    invariant every resource: Resource {
+      @pieces.sum(piece => amount(piece.used, resource))
+        == interval.readings[..index].sum(earlier => amount(earlier.used, resource))
+    }
+
     invariant every i in 0..index {
       is_piece_of_reading(@pieces[i], @family, interval.readings[i], interval.until)
     }
@@ -81,6 +99,16 @@ pub fn Timeline.add(edit self, interval: Sample) -> List<Span> fails Refusal | T
 
   for index, children in interval.finished {
     invariant @pieces.size == interval.readings.size + index
+    invariant every resource: Resource {
+      @pieces.sum(piece => amount(piece.used, resource))
+        == interval.readings.sum(reading => amount(reading.used, resource))
+          + interval.finished[..index].sum(earlier => if resource == :cpu {
+            earlier.cpu_micros
+          } else {
+            0
+          })
+    }
+
     invariant every i, reading in interval.readings {
       is_piece_of_reading(@pieces[i], @family, reading, interval.until)
     }
