@@ -37,13 +37,22 @@ spec fn applications_use(samples: [Sample], resource: Resource) -> Int {
   samples.sum(interval => accounts.recorded_in(interval, resource))
 }
 
-pub fn Billing.new(take catalog: Catalog, take corrected: Corrections) -> Billing {
+pub fn Billing.new(catalog: Catalog, take corrected: Corrections) -> Billing {
   claim result.is_balanced() and result.samples.size == 0 and result.pieces.size == 0
 
   Billing { spans: Timeline.new(catalog, corrected), tally: Tally.new() }
 }
 
-pub fn Billing.add(edit self, interval: Sample) {
+// Two catalogs are equal if they have the same entries, in any order. They start the very same
+// Billing, and its methods can read nothing else, so the same samples give the same statement.
+pub proof fn order_of_clients_never_matters(a: Catalog, b: Catalog, corrected: Corrections) {
+  require a == b
+  claim identical(Billing.new(a, corrected), Billing.new(b, corrected))
+
+  campaigns.order_is_forgotten(a, b)
+}
+
+pub fn Billing.add(edit self, interval: Sample) uses nothing {
   proved require @is_balanced()
   claim if succeeds { @is_balanced() and @samples == old @samples + [interval] }
   claim if succeeds {
@@ -57,7 +66,7 @@ pub fn Billing.add(edit self, interval: Sample) {
 }
 
 // Returns the statement, and the evidence behind it.
-pub fn Billing.finish(self, cost: Cents, cpu_percent: Percent) -> (Statement, Tally) {
+pub fn Billing.finish(self, cost: Cents, cpu_percent: Percent) -> (Statement, Tally) uses nothing {
   proved require @is_balanced()
   claim if succeeds {
     result.0.cost == cost and result.0.cpu_percent == cpu_percent

@@ -14,13 +14,36 @@ fn is_campaign_id(text: Str) -> Bool {
     and text.bytes.all(byte => byte.is_letter() or byte.is_digit() or byte is '-' | '_' | '.')
 }
 
-// These are only looked up by key, so the order in which they were added can't matter.
 pub data Catalog {
   clients: Map<CampaignId, Text> = Map(),
   folders: Map<Text, CampaignId> = Map(),  // by absolute path, with links resolved
 }
 
 pub Catalog is Json { is_saved = true }
+
+// Returns a copy that has no trace of the order in which things were added.
+pub fn Catalog.in_order(self) -> Catalog {
+  claim result == self
+
+  Catalog {
+    clients: Map.of_pairs(sorted_pairs(@clients)),
+    folders: Map.of_pairs(sorted_pairs(@folders)),
+  }
+}
+
+fn sorted_pairs<K: Key + Copy + Ordered, V: Copy>(map: Map<K, V>) -> List<(K, V)> {
+  map.keys().sorted().map(key => (key, map[key]))
+}
+
+pub proof fn order_is_forgotten(a: Catalog, b: Catalog) {
+  require a == b
+  claim identical(a.in_order(), b.in_order())
+
+  same_members_sorted(a.clients.keys().sorted(), b.clients.keys().sorted(), (x, y) => x < y)
+  same_members_sorted(a.folders.keys().sorted(), b.folders.keys().sorted(), (x, y) => x < y)
+  prove identical(sorted_pairs(a.clients), sorted_pairs(b.clients))
+  prove identical(sorted_pairs(a.folders), sorted_pairs(b.folders))
+}
 
 // Adds a campaign, or changes its client. A campaign that exists needn't name its client again.
 pub fn Catalog.register(edit self, campaign: CampaignId, client: Text?) {

@@ -34,11 +34,11 @@ pub type Timeline {
     identical(@catalog, old @catalog) and @corrected == old @corrected
   }
 
-pub fn Timeline.new(take catalog: Catalog, take corrected: Corrections) -> Timeline {
-  claim result.catalog == old catalog and result.corrected == old corrected
+pub fn Timeline.new(catalog: Catalog, take corrected: Corrections) -> Timeline {
+  claim result.catalog == catalog and result.corrected == old corrected
   claim every account: Account { result.pending(account) == 0 }
 
-  Timeline { catalog, corrected, family: Family.new() }
+  Timeline { catalog: catalog.in_order(), corrected, family: Family.new() }
 }
 
 // The account's use in the spans that haven't yet been returned.
