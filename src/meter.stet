@@ -22,11 +22,42 @@ data Awaited {
 pub fn Meter.new(take first: Snapshot) -> Meter { Meter { last: first } }
 
 pub fn Meter.advance(edit self, take now: Snapshot) -> Sample {
+  proved require now.is_by_pid()
+
+  // Each interval begins where the last one ended, so none is skipped or measured twice.
+  claim if succeeds {
+    result.from == old @last.at and result.until == @last.at and identical(@last, old now)
+  }
+
+  // A process's readings have just the growth in its own count, and nothing of its children's.
+  claim every pid: Int {
+    if succeeds {
+      micros_read(result.readings, pid) == micros_seen(old @last, old now, pid).own
+    }
+  }
+
+  // What's listed for its finished children is never more than it collected from them.
+  claim every pid: Int {
+    if succeeds {
+      micros_listed(result.finished, pid) <= micros_seen(old @last, old now, pid).reaped
+    }
+  }
+
   elapsed_ms = Size((now.awake - @last.awake).ms())
   ended_below = @ended_by_reaper(now)
   var processes = List<Process>(), readings = List<Reading>()
   var finished = List<FinishedChildren>(), awaited = Map<Int, Awaited>()
   for pid, observed in now.processes {
+    invariant every other: Int {
+      micros_read(readings, other)
+        == if _rest.has(other) { 0 } else { micros_seen(@last, now, other).own }
+    }
+
+    invariant every other: Int {
+      micros_listed(finished, other)
+        <= if _rest.has(other) { 0 } else { micros_seen(@last, now, other).reaped }
+    }
+
     watched = observed.watched else continue
     ended = ended_below.get(pid) else []
     growth = @growth(observed.status)
@@ -36,7 +67,10 @@ pub fn Meter.advance(edit self, take now: Snapshot) -> Sample {
 
     // An empty reading takes a child's row of evidence up to the interval in which it ended, so
     // that a correction with that row's times covers it.
+    spec earlier = readings
     for child in ended {
+      invariant every other: Int { micros_read(readings, other) == micros_read(earlier, other) }
+
       if now.processes.has(child.status.pid) { continue }  // A sample has one process for each pid.
       processes.push(describe(child.status, child.watched else continue))
       readings.push(Reading { pid: child.status.pid, used: Usage {} })
@@ -64,6 +98,33 @@ pub fn Meter.advance(edit self, take now: Snapshot) -> Sample {
   interval
 }
 
+spec fn micros_read(readings: [Reading], pid: Int) -> Int {
+  readings.sum(reading => if reading.pid == pid { reading.used.cpu_micros } else { 0 })
+}
+
+spec fn micros_listed(finished: [FinishedChildren], pid: Int) -> Int {
+  finished.sum(children => if children.parent == pid { children.cpu_micros } else { 0 })
+}
+
+spec data Micros { own: Int = 0, reaped: Int = 0 }
+
+// How much a watched process's counts are known to have grown between two snapshots.
+spec fn micros_seen(last: Snapshot, now: Snapshot, pid: Int) -> Micros {
+  observed = now.processes.get(pid) else return Micros {}
+  if observed.watched is none { return Micros {} }
+  status = observed.status
+  if last.processes.get(pid)?.status is some(earlier) and earlier.started == status.started {
+    Micros {
+      own: max(status.own_ticks - earlier.own_ticks, 0) * 10_000,
+      reaped: max(status.reaped_ticks - earlier.reaped_ticks, 0) * 10_000,
+    }
+  } else if status.started >= last.machine.uptime_ticks {
+    Micros { own: status.own_ticks * 10_000, reaped: status.reaped_ticks * 10_000 }
+  } else {
+    Micros {}
+  }
+}
+
 const ms_per_tick = procfs.micros_per_tick / 1000
 
 // Works out a parent's total for an interval in which its count grew by `reaped`.
@@ -74,6 +135,10 @@ fn Meter.collect(
   ended: [Observed],
   vanished: Set<Int>,
 ) -> (FinishedChildren, Awaited) {
+  claim if succeeds {
+    result.0.parent == parent.pid and result.0.cpu_micros <= reaped * 10_000
+  }
+
   late = @awaited_by(parent)
   recorded = ended.sum(child => @accounted_for(child.status))
   (unrecorded, ticks) = settle(reaped, late.ticks, recorded)

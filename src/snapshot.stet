@@ -22,6 +22,11 @@ pub data Snapshot {
   vanished: Set<Int> = Set(),  // the pids that ended while it was being taken
 }
 
+// Whether each process is kept under its own pid.
+pub spec fn Snapshot.is_by_pid(self) -> Bool {
+  every pid, observed in @processes { observed.status.pid == pid }
+}
+
 // Finds the same process, and not merely one with its pid.
 pub fn Snapshot.find(self, status: Status) -> read Observed? {
   found = try @processes.get(status.pid)
@@ -36,6 +41,8 @@ fn is_named(application: Str, name: Str, executable: Text?) -> Bool {
 }
 
 pub fn capture(applications: [Text], previous: read Snapshot?) -> Snapshot {
+  claim if succeeds { result.is_by_pid() }
+
   var snapshot = Snapshot {
     at: Moment.from_ms(Clock.now().ms()),  // It's cut to what the reports print.
     awake: Clock.monotonic(),
