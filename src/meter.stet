@@ -36,10 +36,10 @@ pub fn Meter.advance(edit self, take now: Snapshot) -> Sample {
     }
   }
 
-  // What's listed for its finished children is never more than it collected from them.
+  // What's listed for its finished children leaves out all that they had used when last seen.
   claim every pid: Int {
     if succeeds {
-      micros_listed(result.finished, pid) <= micros_seen(old @last, old now, pid).reaped
+      micros_listed(result.finished, pid) <= micros_unseen(old @last, old now, pid)
     }
   }
 
@@ -55,7 +55,7 @@ pub fn Meter.advance(edit self, take now: Snapshot) -> Sample {
 
     invariant every other: Int {
       micros_listed(finished, other)
-        <= if _rest.has(other) { 0 } else { micros_seen(@last, now, other).reaped }
+        <= if _rest.has(other) { 0 } else { micros_unseen(@last, now, other) }
     }
 
     watched = observed.watched else continue
@@ -125,6 +125,34 @@ spec fn micros_seen(last: Snapshot, now: Snapshot, pid: Int) -> Micros {
   }
 }
 
+spec fn micros_unseen(last: Snapshot, now: Snapshot, pid: Int) -> Int {
+  max(micros_seen(last, now, pid).reaped - ticks_of_ended_children(last, now, pid) * 10_000, 0)
+}
+
+spec fn ticks_of_ended_children(last: Snapshot, now: Snapshot, pid: Int) -> Int {
+  last.processes.values()
+    .sum(child => if is_ended_child(last, now, child.status, pid) { ticks_of(child) } else { 0 })
+}
+
+spec fn is_ended_child(last: Snapshot, now: Snapshot, child: Status, pid: Int) -> Bool {
+  child.parent == pid
+    and not is_running(now, child)
+    and last.processes.get(pid) is some(parent)
+    and is_running(now, parent.status)
+}
+
+spec fn is_running(now: Snapshot, status: Status) -> Bool {
+  now.processes.get(status.pid)?.status.started == status.started
+}
+
+spec fn ticks_of(observed: Observed) -> Int {
+  observed.status.own_ticks + observed.status.reaped_ticks
+}
+
+spec fn ticks_in_group(groups: Map<Int, List<Observed>>, pid: Int) -> Int {
+  if groups.get(pid) is some(group) { group.sum(child => ticks_of(child)) } else { 0 }
+}
+
 const ms_per_tick = procfs.micros_per_tick / 1000
 
 // Works out a parent's total for an interval in which its count grew by `reaped`.
@@ -136,7 +164,8 @@ fn Meter.collect(
   vanished: Set<Int>,
 ) -> (FinishedChildren, Awaited) {
   claim if succeeds {
-    result.0.parent == parent.pid and result.0.cpu_micros <= reaped * 10_000
+    result.0.parent == parent.pid
+      and result.0.cpu_micros <= max(reaped - ended.sum(child => ticks_of(child)), 0) * 10_000
   }
 
   late = @awaited_by(parent)
@@ -196,13 +225,38 @@ fn Meter.accounted_for(self, ended: Status) -> Quantity {
 
 // Groups the processes that have ended by the pid of their nearest ancestor that hasn't.
 fn Meter.ended_by_reaper(self, now: Snapshot) -> Map<Int, List<Observed>> {
+  claim every pid: Int {
+    ticks_in_group(result, pid) >= ticks_of_ended_children(@last, now, pid)
+  }
+
   var groups = Map<Int, List<Observed>>()
+  spec var done = 0
   for _, observed in @last.processes {
+    invariant done + _rest.size() == @last.processes.size
+    invariant every reaper: Int {
+      ticks_in_group(groups, reaper)
+        >= @last.processes.values()[..done]
+          .sum(child => if is_ended_child(@last, now, child.status, reaper) {
+            ticks_of(child)
+          } else {
+            0
+          })
+    }
+
+    spec done += 1
     if now.find(observed.status) is not none { continue }
     var pid = observed.status.parent
 
     // A snapshot isn't taken in an instant, so reused pids could make a circle of parents.
-    for _ in 0..@last.processes.size {
+    spec before = groups
+    for passed in 0..@last.processes.size {
+      invariant identical(groups, before)
+      invariant if passed == 0 {
+        pid == observed.status.parent
+      } else {
+        not is_ended_child(@last, now, observed.status, observed.status.parent)
+      }
+
       ancestor = @last.processes.get(pid) else break
       if now.find(ancestor.status) is not none {
         groups.get_or_insert(pid, []).push(observed)
