@@ -52,11 +52,21 @@ pub fn Writer.line(edit self, interval: Sample) -> Text {
 
 // Returns where the last whole line ends. What follows is being written, or was torn by a crash.
 pub fn whole_size(contents: [u8]) -> Size {
+  claim result <= contents.size and (result == 0 or contents[result - 1] == '\n')
+  claim is_torn(contents[result..])
+
   end = contents.find_last('\n') else return 0
   start = if contents[..end].find_last('\n') is some(at) { at + 1 } else { 0 }
 
   // After a power cut, the one line that wasn't synced may have its end but zeros before it.
   if contents[start..end].has(0) { start } else { end + 1 }
+}
+
+// Whether this is at most a line with zeros in it, and then one with no end.
+pub spec fn is_torn(tail: [u8]) -> Bool {
+  every end in 0..tail.size {
+    if tail[end] == '\n' { tail[..end].has(0) and not tail[..end].has('\n') }
+  }
 }
 
 // Passes each sound sample to `visit`, and returns the number of lines that had to be left out.

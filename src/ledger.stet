@@ -25,6 +25,10 @@ pub fn Ledger.catalog(self) -> Catalog {
 
 // Saves all of a change or none of it, while other runs wait.
 pub fn Ledger.change_catalog(self, change: fn(edit Catalog) fails Refusal) {
+  // A change of folders reassigns use too, so it mustn't touch the measurements either.
+  claim never uses files except [io.make_folders, io.update]
+  claim before io.update(path: updated) { updated.bytes == @catalog_file().bytes }
+
   io.make_folders(@folder)
   io.update(@catalog_file(), contents => {
     var catalog = if contents is some(saved) { decode_catalog(saved) } else { Catalog {} }

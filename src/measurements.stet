@@ -28,6 +28,25 @@ pub fn Recording.begin(books: Ledger) -> Recording {
 
 // The sample is on the disk when this returns.
 pub fn Recording.add(edit self, interval: Sample) {
+  // It only adds to the file, except that it may first cut off a torn end.
+  claim never uses files except [
+    files.read,
+    io.make_folders,
+    io.open_appender,
+    io.Appender.cut_to,
+    io.Appender.add,
+    io.Appender.sync,
+    io.Appender.into_bookmark,
+  ]
+  claim before io.Appender.cut_to(size: kept) {
+    last io.File.read_all returned found and kept <= found.size and journal.is_torn(found[kept..])
+  }
+
+  claim if succeeds { io.Appender.add.calls.size == 1 }
+  claim if succeeds {
+    after io.Appender.add returned _ { io.Appender.sync returned _ }
+  }
+
   day = time.date(interval.until)
   folder = @books.month_folder(day.year_month())
   io.make_folders(folder)
