@@ -50,5 +50,5 @@
 
 ### Failures
 - A ledger has one recorder at a time. If it can't save a sample, it stops with exit code 1.
-- A last line of measurements that a crash left unfinished is ignored, and the recorder cuts it off. Any other damaged line is kept but left out, along with up to 59 after it that depend on it, and the statement is marked INCOMPLETE.
+- A last line of measurements that a crash left unfinished is ignored, and the recorder cuts it off. Any other damaged line is kept but left out, along with up to 59 after it that depend on it, and the statement is marked INCOMPLETE. An exact copy of an earlier line of the month counts as damaged.
 - There's no statement while the campaigns or the month's corrections can't be read.

@@ -69,12 +69,19 @@ pub spec fn is_torn(tail: [u8]) -> Bool {
   }
 }
 
+// Remembers the lines that stand alone, by their checksums and times. A copy of one would pass its
+// own check, and be billed twice.
+pub type Reader { chains: Set<(u32, Moment)> = Set() }
+
+pub fn Reader.new() -> Reader { Reader {} }
+
 // Passes each sound sample to `visit`, and returns the number of lines that had to be left out.
-pub fn read<E>(contents: [u8], visit: fn(Sample) fails E) -> Int {
+pub fn Reader.read<E>(edit self, contents: [u8], visit: fn(Sample) fails E) -> Int {
   (lines, some(_)) = contents[..whole_size(contents)].cut_last('\n') else return 0
   var chain: u32? = none, damaged = 0
   for line in lines.split('\n') {
-    if read_line(line, chain) is some((interval, checksum)) {
+    if read_line(line, chain) is some((interval, checksum))
+        and (not line.starts_with("=") or @chains.add((checksum, interval.until))) {
       chain = checksum
       visit(interval)
     } else {

@@ -19,8 +19,8 @@ fn lines_of(samples: [Sample]) -> List<Text> {
 
 // Returns the samples with their one process put back, and the number of damaged lines.
 fn read_back(contents: [u8]) -> (List<Sample>, Int) {
-  var samples = List<Sample>(), known = List<Process>()
-  damaged = read(contents, interval => {
+  var samples = List<Sample>(), known = List<Process>(), reader = Reader.new()
+  damaged = reader.read(contents, interval => {
     if not interval.processes.is_empty() { known = interval.processes }
     samples.push(Sample { ..interval, processes: known })
   })
@@ -70,6 +70,18 @@ test "lines aren't read with stale evidence after one is removed, or twice if on
   lines = lines_of(four_samples())
   expect read_back(lines[0] + lines[1] + lines[3]) == (copy four_samples()[..2], 1)
   expect read_back(lines[0] + lines[1] + lines[1]) == (copy four_samples()[..2], 1)
+}
+
+test "a line that stands alone isn't read twice either, and nor are those that depend on it" {
+  lines = lines_of(four_samples())
+  expect read_back(lines[0] + lines[0]) == (copy four_samples()[..1], 1)
+  expect read_back(lines.join("") + lines.join("")) == (four_samples(), 4)
+}
+
+test "intervals that overlap, because the clock was set back, are both read" {
+  again = Sample { ..sample_with(1, "/a"), machine: Usage { cpu_micros: 7 } }
+  samples: List<Sample> = [sample_with(1, "/a"), again]
+  expect read_back(samples.map(interval => lines_of([interval])[0]).join("")) == (samples, 0)
 }
 
 test "reading picks up again at the next line that stands alone" {

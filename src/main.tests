@@ -107,8 +107,8 @@ fn blender(ticks: Int) -> FakeProcess {
 }
 
 fn samples_in(path: Str) -> List<Sample> {
-  var samples = List<Sample>()
-  expect journal.read(read_file(path) else "", interval => samples.push(interval)) == 0
+  var samples = List<Sample>(), reader = journal.Reader.new()
+  expect reader.read(read_file(path) else "", interval => samples.push(interval)) == 0
   samples
 }
 
@@ -338,6 +338,17 @@ test "a statement says when damaged measurements were left out" with scenarios {
     result = run_command("books {january_statement}")
     expect result.exit_code == 3 and total_in(result.stdout, "Total") == "1,200.01"
     expect result.stdout.contains("INCOMPLETE    1970-01-01.samples: damaged lines left out: 1")
+  })
+}
+
+test "measurements that were copied into the month again aren't billed twice" with scenarios {
+  with_january(() => {
+    file = each("1970-01-01.samples", "1970-01-02.samples")
+    path = "books/1970-01/{file}"
+    write_file(path, ((read_file(path) else "").bytes) + ((read_file(january_file) else "").bytes))
+    result = run_command("books {january_statement}")
+    expect result.exit_code == 3 and result.stdout.contains("for 120.00 CPU seconds")
+    expect result.stderr == "machine-time: {file}: damaged lines left out: 2\n"
   })
 }
 

@@ -86,11 +86,11 @@ pub data Condition {
 
 // Passes each sound sample to `visit`, in order. A recorder may be adding more meanwhile.
 pub fn Month.read<E>(self, visit: fn(Sample) fails E | io.Error) -> Condition fails E | io.Error {
-  var digest = sha256.Sha256.new(), damaged_lines = Map<Text, Int>()
+  var digest = sha256.Sha256.new(), damaged_lines = Map<Text, Int>(), reader = journal.Reader.new()
   for name in @names {
     contents = io.read("{@folder}/{name}")
     digest.add(contents[..journal.whole_size(contents)])
-    damaged = journal.read(contents, visit)
+    damaged = reader.read(contents, visit)
     if damaged > 0 { damaged_lines[name] = damaged }
   }
 
