@@ -42,6 +42,11 @@ test "evidence is written only when it changes" {
     == [true, false, true, false]
 }
 
+test "a process that one sample missed is described again, since a reader has forgotten it" {
+  missed = Sample { ..sample_with(2, "/a"), processes: [], readings: [] }
+  expect lines_of([sample_with(1, "/a"), missed, sample_with(3, "/a")])[2].contains("open_files")
+}
+
 test "a line that's cut short is neither read nor called damage" {
   lines = lines_of(four_samples())
   expect read_back(lines[0] + lines[1].first_bytes(each(0..lines[1].size)))

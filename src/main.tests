@@ -46,6 +46,16 @@ test "campaigns are listed by name, with their folders' real paths" with scenari
   })
 }
 
+test "a folder can be dropped by the same name that added it" with scenarios {
+  with_campaigns(() => {
+    before = output_of("campaigns")
+    write_file("art/logo.svg", "")
+    _ = output_of("campaign soda --folder art")
+    _ = output_of("campaign soda --drop-folder art")
+    expect output_of("campaigns") == before
+  })
+}
+
 test "a change to a campaign that's refused changes nothing" with scenarios {
   with_campaigns(() => {
     before = output_of("campaigns")
@@ -175,6 +185,18 @@ test "each day's file can be read by itself" with scenarios {
     running = start_recorder("--every 10h --count 3")
     expect running.wait_for_exit(31h) == 0
     expect samples_in("books/2027-03/2027-03-02.samples")[0].processes.size == 1
+  })
+}
+
+test "an interval is billed once, in the month in which it ends" with scenarios {
+  with_campaigns(() => {
+    show(0, [blender(0)])
+
+    // They end on March 31 at 14:00, and then on April 30 at 19:00.
+    running = start_recorder("--every 725h --count 2")
+    expect running.wait_for_exit(1451h) == 0
+    expect samples_in("books/2027-03/2027-03-31.samples").size == 1
+    expect output_of("statement {each("2027-03", "2027-04")} --cost 1").contains("in 1 interval\n")
   })
 }
 
@@ -325,6 +347,15 @@ test "a folder that's added later counts for what was already recorded" with sce
   })
 }
 
+test "the processor's part of the cost is the percentage that was given" with scenarios {
+  with_january(() => {
+    printed = output_of("{january_statement} --cpu-percent 25")
+    expect printed.contains(
+      "soda      Fizz          30.00      30.00      75.00  225.00    300.00\n"
+    )
+  })
+}
+
 test "a cost has to be a whole number of cents, and a percentage at most 100" with scenarios {
   with_january(() => {
     options = each("", "--cost -1", "--cost 1.005", "--cost ten", "--cost 1 --cpu-percent 101")
@@ -384,6 +415,38 @@ test "a correction can be limited to part of a process's life" with scenarios {
   with_january(() => {
     _ = output_of("{correct_stray} {each("--from", "--until")} 1970-01-01T01:01:00+01:00")
     expect total_in(output_of(january_statement), "boots") == "120.00"
+  })
+}
+
+test "a correction of one application moves only its use, in the evidence too" with scenarios {
+  with_january(() => {
+    _ = output_of("correct 1970-01 --application ffmpeg --to boots --reason theirs")
+    printed = output_of(january_statement)
+    expect total_in(printed, "boots") == "120.00" and total_in(printed, "soda") == "240.00"
+    rows = csv.rows(output_of("evidence 1970-01 --campaign boots"), ',')[1..]
+    expect rows.map(row => "{row[2]} {row[6]} {row[7]} {row[8]}: {row[10]}")
+      == ["4@100 correction #1 theirs: 12.000000"]
+  })
+}
+
+test "no command but the recorder writes a file of measurements" with scenarios {
+  with_january(() => {
+    measured = read_file(january_file)
+    for command in [
+      correct_stray,
+      "withdraw 1970-01 1 --reason undone",
+      "campaign boots --folder /home/ann",
+      "campaigns",
+      january_statement,
+      "evidence 1970-01",
+    ] {
+      _ = output_of(command)
+    }
+
+    expect read_file(january_file) == measured
+    scenarios.main_host().edit_disk((edit disk) => {
+      expect disk.files.keys().count(path => path.ends_with(".samples")) == 1
+    })
   })
 }
 

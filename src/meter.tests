@@ -126,6 +126,14 @@ test "a child that ends during a snapshot is listed again, even if others' time 
   expect meter.advance(snapshot_of(4, [job(2, 1, 0, reaped: 950)])).finished[0].seen == []
 }
 
+test "a child that's reaped late is still listed if its parent then ends too" {
+  expect finished_in([
+    [job(2, 1, 0), job(3, 2, 0), job(4, 3, 900)],
+    [job(2, 1, 0), job(3, 2, 0)],
+    [job(2, 1, 0, reaped: 905)],
+  ]) == ["", "5 under 2 [3, 4]"]
+}
+
 test "a child that's never reaped doesn't hide later ones" {
   expect finished_in([
     [job(2, 1, 0), job(3, 2, 900)],
