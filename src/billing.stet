@@ -102,7 +102,6 @@ pub fn Billing.finish(self, cost: Cents, cpu_percent: Percent) -> (Statement, Ta
   prove every resource: Resource {
     tally.total(Account { resource }) == applications_use(@samples, resource)
   } by {
-    prove Account { resource }.is_total(tally.total(Account { resource }), @pieces)
     accounts.whole_is_exact(resource, tally.total(Account { resource }), @pieces)
   }
 

@@ -160,20 +160,9 @@ fn Tally.charged_campaigns(self) -> List<Text> {
     result.sum(name => given_to(@reasons, name, resource)) <= amount(@watched, resource)
   }
 
-  prove every resource: Resource {
-    @reasons.keys().sum(name => given_to(@reasons, name, resource)) == all_given(@reasons, resource)
-  }
-
   names = @reasons.keys().filter(name => name != overhead)
   prove every resource: Resource {
     names.sum(name => given_to(@reasons, name, resource)) <= all_given(@reasons, resource)
-  } by {
-    prove every name in @reasons.keys() { given_to(@reasons, name, resource) >= 0 }
-    filter_sum(
-      @reasons.keys(),
-      name => name != overhead,
-      name => given_to(@reasons, name, resource),
-    )
   }
 
   names.sorted()

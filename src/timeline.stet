@@ -233,8 +233,6 @@ fn OpenSpans.add(
 
   prove every account: Account {
     account.part_of(assignment, used) <= account.most_of(assignment, used)
-  } by {
-    accounts.part_is_at_most(account, assignment, used)
   }
 
   if edit @by_pid.get(process.pid) is some(span)
