@@ -1,6 +1,6 @@
 // The terms in which claims say where use has gone. None of this is built into the program.
 import ./assignment { Assignment }
-import ./sample { Sample }
+import ./sample { FinishedChildren, Reading, Sample }
 import ./usage { Usage }
 
 pub type Resource = cpu | memory
@@ -17,12 +17,23 @@ pub spec fn amount(used: Usage, resource: Resource) -> Int {
 
 // All that a sample says that the applications used.
 pub spec fn recorded_in(interval: Sample, resource: Resource) -> Int {
-  interval.readings.sum(reading => amount(reading.used, resource))
-    + interval.finished.sum(children => if resource == :cpu { children.cpu_micros } else { 0 })
+  in_readings(interval.readings, resource) + in_finished(interval.finished, resource)
+}
+
+pub spec fn in_readings(readings: [Reading], resource: Resource) -> Int {
+  readings.sum(reading => amount(reading.used, resource))
+}
+
+pub spec fn in_finished(finished: [FinishedChildren], resource: Resource) -> Int {
+  finished.sum(children => if resource == :cpu { children.cpu_micros } else { 0 })
 }
 
 // One reading, or one total for finished children, with its assignment.
 pub data Piece { assignment: Assignment, used: Usage }
+
+pub spec fn in_pieces(pieces: [Piece], resource: Resource) -> Int {
+  pieces.sum(piece => amount(piece.used, resource))
+}
 
 // The account's equal parts of some use, each rounded down to a microsecond or a KiB-second.
 pub spec fn Account.part_of(self, assignment: Assignment, used: Usage) -> Int {
@@ -66,12 +77,8 @@ pub proof fn parts_add_up(
     <= account.most_of(assignment, added)
 }
 
-pub proof fn part_is_at_most(account: Account, assignment: Assignment, used: Usage) {
-  claim 0 <= account.part_of(assignment, used) <= account.most_of(assignment, used)
-}
-
 // Nothing is rounded in the applications' total.
 pub proof fn whole_is_exact(resource: Resource, total: Int, pieces: [Piece]) {
   require Account { resource }.is_total(total, pieces)
-  claim total == pieces.sum(piece => amount(piece.used, resource))
+  claim total == in_pieces(pieces, resource)
 }

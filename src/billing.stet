@@ -23,7 +23,7 @@ pub spec fn Billing.is_balanced(self) -> Bool {
 
   has_each_sample = every resource: Resource {
     amount(@tally.machine, resource) == machine_use(@samples, resource)
-      and @pieces.sum(piece => amount(piece.used, resource)) == applications_use(@samples, resource)
+      and accounts.in_pieces(@pieces, resource) == applications_use(@samples, resource)
   }
 
   has_each_piece and has_each_sample
@@ -39,6 +39,7 @@ spec fn applications_use(samples: [Sample], resource: Resource) -> Int {
 
 pub fn Billing.new(catalog: Catalog, take corrected: Corrections) -> Billing {
   claim result.is_balanced() and result.samples.size == 0 and result.pieces.size == 0
+  claim result.spans.catalog == catalog and result.spans.corrected == old corrected
 
   Billing { spans: Timeline.new(catalog, corrected), tally: Tally.new() }
 }

@@ -1,12 +1,12 @@
 // Assigns each interval, and joins a process's intervals for as long as their assignment is the
 // same.
-import ./accounts { Account, Piece, Resource, amount }
+import ./accounts { Account, Piece, Resource, in_finished, in_pieces, in_readings, recorded_in }
 import ./assignment { Assignment }
 import ./campaigns { Catalog }
 import ./corrections { Corrections }
 import ./family { Family, Member }
 import ./refusal { Refusal }
-import ./sample { FinishedChildren, Process, Reading, Sample }
+import ./sample { Process, Sample }
 import ./usage { TooMuchUse, Usage }
 
 // An unbroken run of intervals, of one process or of its finished children. `process` is as it was
@@ -18,8 +18,8 @@ pub spec fn total_in(spans: [Span], account: Account) -> Int {
 }
 
 pub type Timeline {
-  catalog: Catalog,
-  corrected: Corrections,
+  pub readonly catalog: Catalog,
+  pub readonly corrected: Corrections,
   family: Family,
   own: OpenSpans = OpenSpans {},
   finished: OpenSpans = OpenSpans {},
@@ -52,7 +52,7 @@ pub fn Timeline.add(edit self, interval: Sample) -> List<Span> fails Refusal | T
   claim if succeeds { @is_itemized(interval) }
   claim every resource: Resource {
     if succeeds {
-      @pieces.sum(piece => amount(piece.used, resource)) == accounts.recorded_in(interval, resource)
+      in_pieces(@pieces, resource) == recorded_in(interval, resource)
     }
   }
 
@@ -60,35 +60,17 @@ pub fn Timeline.add(edit self, interval: Sample) -> List<Span> fails Refusal | T
   claim @family.follows(old @family, interval)
 
   // However they're joined into spans, no piece is lost, repeated or moved to another account.
-  claim every account: Account {
-    if succeeds {
-      account.is_total(
-        total_in(result, account) + @pending(account) - (old self).pending(account),
-        @pieces,
-      )
-    }
-  }
+  claim if succeeds { @has_gained_pieces(old self, result) }
 
   spec before = self
   @family.advance(@catalog, @corrected, interval)
   @pieces = proof_only([])
   var ended = List<Span>()
   for index, reading in interval.readings {
-    invariant @pieces.size == index
+    invariant @pieces.size == index and @has_readings(interval, index)
+    invariant @has_gained_pieces(before, ended)
     invariant every resource: Resource {
-      @pieces.sum(piece => amount(piece.used, resource))
-        == interval.readings[..index].sum(earlier => amount(earlier.used, resource))
-    }
-
-    invariant every i in 0..index {
-      is_piece_of_reading(@pieces[i], @family, interval.readings[i], interval.until)
-    }
-
-    invariant every account: Account {
-      account.is_total(
-        total_in(ended, account) + @own.total(account) - before.own.total(account),
-        @pieces,
-      )
+      in_pieces(@pieces, resource) == in_readings(interval.readings[..index], resource)
     }
 
     member = @family.members.get(reading.pid) else fail unknown_process(interval, reading.pid)
@@ -99,39 +81,12 @@ pub fn Timeline.add(edit self, interval: Sample) -> List<Span> fails Refusal | T
 
   for index, children in interval.finished {
     invariant @pieces.size == interval.readings.size + index
+    invariant @has_readings(interval, interval.readings.size) and @has_finished(interval, index)
+    invariant @has_gained_pieces(before, ended)
     invariant every resource: Resource {
-      @pieces.sum(piece => amount(piece.used, resource))
-        == interval.readings.sum(reading => amount(reading.used, resource))
-          + interval.finished[..index].sum(earlier => if resource == :cpu {
-            earlier.cpu_micros
-          } else {
-            0
-          })
-    }
-
-    invariant every i, reading in interval.readings {
-      is_piece_of_reading(@pieces[i], @family, reading, interval.until)
-    }
-
-    invariant every i in 0..index {
-      is_piece_of_children(
-        @pieces[interval.readings.size + i],
-        @family,
-        @catalog,
-        @corrected,
-        interval.finished[i],
-        interval.until,
-      )
-    }
-
-    invariant every account: Account {
-      account.is_total(
-        total_in(ended, account)
-          + @own.total(account)
-          + @finished.total(account)
-          - before.pending(account),
-        @pieces,
-      )
+      in_pieces(@pieces, resource)
+        == in_readings(interval.readings, resource)
+          + in_finished(interval.finished[..index], resource)
     }
 
     parent =
@@ -151,49 +106,46 @@ pub fn Timeline.add(edit self, interval: Sample) -> List<Span> fails Refusal | T
   ended
 }
 
+// Whether the spans have grown by just the latest sample's pieces, counting those that `ended`.
+pub spec fn Timeline.has_gained_pieces(self, before: Timeline, ended: [Span]) -> Bool {
+  every account: Account {
+    account.is_total(
+      total_in(ended, account) + @pending(account) - before.pending(account),
+      @pieces,
+    )
+  }
+}
+
 pub spec fn Timeline.is_itemized(self, interval: Sample) -> Bool {
   @pieces.size == interval.readings.size + interval.finished.size
-    and (every i, reading in interval.readings {
-      is_piece_of_reading(@pieces[i], @family, reading, interval.until)
-    })
-    and every i, children in interval.finished {
-      is_piece_of_children(
-        @pieces[interval.readings.size + i],
-        @family,
-        @catalog,
-        @corrected,
-        children,
+    and @has_readings(interval, interval.readings.size)
+    and @has_finished(interval, interval.finished.size)
+}
+
+// Whether the pieces begin with this many of the sample's readings, each assigned by the rules.
+spec fn Timeline.has_readings(self, interval: Sample, count: Int) -> Bool {
+  every i in 0..count {
+    @pieces.get(i) is some(piece)
+      and interval.readings.get(i) is some(reading)
+      and @family.members.get(reading.pid) is some(member)
+      and piece.used == reading.used
+      and piece.assignment == @family.assign(member, interval.until)
+  }
+}
+
+// The same for its totals of finished children, which come after the readings.
+spec fn Timeline.has_finished(self, interval: Sample, count: Int) -> Bool {
+  every i in 0..count {
+    @pieces.get(interval.readings.size + i) is some(piece)
+      and interval.finished.get(i) is some(children)
+      and @family.members.get(children.parent) is some(parent)
+      and piece.used == Usage { cpu_micros: children.cpu_micros }
+      and piece.assignment == @family.assign_finished(
+        parent,
+        children.seen.map(process => Member.new(@catalog, @corrected, process)),
         interval.until,
       )
-    }
-}
-
-spec fn is_piece_of_reading(
-  piece: Piece,
-  family: Family,
-  reading: Reading,
-  interval_end: Moment,
-) -> Bool {
-  piece.used == reading.used
-    and family.members.get(reading.pid) is some(member)
-    and family.assign(member, interval_end) == piece.assignment
-}
-
-spec fn is_piece_of_children(
-  piece: Piece,
-  family: Family,
-  catalog: Catalog,
-  corrected: Corrections,
-  children: FinishedChildren,
-  interval_end: Moment,
-) -> Bool {
-  piece.used == Usage { cpu_micros: children.cpu_micros }
-    and family.members.get(children.parent) is some(parent)
-    and family.assign_finished(
-      parent,
-      children.seen.map(process => Member.new(catalog, corrected, process)),
-      interval_end,
-    ) == piece.assignment
+  }
 }
 
 fn unknown_process(interval: Sample, pid: Int) -> Refusal {
