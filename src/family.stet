@@ -51,10 +51,7 @@ pub fn Family.advance(edit self, catalog: Catalog, corrected: Corrections, inter
         or interval.processes.any(process => process.pid == reading.pid))
   }
 
-  claim if interval.readings.all_distinct(reading => reading.pid)
-      and every reading in interval.readings { @members.has(reading.pid) } {
-    every pid, _ in @members { interval.readings.any(reading => reading.pid == pid) }
-  }
+  claim @has_only_running(interval)
 
   for process in interval.processes {
     @members[process.pid] = Member.new(catalog, corrected, process)
@@ -65,12 +62,21 @@ pub fn Family.advance(edit self, catalog: Catalog, corrected: Corrections, inter
     @members.retain((pid, _) => present.has(pid))
   }
 
-  prove if interval.readings.all_distinct(reading => reading.pid)
-      and every reading in interval.readings { @members.has(reading.pid) } {
-    every pid, _ in @members { interval.readings.any(reading => reading.pid == pid) }
-  } by {
+  prove if @has_each_once(interval) { @has_only_running(interval) } by {
     pigeonhole(interval.readings, reading => reading.pid, @members.keys())
   }
+}
+
+pub spec fn Family.has_only_running(self, interval: Sample) -> Bool {
+  if @has_each_once(interval) {
+    every pid, _ in @members { interval.readings.any(reading => reading.pid == pid) }
+  }
+}
+
+// Whether the sample's readings are of different processes, all of them known, as the meter's are.
+spec fn Family.has_each_once(self, interval: Sample) -> Bool {
+  interval.readings.all_distinct(reading => reading.pid)
+    and every reading in interval.readings { @members.has(reading.pid) }
 }
 
 // Whether each process is as the sample describes it, or if it doesn't, as it was `earlier`.

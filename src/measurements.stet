@@ -18,6 +18,8 @@ pub type Recording {
 }
 
 pub fn Recording.begin(books: Ledger) -> Recording {
+  claim never uses files except [io.make_folders, io.lock]
+
   io.make_folders(books.folder)
   lock = io.lock("{books.folder}/recorder.lock", 0s) catch io.Error { reason: :busy, .. } {
     fail Refusal { message: "another recorder is using this ledger" }

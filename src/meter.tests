@@ -277,7 +277,9 @@ fn Kernel.run(edit self, steps: List<Step>) -> Map<Text, Int> {
   var meter = Meter.new(@show(@living)), spans = Timeline.new(three_campaigns(), corrected)
   var ended = List<Span>()
   for step in steps + [Step.look] {
-    ended.append(spans.add(meter.advance(@step(step) else continue)))
+    interval = meter.advance(@step(step) else continue)
+    expect Set.of(interval.readings.map(reading => reading.pid)).size == interval.readings.size
+    ended.append(spans.add(interval))
     expect (ended + spans.finish()).sum(span => span.used.cpu_micros) <= @worked() * 10_000
   }
 

@@ -8,6 +8,8 @@ import ./snapshot { Snapshot }
 // Records `count` intervals, or without one goes on until it's asked to stop. It then records the
 // unfinished interval too.
 pub fn record(books: Ledger, applications: [Text], period: Duration, count: Int?) {
+  claim never uses files except [files.read, Recording.begin, Recording.add]
+
   sockets.receive_signals([:int, :term, :hup], signals => {
     var recording = Recording.begin(books)
     var gauge = Meter.new(snapshot.capture(applications, none))

@@ -57,7 +57,7 @@ pub fn Timeline.add(edit self, interval: Sample) -> List<Span> fails Refusal | T
   }
 
   // They're assigned by the evidence that each process last showed.
-  claim @family.follows(old @family, interval)
+  claim @family.follows(old @family, interval) and @family.has_only_running(interval)
 
   // However they're joined into spans, no piece is lost, repeated or moved to another account.
   claim if succeeds { @has_gained_pieces(old self, result) }
