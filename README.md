@@ -69,28 +69,60 @@ With 20 busy processes, a month takes about 300 MB, and its statement 2 seconds.
 and 8 seconds. A job that ends in every interval adds about 150 MB.
 
 ## What's proved
-- In a computed statement, the campaigns' charges and overhead add up to the cost, to the cent.
+These hold for any input, whenever the calculation finishes. That it doesn't refuse or crash on good
+input is only tested.
+
+**From the samples to the charges** (src/billing.stet)
+- The campaigns' charges and overhead add up to the cost, to the cent.
 - A campaign's charge for each resource is its exact share of the machine's use, rounded down to a
-  cent. Only those two uses and the resource's cost decide it, so the order of clients can't.
-  Adding up the uses, and printing the statement, are only tested.
-- A tag comes before open files, and they come before the working folder. A helper gets one equal
-  part for each campaign that it has open, and none for any other. Reading a tag's names, and finding
-  the innermost project folder around a file, are only tested.
-- The latest correction that applies overrules the evidence. Which ones apply is only tested.
-- A process with neither evidence nor a correction goes to overhead, or to campaigns that another
-  process of that interval has. That this is its nearest such ancestor is only tested.
+  cent. The machine's use is the sum of its samples, or the applications' if that's more.
+- A campaign's use is its equal part of each reading, and of each total for finished children, that's
+  assigned to it. Each counts once. A shared one's part may be rounded either way, by less than a
+  microsecond or a KiB-second, but the campaigns together never get more than was recorded.
+- The order in which campaigns and folders were added can't change any use or charge.
+- These proofs start from samples that have been read, and stop at the amounts. Reading the ledger,
+  passing on the command's options, and printing the statement and the CSV are only tested.
+
+**Who is assigned a process's use**
+- The latest correction that applies overrules the evidence. One applies just when it isn't
+  withdrawn, and its process, application, tag and period all match. Withdrawing one changes no other.
+- A tag comes before open files, and they come before the working folder.
+- A tag gives one equal part to each different name between its commas, ignoring blanks and the space
+  around a name. That part is overhead unless the name is a campaign's.
+- A helper gets one equal part for each campaign that it has open, and none for any other.
+- A file or a working folder belongs to the innermost project folder around it, by its path as it
+  was recorded. Adding a folder never takes one from another campaign.
+- A process with neither evidence nor a correction has just the campaigns of its nearest sampled
+  ancestor that has either, however distant. If there's none, it goes to overhead.
+- Each process is judged by the evidence that it last showed. One that a sample leaves out isn't a
+  parent in it. That assumes that no sample has two readings for one pid, which is only tested.
 - Finished children's time gets the parent's campaigns if each job that's listed with it, and has
   evidence or a correction of its own, has just those campaigns. Otherwise it all goes to overhead.
-  Measuring that time, and listing the right jobs, are only tested.
-- Making or withdrawing a correction writes the month's file of corrections, and no other.
+  Listing the right jobs is only tested.
+
+**Measuring and saving**
+- A process's own processor time in an interval is just what its count grew by between two samples,
+  or since it started. An older one that has only just come into view has none. Each interval begins
+  where the recorder's last one ended.
+- What's listed for a parent's finished children is at most what it collected, less what its children
+  that ended in that interval had used when they were last seen. Taking off the same for
+  grandchildren and for jobs that are collected late, and losing none of the rest, are only tested.
+- Making or withdrawing a correction writes the month's file of corrections, and no other. That this
+  isn't the name of a file of measurements is only tested.
+- The recorder only adds to a file of measurements, and syncs each sample. Of what's there, it cuts
+  off at most an unfinished last line, and a line with zeros in it just before that.
 
 ## What's only tested
-- Reading /proc, counting each tick once and charging a process only what samples saw, against a
-  model of the kernel and with real processes.
+- Reading /proc, measuring memory and the machine's use, and counting each tick exactly once, against
+  a model of the kernel and with real processes.
+- That samples read back as they were saved, and that damaged or repeated lines aren't billed.
 - That older measurements, which have no rows for finished children, give the answers that they did.
-- The charges as a whole, against a plain model of the spec.
+- The printed charges and the CSV's uses, against a plain model of the rules, and that a client's
+  statement names no other client or campaign.
 - That saved measurements, campaigns and corrections survive kills, power cuts, a failing disk and
   commands that run at once.
 
+## What's checked at run time
 Each line of measurements is checked against its checksum whenever it's read. That catches accidents,
-and not someone who rewrites the ledger on purpose.
+and not someone who rewrites the ledger on purpose, or removes lines that no other depends on. Totals
+that are too large to add up are refused.
