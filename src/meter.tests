@@ -143,6 +143,15 @@ test "a child that's never reaped doesn't hide later ones" {
   ])[2] == "5 under 2 []"
 }
 
+test "an orphan that a more distant ancestor collected isn't counted again there" {
+  rounds: List<List<Observed>> = [
+    [job(2, 1, 0), job(3, 2, 0), job(4, 3, 1), job(5, 4, 900)],
+    [job(2, 1, 0, reaped: 905), job(3, 2, 0, reaped: 1)],
+    [job(2, 1, 0, reaped: 905), job(3, 2, 0, reaped: 8)],
+  ]
+  expect finished_in(rounds) == ["5 under 2 [3, 4, 5]", "7 under 3 []"]
+}
+
 test "a circle of parents doesn't hang the meter" {
   expect ticks_in([[job(2, 3, 5), job(3, 2, 5)], []]) == [[]]
 }

@@ -1,0 +1,114 @@
+#!/usr/bin/env python3
+"""Meters real processes that do the things which make /proc hard to read."""
+import csv
+import os
+import signal
+import subprocess
+import sys
+import time
+from collections import Counter
+from glob import glob
+
+PROGRAM = os.environ["PROGRAM"]
+APPLICATION = os.path.abspath(f"o{os.getpid()}")
+
+# A job calls `pause` wherever it wants to be sampled.
+PRELUDE = """
+import ctypes, os, sys, threading, time
+libc = ctypes.CDLL(None)
+def work(seconds):
+    end = time.process_time() + seconds
+    while time.process_time() < end: pass
+def pause():
+    os.write(1, b"\\n")
+    os.read(0, 1)
+pause()
+"""
+
+
+def run(ledger, source, tag="", folder="/"):
+    """Runs a job, and returns its rows of evidence. The recorder is held except while the job
+    pauses, so that a busy machine can't change what each sample sees."""
+
+    def meter(*arguments):
+        return subprocess.check_output([PROGRAM, ledger, *arguments], text=True)
+
+    def samples():
+        return sum(open(name, "rb").read().count(b"\n") for name in glob(f"{ledger}/*/*.samples"))
+
+    for campaign in ["soda", "boots"]:
+        os.makedirs(campaign, exist_ok=True)
+        meter("campaign", campaign, "--client", campaign.title(), "--folder", campaign)
+    with open(APPLICATION, "w") as script:
+        script.write(f"#!{sys.executable}{PRELUDE}{source}")
+    os.chmod(APPLICATION, 0o755)
+    job = subprocess.Popen(
+        [APPLICATION, os.getcwd()],
+        cwd=folder,
+        env={"MACHINE_TIME_CAMPAIGN": tag},
+        stdin=subprocess.PIPE,
+        stdout=subprocess.PIPE,
+        bufsize=0,
+    )
+    is_paused = job.stdout.readline()
+    name = os.path.basename(APPLICATION)
+    recorder = subprocess.Popen(
+        [PROGRAM, ledger, "record", name, "--every", "100ms", "--count", "600"],
+        stderr=subprocess.PIPE,
+    )
+    try:
+        while is_paused:
+            # The first of these may have begun before the recorder was held.
+            wanted = samples() + 2
+            recorder.send_signal(signal.SIGCONT)
+            while samples() < wanted:
+                assert recorder.poll() is None
+                time.sleep(0.005)
+            recorder.send_signal(signal.SIGSTOP)
+            job.stdin.write(b"\n")
+            is_paused = job.stdout.readline()
+        assert job.wait() == 0
+    finally:
+        for process in [recorder, job]:
+            process.kill()
+            process.wait()
+    months = sorted(os.path.basename(path) for path in glob(f"{ledger}/????-??"))
+    return [row for month in months for row in csv.DictReader(meter("evidence", month).splitlines())]
+
+
+def check_seconds(rows, **expected):
+    found = Counter()
+    for row in rows:
+        found[row["campaign"]] += float(row["cpu_seconds"])
+    for campaign in set(found) | set(expected):
+        # This allows for starting processes, and for counters in hundredths of a second.
+        assert abs(found[campaign] - expected.get(campaign, 0)) < 0.1, (found, expected)
+
+
+# A supervisor for soda adopts orphans, as `tini -s` does. Its worker starts a wrapper, which starts
+# a render for boots. The wrapper and then the render end in one interval.
+ORPHAN = """
+libc.prctl(36, 1, 0, 0, 0)  # PR_SET_CHILD_SUBREAPER
+collected, has_collected = os.pipe()
+if os.fork():
+    os.wait()
+    os.write(has_collected, b".")
+    os.wait()
+elif os.fork():
+    os.wait()
+    os.read(collected, 1)
+    pause()
+else:
+    ready, is_ready = os.pipe()
+    wrapper = os.getpid()
+    if os.fork():
+        os.read(ready, 1)
+        os._exit(0)
+    render = open(sys.argv[1] + "/boots/heel", "w")
+    work(1)
+    pause()
+    os.write(is_ready, b".")
+    while os.getppid() == wrapper: time.sleep(0.01)
+    work(0.3)
+"""
+check_seconds(run("orphan", ORPHAN, folder="soda"), boots=1, overhead=0.3)
