@@ -335,3 +335,40 @@ test "no client pays for another's job, whenever it ends" (first: Tag, steps: Li
     expect (charged.get(campaign) else 0) <= (kernel.evidenced().get(campaign) else 0)
   }
 }
+
+// Ends a process before its children. The first process adopts them, as a supervisor can.
+fn Kernel.kill(edit self, pid: Int) {
+  for edit other in @living {
+    if other.status.parent == pid { other.status.parent = 2 }
+  }
+
+  @end(pid)
+}
+
+// An interval in which each process works, and then some end, before or after their children.
+data Turmoil { forks: List<u8>, ticks: u8, endings: List<(u8, Bool)> }
+
+test "each tick is recorded exactly once, whoever collects the orphans" (intervals: List<Turmoil>) {
+  var kernel = Kernel.new(:untagged), recorded = 0
+  var meter = Meter.new(kernel.show(kernel.living))
+  for Turmoil { forks, ticks, endings } in intervals {
+    for index in 0..kernel.living.size { _ = kernel.step(:work(u8.wrap(index), ticks)) }
+    for (choice, is_killed) in endings {
+      pid = kernel.living[kernel.index(choice)].status.pid
+      if is_killed { kernel.kill(pid) } else { kernel.end(pid) }
+    }
+
+    // Counting from the youngest makes long lines of descent.
+    for choice in forks {
+      kernel.fork(
+        kernel.living[kernel.living.size - 1 - kernel.index(choice)].status.pid,
+        :untagged,
+      )
+    }
+
+    interval = meter.advance(kernel.show(kernel.living))
+    recorded += interval.readings.sum(reading => reading.used.cpu_micros)
+    recorded += interval.finished.sum(children => children.cpu_micros)
+    expect recorded == kernel.worked() * 10_000
+  }
+}
