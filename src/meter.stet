@@ -82,6 +82,7 @@ pub fn Meter.advance(edit self, take now: Snapshot) -> Sample {
     readings.push(Reading { pid, used: usage_of(growth.own, watched.memory_kib, lived_ms) })
   }
 
+  @find_orphans(now, ended_below, edit finished, edit awaited)
   busy_ticks = increase(@last.machine.busy_ticks, now.machine.busy_ticks)
   machine = usage_of(busy_ticks, now.machine.used_kib, elapsed_ms)
   interval = Sample {
@@ -127,6 +128,62 @@ fn Meter.collect(
     FinishedChildren { parent: parent.pid, cpu_micros: micros(unrecorded), seen },
     Awaited { ticks, seen: if is_in_doubt { seen } else if ticks > 0 { newly_ended } else { [] } },
   )
+}
+
+// An orphan isn't collected by its nearest living ancestor if a more distant one adopts orphans.
+// Linux doesn't say which do. So recorded time that's missing from the nearest one's count is taken
+// off the first total above it that's large enough to have it.
+fn Meter.find_orphans(
+  self,
+  now: Snapshot,
+  ended_below: Map<Int, List<Observed>>,
+  edit finished: List<FinishedChildren>,
+  edit awaited: Map<Int, Awaited>,
+) {
+  claim every pid: Int {
+    micros_listed(finished, pid) <= micros_listed(old finished, pid)
+  }
+
+  for pid, ended in ended_below {
+    edit owed = awaited.get(pid) else continue
+    if ended.any(child => now.vanished.has(child.status.pid)) { continue }  // It may just be late.
+    var below = now.processes[pid]
+    orphans = ended.filter(child => child.status.parent != pid or below.status.is_zombie)
+    missing = min(owed.ticks, orphans.sum(child => @accounted_for(child.status)))
+    if missing == 0 { continue }
+
+    // The processes that are passed on the way up may be what gave the orphans their campaigns.
+    var seen = copy owed.seen
+    for _ in 0..now.processes.size {
+      seen.push(describe(below.status, below.watched else break))
+      if take_off(edit finished, below.status.parent, micros(missing), seen) {
+        owed.ticks -= missing
+        if owed.ticks == 0 { owed.seen = [] }
+        break
+      }
+
+      below = now.processes.get(below.status.parent) else break
+    }
+  }
+}
+
+// Takes the recorded time of those that were `seen` off a parent's total, if it has that much.
+fn take_off(
+  edit finished: List<FinishedChildren>,
+  parent: Int,
+  recorded: Quantity,
+  seen: [Process],
+) -> Bool {
+  claim every pid: Int {
+    micros_listed(finished, pid) <= micros_listed(old finished, pid)
+  }
+
+  at = finished.find_where(total => total.parent == parent and total.cpu_micros >= recorded)
+    else return false
+  finished[at].cpu_micros -= recorded
+  finished[at].seen.extend(seen)
+  if finished[at].cpu_micros == 0 { _ = finished.remove(at) }
+  true
 }
 
 fn Meter.awaited_by(self, parent: Status) -> Awaited {

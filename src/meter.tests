@@ -152,6 +152,22 @@ test "an orphan that a more distant ancestor collected isn't counted again there
   expect finished_in(rounds) == ["5 under 2 [3, 4, 5]", "7 under 3 []"]
 }
 
+test "an orphan of a zombie isn't counted again either" {
+  zombie = Observed { ..job(3, 2, 1), status: Status { ..job(3, 2, 1).status, is_zombie: true } }
+  expect finished_in([
+    [job(2, 1, 0), job(3, 2, 1), job(4, 3, 900)],
+    [job(2, 1, 0, reaped: 905), zombie],
+  ]) == ["5 under 2 [3, 4]"]
+}
+
+test "a total is left alone if it's too small to have an orphan in it, or there was no orphan" {
+  (parent, reaped) = each((4, 899), (3, 905))
+  expect finished_in([
+    [job(2, 1, 0), job(3, 2, 0), job(4, 3, 0), job(5, parent, 900)],
+    [job(2, 1, 0, reaped), job(3, 2, 0)],
+  ]) == ["{reaped} under 2 []"]
+}
+
 test "a circle of parents doesn't hang the meter" {
   expect ticks_in([[job(2, 3, 5), job(3, 2, 5)], []]) == [[]]
 }

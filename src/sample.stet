@@ -36,7 +36,9 @@ pub data Reading { pid: Int, used: Usage }
 pub data FinishedChildren {
   parent: Int,
   cpu_micros: Quantity,
-  seen: List<Process>,  // the descendants in it that a sample did see, as they last were
+  // The descendants in it that a sample did see, as they last were, and those between the parent
+  // and any orphan that it adopted.
+  seen: List<Process>,
 }
 
 pub FinishedChildren is Json
