@@ -62,3 +62,13 @@ test "a process that's listed, but gone before it's read, is noted" {
   _ = Fs.files.swap_remove("/proc/3/stat")
   expect capture(["blender"], none).vanished == Set.of([3])
 }
+
+test "a snapshot is taken again if a watched process ends during it" {
+  queue = FakeProcess { pid: 2, name: "blender" }
+  show([queue, FakeProcess { pid: 3, name: "sh", parent: 2 }])
+  first = capture(["blender"], none)
+  Fs.files.retain((path, _) => not path.starts_with("/proc/3/"))
+  Fs.folders.retain((path, _) => not path.starts_with("/proc/3"))
+  Fs.list.answer_next(:ok(["2", "3"]))
+  expect capture(["blender"], first).vanished.is_empty()
+}
