@@ -40,7 +40,25 @@ fn is_named(application: Str, name: Str, executable: Text?) -> Bool {
   application.bytes.first_items(max_name_bytes) == name.bytes or executable == application
 }
 
+const max_retakes = 3
+
+// If a watched process ends during a snapshot, there's no telling whether its time is in an
+// ancestor's count yet. The meter then has to allow for both, so it's better to look again.
 pub fn capture(applications: [Text], previous: read Snapshot?) -> Snapshot {
+  claim if succeeds { result.is_by_pid() }
+
+  for _ in 0..max_retakes {
+    snapshot = capture_once(applications, previous)
+    last = previous else return snapshot
+    if not snapshot.vanished.any(pid => last.processes.get(pid)?.watched is not none) {
+      return snapshot
+    }
+  }
+
+  capture_once(applications, previous)
+}
+
+fn capture_once(applications: [Text], previous: read Snapshot?) -> Snapshot {
   claim if succeeds { result.is_by_pid() }
 
   var snapshot = Snapshot {

@@ -72,3 +72,10 @@ test "a snapshot is taken again if a watched process ends during it" {
   Fs.list.answer_next(:ok(["2", "3"]))
   expect capture(["blender"], first).vanished.is_empty()
 }
+
+test "a process that's always listed, and can never be read, doesn't hold up the snapshot" {
+  show([FakeProcess { pid: 2, name: "blender" }])
+  first = capture(["blender"], none)
+  _ = Fs.files.swap_remove("/proc/2/stat")
+  expect capture(["blender"], first).vanished == Set.of([2])
+}
