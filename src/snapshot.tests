@@ -79,3 +79,11 @@ test "a process that's always listed, and can never be read, doesn't hold up the
   _ = Fs.files.swap_remove("/proc/2/stat")
   expect capture(["blender"], first).vanished == Set.of([2])
 }
+
+test "a child is watched if it started in its parent's tick, just as the pids wrapped around" {
+  show([
+    FakeProcess { pid: 32767, name: "blender", started: 5 },
+    FakeProcess { pid: 300, name: "render", parent: 32767, started: 5 },
+  ])
+  expect capture(["blender"], none).application_of(300) == "blender"
+}
