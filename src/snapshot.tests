@@ -87,3 +87,28 @@ test "a child is watched if it started in its parent's tick, just as the pids wr
   ])
   expect capture(["blender"], none).application_of(300) == "blender"
 }
+
+type Pid = Int where 2 <= it <= 40
+data Birth { pid: Pid, parent: u8, is_in_next_tick: Bool }
+
+test "every descendant is watched, and is read after its parent" (births: List<Birth>) {
+  var family: List<FakeProcess> = [FakeProcess { pid: 20, name: "blender" }], started = 0
+  for Birth { pid, parent, is_in_next_tick } in births {
+    if family.any(other => other.pid == pid) { continue }
+    if is_in_next_tick { started += 1 }
+    family.push(FakeProcess {
+      pid,
+      name: "sh",
+      parent: family[Int(parent) % family.size].pid,
+      started,
+    })
+  }
+
+  show(family)
+  snapshot = capture(["blender"], none)
+  order = snapshot.processes.keys()
+  for child in family[1..] {
+    expect snapshot.application_of(child.pid) == "blender"
+    expect order[..order.find(child.pid) else 0].has(child.parent)
+  }
+}
