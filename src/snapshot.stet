@@ -69,8 +69,7 @@ fn capture_once(applications: [Text], previous: read Snapshot?) -> Snapshot {
   }
 
   pids = procfs.pids()
-  listed = pids.filter_map(pid => procfs.status(pid))
-  for found in listed.sorted_by(status => (status.started, status.pid)) {
+  for found in parents_first(pids.filter_map(pid => procfs.status(pid))) {
     // Reading it again puts each parent's counters before its children's. Otherwise a child could
     // be read, and then be reaped, and be counted again in its parent.
     status = procfs.status(found.pid) else continue
@@ -85,6 +84,26 @@ fn capture_once(applications: [Text], previous: read Snapshot?) -> Snapshot {
 
   snapshot.vanished = Set.of(pids.filter(pid => not snapshot.processes.has(pid)))
   snapshot
+}
+
+// A child may have started in the same tick as its parent, and have a lower pid if they've wrapped.
+fn parents_first(listed: [Status]) -> List<Status> {
+  by_pid = Map.of(listed, status => (status.pid, status))
+  listed.sorted_by(status => (status.started, ancestors_in_tick(by_pid, status), status.pid))
+}
+
+fn ancestors_in_tick(by_pid: Map<Int, Status>, status: Status) -> Int {
+  var pid = status.parent, count = 0
+
+  // The bound only matters if reused pids have made a circle of parents.
+  while count < by_pid.size
+      and by_pid.get(pid) is some(ancestor)
+      and ancestor.started == status.started {
+    pid = ancestor.parent
+    count += 1
+  }
+
+  count
 }
 
 fn inspect(status: Status, application: Str, last_context: read Context?) -> Watched? {
