@@ -112,3 +112,17 @@ test "every descendant is watched, and is read after its parent" (births: List<B
     expect order[..order.find(child.pid) else 0].has(child.parent)
   }
 }
+
+test "a script is found even if its name was cut in the middle of a letter" {
+  show([FakeProcess { pid: 2, name: "rendu-publicit?" }])
+  Fs.files["/proc/2/stat"] = Fs.files["/proc/2/stat"].replace("?", "é".bytes[..1])
+  expect capture(["rendu-publicité"], none).application_of(2) == "rendu-publicité"
+}
+
+test "two applications whose names begin alike are told apart by their executables" {
+  show([FakeProcess { pid: 2, name: "render-the-whol" }])
+  Fs.files["/opt/render-the-whole-ad"] = []
+  file_details.make_symlink("/opt/render-the-whole-ad", "/proc/2/exe")
+  expect capture(["render-the-whole-film", "render-the-whole-ad"], none).application_of(2)
+    == "render-the-whole-ad"
+}
