@@ -126,3 +126,29 @@ test "two applications whose names begin alike are told apart by their executabl
   expect capture(["render-the-whole-film", "render-the-whole-ad"], none).application_of(2)
     == "render-the-whole-ad"
 }
+
+table Letter | text: Str {
+  plain      | "e"
+  accented   | "é"
+  wide       | "映"
+}
+
+fn long_name(ending: [Letter]) -> Text {
+  "render-the-{ending.first_items(8).map(letter => letter.text).join("")}"
+}
+
+test "a program is found under its own name, however Linux cuts it" (
+  ending: List<Letter>,
+  other_ending: List<Letter>,
+  is_script: Bool,
+) {
+  (name, other) = (long_name(ending), long_name(other_ending))
+  show([FakeProcess { pid: 2, name: "?" }])
+  Fs.files["/proc/2/stat"] = Fs.files["/proc/2/stat"].replace("?", name.bytes.first_items(15))
+  executable = if is_script { "python3" } else { name }
+  Disk.real_path.answer_next(:ok("/opt/{executable}"))  // for /proc/2/exe
+
+  // Only the start of a script's name is known, so the first that fits is taken.
+  given: List<Text> = if is_script { [name, other] } else { [other, name] }
+  expect capture(given, none).application_of(2) == name
+}
