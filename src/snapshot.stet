@@ -33,11 +33,17 @@ pub fn Snapshot.find(self, status: Status) -> read Observed? {
   if found.status.started == status.started { found } else { none }
 }
 
-// The kernel keeps only this much of a process's name.
+// The kernel keeps only this much of a process's name, even if that cuts a letter in two.
 const max_name_bytes = 15
 
-fn is_named(application: Str, name: Str, executable: Text?) -> Bool {
-  application.bytes.first_items(max_name_bytes) == name.bytes or executable == application
+fn is_cut_to(application: Str, name: Str) -> Bool {
+  application.bytes.first_items(max_name_bytes).utf8_lossy() == name
+}
+
+// Several applications may be cut to the same name, and then the executable decides.
+fn application_named(applications: [Text], name: Str, executable: Text?) -> read Text? {
+  applications.first_where(given => is_cut_to(given, name) and executable == given)
+    else applications.first_where(given => is_cut_to(given, name) or executable == given)
 }
 
 const max_retakes = 3
@@ -75,7 +81,7 @@ fn capture_once(applications: [Text], previous: read Snapshot?) -> Snapshot {
     status = procfs.status(found.pid) else continue
     earlier = if previous is some(last) { last.find(status)?.watched } else { none }
     executable = procfs.executable_name(status.pid)
-    application = applications.first_where(given => is_named(given, status.name, executable))
+    application = application_named(applications, status.name, executable)
       else snapshot.processes.get(status.parent)?.watched?.application
       else earlier?.application  // An orphan is still its application's.
     watched = if application is some(name) { inspect(status, name, earlier?.context) } else { none }
