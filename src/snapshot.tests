@@ -152,3 +152,14 @@ test "a program is found under its own name, however Linux cuts it" (
   given: List<Text> = if is_script { [name, other] } else { [other, name] }
   expect capture(given, none).application_of(2) == name
 }
+
+test "a process whose main thread has ended shows its evidence and memory through another" {
+  show([FakeProcess { pid: 2, name: "blender", state: "Z" }])
+  Fs.folders["/proc/2/task/2"] = true
+  for (path, text) in FakeProcess { pid: 7, name: "worker", tag: "soda" }.files() {
+    Fs.files[path.replace("/proc/7", "/proc/2/task/7")] = copy text.bytes
+  }
+
+  expect capture(["blender"], none).processes[2].watched
+    == Watched { application: "blender", context: Context { tag: "soda" }, memory_kib: 1_048_576 }
+}

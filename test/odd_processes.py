@@ -112,3 +112,18 @@ else:
     work(0.3)
 """
 check_seconds(run("orphan", ORPHAN, folder="soda"), boots=1, overhead=0.3)
+
+# The main thread ends, and leaves the work to another. Linux then shows the process as a zombie.
+THREADS = """
+def render():
+    while ") Z " not in open("/proc/self/stat").read(): time.sleep(0.01)
+    scene = open(sys.argv[1] + "/boots/heel", "w")
+    work(0.5)
+    pause()
+    os._exit(0)
+threading.Thread(target=render).start()
+libc.pthread_exit(None)
+"""
+rows = run("threads", THREADS, folder="soda")
+check_seconds(rows, boots=0.5)
+assert any(row["campaign"] == "boots" and int(row["memory_kib_seconds"]) > 0 for row in rows)
