@@ -163,3 +163,27 @@ test "a process whose main thread has ended shows its evidence and memory throug
   expect capture(["blender"], none).processes[2].watched
     == Watched { application: "blender", context: Context { tag: "soda" }, memory_kib: 1_048_576 }
 }
+
+test "a process is inspected just if some thread of it is running" (are_running: List<Bool>) {
+  is_main_running = are_running.first() else false
+  show([
+    FakeProcess {
+      pid: 2,
+      name: "blender",
+      state: if is_main_running { "S" } else { "Z" },
+      tag: "soda",
+    },
+  ])
+  for index, is_running in are_running {
+    folder = "/proc/2/task/{2 + index}"
+    Fs.folders[folder] = true
+    if not is_running { continue }
+    for (path, text) in FakeProcess { pid: 2, name: "worker", tag: "soda" }.files() {
+      Fs.files[path.replace("/proc/2", folder)] = copy text.bytes
+    }
+  }
+
+  watched = capture(["blender"], none).processes[2].watched else panic("it has the name")
+  expect (watched.context.tag == "soda") == are_running.has(true)
+  expect (watched.memory_kib > 0) == are_running.has(true)
+}
