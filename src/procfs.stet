@@ -89,9 +89,21 @@ fn target(link: Path) -> Text? {
   }
 }
 
+// Returns the folders of /proc in which a process may be inspected. It's a zombie as soon as its
+// main thread ends, and only the other threads can then show anything.
+pub fn views_of(process: Status) -> List<Path> {
+  if not process.is_zombie { return ["/proc/{process.pid}"] }
+  threads = io.list_names("/proc/{process.pid}/task") catch e {
+    if is_about_process(e) { return [] }
+    fail e
+  }
+
+  threads.filter(id => id.to_int() != process.pid).map(id => "/proc/{process.pid}/task/{id}")
+}
+
 // Returns the name of the file that a process is running.
-pub fn executable_name(pid: Int) -> Text? {
-  path = try target("/proc/{pid}/exe")
+pub fn executable_name(view: Path) -> Text? {
+  path = try target("{view}/exe")
   copy (try path.cut_last('/').1)
 }
 
@@ -100,22 +112,22 @@ pub type Inspection =
   | hidden(memory_kib: Quantity)  // It belongs to another user.
   | ended
 
-pub fn inspect(pid: Int) -> Inspection {
+pub fn inspect(view: Path) -> Inspection {
   {
-    context = read_context(pid)
+    context = read_context(view)
 
     // An ending process gives up its memory before its files. So if this read succeeds, the files
     // weren't missed. Pss divides each shared page among its users, so that it's counted once.
-    memory_kib = kib(io.read("/proc/{pid}/smaps_rollup"), "Pss:") else return :ended
+    memory_kib = kib(io.read("{view}/smaps_rollup"), "Pss:") else return :ended
     :seen(context, memory_kib)
   } catch e {
     if not is_about_process(e) { fail e }
-    if e.reason is :denied { inspect_hidden(pid) } else { :ended }
+    if e.reason is :denied { inspect_hidden(view) } else { :ended }
   }
 }
 
-fn inspect_hidden(pid: Int) -> Inspection {
-  summary = io.read("/proc/{pid}/status") catch e {
+fn inspect_hidden(view: Path) -> Inspection {
+  summary = io.read("{view}/status") catch e {
     if is_about_process(e) { return :ended }
     fail e
   }
@@ -123,18 +135,18 @@ fn inspect_hidden(pid: Int) -> Inspection {
   :hidden(kib(summary, "VmRSS:") else return :ended)
 }
 
-fn read_context(pid: Int) -> Context {
+fn read_context(view: Path) -> Context {
   var open_files = Set<Text>()
-  for descriptor in io.list_names("/proc/{pid}/fd") {
-    if target("/proc/{pid}/fd/{descriptor}") is some(path) and may_be_project_file(path) {
+  for descriptor in io.list_names("{view}/fd") {
+    if target("{view}/fd/{descriptor}") is some(path) and may_be_project_file(path) {
       open_files.add(path)
     }
   }
 
   Context {
-    tag: parse_tag(io.read("/proc/{pid}/environ")),
+    tag: parse_tag(io.read("{view}/environ")),
     open_files: open_files.keys().sorted(),
-    folder: target("/proc/{pid}/cwd"),
+    folder: target("{view}/cwd"),
   }
 }
 

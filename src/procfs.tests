@@ -51,7 +51,7 @@ fn add_renderer() {
 
 test "a process shows its tag, its files and its folder" {
   add_renderer()
-  expect inspect(9) == :seen(
+  expect inspect("/proc/9") == :seen(
     Context { tag: "soda", open_files: ["/jobs/soda/can.blend"], folder: "/jobs/soda" },
     50,
   )
@@ -60,11 +60,11 @@ test "a process shows its tag, its files and its folder" {
 test "another user's process shows only its memory" {
   add_renderer()
   Fs.denied = ["/proc/9/environ"]
-  expect inspect(9) == :hidden(90)
+  expect inspect("/proc/9") == :hidden(90)
 }
 
 test "a process that has ended isn't a failure, but running out of descriptors is" {
-  expect status(9) is none and inspect(9) == :ended
+  expect status(9) is none and inspect("/proc/9") == :ended
   Fs.read.answer_next(:failed(:too_many))
   expect status(9) fails io.Error { reason: :too_many, .. }
 }

@@ -80,11 +80,12 @@ fn capture_once(applications: [Text], previous: read Snapshot?) -> Snapshot {
     // be read, and then be reaped, and be counted again in its parent.
     status = procfs.status(found.pid) else continue
     earlier = if previous is some(last) { last.find(status)?.watched } else { none }
-    executable = procfs.executable_name(status.pid)
+    views = procfs.views_of(status)
+    executable = if views.first() is some(view) { procfs.executable_name(view) } else { none }
     application = application_named(applications, status.name, executable)
       else snapshot.processes.get(status.parent)?.watched?.application
       else earlier?.application  // An orphan is still its application's.
-    watched = if application is some(name) { inspect(status, name, earlier?.context) } else { none }
+    watched = if application is some(name) { inspect(views, name, earlier?.context) } else { none }
     snapshot.processes[status.pid] = Observed { status, watched }
   }
 
@@ -112,10 +113,14 @@ fn ancestors_in_tick(by_pid: Map<Int, Status>, status: Status) -> Int {
   count
 }
 
-fn inspect(status: Status, application: Str, last_context: read Context?) -> Watched? {
-  match if status.is_zombie { procfs.Inspection.ended } else { procfs.inspect(status.pid) } {
-    :seen(context, memory_kib) => Watched { application, context, memory_kib }
-    :hidden(memory_kib) => Watched { application, memory_kib, is_hidden: true }
-    :ended => Watched { application, context: last_context else Context {} }
+fn inspect(views: [Path], application: Str, last_context: read Context?) -> Watched? {
+  for view in views {
+    match procfs.inspect(view) {
+      :seen(context, memory_kib) => return Watched { application, context, memory_kib }
+      :hidden(memory_kib) => return Watched { application, memory_kib, is_hidden: true }
+      :ended => {}
+    }
   }
+
+  Watched { application, context: last_context else Context {} }
 }
