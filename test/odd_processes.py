@@ -127,3 +127,18 @@ libc.pthread_exit(None)
 rows = run("threads", THREADS, folder="soda")
 check_seconds(rows, boots=0.5)
 assert any(row["campaign"] == "boots" and int(row["memory_kib_seconds"]) > 0 for row in rows)
+
+# Someone saves a new version of soda's scene, while a helper is still working from the old one.
+REPLACED = """
+os.chdir(sys.argv[1])
+for name in ["soda/can", "soda/can.new", "boots/heel"]: open(name, "w").close()
+scenes = [open("soda/can"), open("boots/heel")]
+pause()
+os.rename("soda/can.new", "soda/can")
+work(1)
+pause()
+scenes[0].close()
+work(0.4)
+pause()
+"""
+check_seconds(run("replaced", REPLACED), soda=0.5, boots=0.9)
