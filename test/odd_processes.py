@@ -142,3 +142,32 @@ work(0.4)
 pause()
 """
 check_seconds(run("replaced", REPLACED), soda=0.5, boots=0.9)
+
+# Whatever is done to its name, a file counts for as long as it's open, and no longer. A file that's
+# opened next may get the same descriptor and the same inode.
+FATES = """
+os.chdir(sys.argv[1])
+os.makedirs("boots/old", exist_ok=True)
+for name in ["boots/old/heel", "boots/new"]: open(name, "w").write(name)
+scene = open("boots/old/heel")
+pause()
+{fate}
+work(0.2)
+pause()
+pause()
+scene.close()
+for name in ["boots/old/heel", "boots/moved"]:
+    if os.path.exists(name): os.remove(name)
+scratch = open("scratch", "w")
+os.remove("scratch")
+work(0.2)
+pause()
+"""
+for number, fate in enumerate([
+    'os.rename("boots/old/heel", "boots/moved")',
+    'os.rename("boots/new", "boots/old/heel")',
+    'os.remove("boots/old/heel")',
+    'os.remove("boots/old/heel"); os.rmdir("boots/old")',
+    'os.link("boots/old/heel", "boots/moved"); os.remove("boots/old/heel")',
+]):
+    check_seconds(run(f"fate{number}", FATES.format(fate=fate)), boots=0.2, overhead=0.2)
