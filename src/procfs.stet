@@ -1,5 +1,6 @@
 // Reads what Linux says about the machine and its processes, from /proc.
 import io
+import system
 import ./refusal { Refusal }
 import ./sample { Context }
 import ./usage { Quantity }
@@ -107,19 +108,26 @@ pub fn executable_name(view: Path) -> Text? {
   copy (try path.cut_last('/').1)
 }
 
+// The paths of the files that a process has open, by descriptor. A file is known by its size and
+// time as well as its inode, since a new file may be given the inode of one that was deleted.
+pub type OpenFiles = Map<(Text, system.Stat), Text>
+
 pub type Inspection =
-  | seen(context: Context, memory_kib: Quantity)
+  | seen(context: Context, files: OpenFiles, memory_kib: Quantity)
   | hidden(memory_kib: Quantity)  // It belongs to another user.
   | ended
 
-pub fn inspect(view: Path) -> Inspection {
+// `earlier` are the files that it had open when it was last inspected.
+pub fn inspect(view: Path, earlier: OpenFiles = Map()) -> Inspection {
   {
-    context = read_context(view)
+    (open_files, files) = read_files(view, earlier)
+    tag = parse_tag(io.read("{view}/environ"))
+    context = Context { tag, open_files, folder: target("{view}/cwd") }
 
     // An ending process gives up its memory before its files. So if this read succeeds, the files
     // weren't missed. Pss divides each shared page among its users, so that it's counted once.
     memory_kib = kib(io.read("{view}/smaps_rollup"), "Pss:") else return :ended
-    :seen(context, memory_kib)
+    :seen(context, files, memory_kib)
   } catch e {
     if not is_about_process(e) { fail e }
     if e.reason is :denied { inspect_hidden(view) } else { :ended }
@@ -135,19 +143,21 @@ fn inspect_hidden(view: Path) -> Inspection {
   :hidden(kib(summary, "VmRSS:") else return :ended)
 }
 
-fn read_context(view: Path) -> Context {
-  var open_files = Set<Text>()
+// A file that's been deleted or replaced has no path now, so it keeps the one that it had
+// `earlier`.
+fn read_files(view: Path, earlier: OpenFiles) -> (List<Text>, OpenFiles) {
+  var paths = Set<Text>(), files: OpenFiles = Map()
   for descriptor in io.list_names("{view}/fd") {
-    if target("{view}/fd/{descriptor}") is some(path) and may_be_project_file(path) {
-      open_files.add(path)
-    }
+    link: Path = "{view}/fd/{descriptor}"
+    found = target(link)
+    if found is some(path) and not may_be_project_file(path) { continue }
+    stat = io.stat(link.any_links()) catch _ { none }  // That only costs it its earlier path.
+    path = found else earlier.get((descriptor, stat else continue)) else continue
+    paths.add(path)
+    if stat is some(file) { files[(descriptor, file)] = path }
   }
 
-  Context {
-    tag: parse_tag(io.read("{view}/environ")),
-    open_files: open_files.keys().sorted(),
-    folder: target("{view}/cwd"),
-  }
+  (paths.keys().sorted(), files)
 }
 
 fn may_be_project_file(path: Str) -> Bool {

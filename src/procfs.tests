@@ -51,10 +51,10 @@ fn add_renderer() {
 
 test "a process shows its tag, its files and its folder" {
   add_renderer()
-  expect inspect("/proc/9") == :seen(
-    Context { tag: "soda", open_files: ["/jobs/soda/can.blend"], folder: "/jobs/soda" },
-    50,
-  )
+  :seen(context, files, memory_kib) = inspect("/proc/9") else panic("it's there")
+  expect context
+    == Context { tag: "soda", open_files: ["/jobs/soda/can.blend"], folder: "/jobs/soda" }
+  expect files.keys().map(key => key.0) == ["3", "4"] and memory_kib == 50
 }
 
 test "another user's process shows only its memory" {

@@ -1,5 +1,5 @@
 // The state of the machine at one moment.
-import ./procfs { Machine, Status }
+import ./procfs { Machine, OpenFiles, Status }
 import ./sample { Context }
 import ./usage { Quantity }
 
@@ -7,6 +7,7 @@ import ./usage { Quantity }
 pub data Watched {
   application: Text,
   context: Context = Context {},
+  files: OpenFiles = Map(),
   memory_kib: Quantity = 0,
   is_hidden: Bool = false,
 }
@@ -85,7 +86,7 @@ fn capture_once(applications: [Text], previous: read Snapshot?) -> Snapshot {
     application = application_named(applications, status.name, executable)
       else snapshot.processes.get(status.parent)?.watched?.application
       else earlier?.application  // An orphan is still its application's.
-    watched = if application is some(name) { inspect(views, name, earlier?.context) } else { none }
+    watched = if application is some(name) { inspect(views, name, earlier) } else { none }
     snapshot.processes[status.pid] = Observed { status, watched }
   }
 
@@ -113,14 +114,20 @@ fn ancestors_in_tick(by_pid: Map<Int, Status>, status: Status) -> Int {
   count
 }
 
-fn inspect(views: [Path], application: Str, last_context: read Context?) -> Watched? {
+fn inspect(views: [Path], application: Str, earlier: read Watched?) -> Watched? {
+  last = earlier else Watched { application }
   for view in views {
-    match procfs.inspect(view) {
-      :seen(context, memory_kib) => return Watched { application, context, memory_kib }
+    match procfs.inspect(view, last.files) {
+      :seen(context, files, memory_kib) => return Watched {
+        application,
+        context,
+        files,
+        memory_kib,
+      }
       :hidden(memory_kib) => return Watched { application, memory_kib, is_hidden: true }
       :ended => {}
     }
   }
 
-  Watched { application, context: last_context else Context {} }
+  Watched { application, context: last.context, files: last.files }
 }
