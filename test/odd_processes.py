@@ -171,3 +171,12 @@ for number, fate in enumerate([
     'os.link("boots/old/heel", "boots/moved"); os.remove("boots/old/heel")',
 ]):
     check_seconds(run(f"fate{number}", FATES.format(fate=fate)), boots=0.2, overhead=0.2)
+
+# A process sets the title that `ps` shows, which writes over the environment that /proc has.
+TITLE = """
+start, end = map(int, open("/proc/self/stat").read().split()[49:51])
+ctypes.memset(start, 0, end - start)
+work(0.5)
+pause()
+"""
+check_seconds(run("title", TITLE, tag="soda", folder="boots"), soda=0.5)
