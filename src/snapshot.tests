@@ -187,3 +187,34 @@ test "a process is inspected just if some thread of it is running" (are_running:
   expect (watched.context.tag == "soda") == are_running.has(true)
   expect (watched.memory_kib > 0) == are_running.has(true)
 }
+
+type Padding = zeros | spaces
+
+type Change =
+  | none_at_all
+  | title(letters: u8, Padding)
+  | exec_untagged
+  | exec_empty
+  | exec_for_boots
+
+test "a process has the tag that its program was started with" (changes: List<Change>) {
+  show([FakeProcess { pid: 2, name: "blender", tag: "soda" }])
+  var last = capture(["blender"], none), tag: Text? = "soda"
+  for change in changes {
+    edit environment = Fs.files["/proc/2/environ"]
+    match change {
+      :none_at_all => {}
+      :title(letters, padding) => for at, edit byte in environment {
+        filler: u8 = if padding == :spaces and at > letters { ' ' } else { 0 }
+        byte = if at < letters { 'x' } else { filler }
+      }
+      :exec_untagged => (environment, tag) = (copy "HOME=/\u{0}A=\u{0}".bytes, none)
+      :exec_empty => (environment, tag) = ([], none)
+      :exec_for_boots =>
+        (environment, tag) = (copy "MACHINE_TIME_CAMPAIGN=boots\u{0}".bytes, "boots")
+    }
+
+    last = capture(["blender"], last)
+    expect last.processes[2].watched?.context.tag == tag
+  }
+}
