@@ -117,11 +117,12 @@ pub type Inspection =
   | hidden(memory_kib: Quantity)  // It belongs to another user.
   | ended
 
-// `earlier` are the files that it had open when it was last inspected.
-pub fn inspect(view: Path, earlier: OpenFiles = Map()) -> Inspection {
+// The files and the tag that it last showed stand in for any that Linux can no longer show.
+pub fn inspect(view: Path, last_files: OpenFiles = Map(), last_tag: Text? = none) -> Inspection {
   {
-    (open_files, files) = read_files(view, earlier)
-    tag = parse_tag(io.read("{view}/environ"))
+    (open_files, files) = read_files(view, last_files)
+    environment = io.read("{view}/environ")
+    tag = parse_tag(environment) else if is_overwritten(environment) { last_tag } else { none }
     context = Context { tag, open_files, folder: target("{view}/cwd") }
 
     // An ending process gives up its memory before its files. So if this read succeeds, the files
@@ -175,4 +176,10 @@ fn parse_tag(environment: [u8]) -> Text? {
   }
 
   none
+}
+
+// A process that sets its title for `ps` writes over the environment that it was started with.
+fn is_overwritten(environment: [u8]) -> Bool {
+  variables = environment.strip_suffix("\u{0}") else environment
+  not environment.is_empty() and variables.split(0).any(variable => not variable.has('='))
 }

@@ -117,7 +117,7 @@ fn ancestors_in_tick(by_pid: Map<Int, Status>, status: Status) -> Int {
 fn inspect(views: [Path], application: Str, earlier: read Watched?) -> Watched? {
   last = earlier else Watched { application }
   for view in views {
-    match procfs.inspect(view, last.files) {
+    match procfs.inspect(view, last.files, last.context.tag) {
       :seen(context, files, memory_kib) => return Watched {
         application,
         context,
