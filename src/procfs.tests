@@ -68,3 +68,9 @@ test "a process that has ended isn't a failure, but running out of descriptors i
   Fs.read.answer_next(:failed(:too_many))
   expect status(9) fails io.Error { reason: :too_many, .. }
 }
+
+test "a process that's too slow to read isn't a failure" {
+  add_renderer()
+  Fs.read.answer_next(:timed_out)
+  expect inspect("/proc/9") == :ended
+}
