@@ -74,3 +74,26 @@ test "a process that's too slow to read isn't a failure" {
   Fs.read.answer_next(:timed_out)
   expect inspect("/proc/9") == :ended
 }
+
+test "no trouble with one process is a failure, whichever call meets it" {
+  add_renderer()
+  reason: system.FsError = each(:missing, :denied, :other, :busy, :changed)
+  match each("stat", "threads", "descriptors", "environment") {
+    "stat" => {
+      Fs.read.answer_next(:failed(reason))
+      expect status(9) is none
+    }
+    "threads" => {
+      Fs.list.answer_next(:failed(reason))
+      expect views_of(parse_status(9, "9 (a) Z {counters}") else panic("it's sound")).is_empty()
+    }
+    "descriptors" => {
+      Fs.list.answer_next(:failed(reason))
+      expect inspect("/proc/9") == if reason == :denied { :hidden(90) } else { :ended }
+    }
+    else => {
+      Fs.read.answer_next(:failed(reason))
+      expect inspect("/proc/9") == if reason == :denied { :hidden(90) } else { :ended }
+    }
+  }
+}
