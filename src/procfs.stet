@@ -50,11 +50,13 @@ pub data Status {
   is_zombie: Bool = false,
 }
 
-// Whether a failure concerns just one process, which has ended or may not be inspected. Linux has a
-// special error for a process that ends during a read, and that arrives as `other`.
-fn is_about_process(failure: io.Error) -> Bool { failure.reason is :missing | :other | :denied }
+// Whether a failure concerns just one process, which has ended, is stuck or may not be inspected.
+// Linux has a special error for a process that ends during a read, and that arrives as `other`.
+fn is_about_process(failure: io.Error) -> Bool {
+  failure.reason is :missing | :other | :denied | :busy | :changed
+}
 
-// Returns none if the process has gone.
+// Returns none if the process has gone, or can't be read.
 pub fn status(pid: Int) -> Status? {
   line = io.read("/proc/{pid}/stat") catch e {
     if is_about_process(e) { return none }
@@ -115,7 +117,7 @@ pub type OpenFiles = Map<(Text, system.Stat), Text>
 pub type Inspection =
   | seen(context: Context, files: OpenFiles, memory_kib: Quantity)
   | hidden(memory_kib: Quantity)  // It belongs to another user.
-  | ended
+  | ended                         // or it can't be read just now
 
 // The files and the tag that it last showed stand in for any that Linux can no longer show.
 pub fn inspect(view: Path, last_files: OpenFiles = Map(), last_tag: Text? = none) -> Inspection {
