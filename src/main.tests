@@ -383,6 +383,15 @@ test "measurements that were copied into the month again aren't billed twice" wi
   })
 }
 
+test "measurements that were copied into another month aren't billed there too" with scenarios {
+  with_january(() => {
+    write_file("books/1970-02/1970-02-01.samples", read_file(january_file) else "")
+    result = run_command("books statement 1970-02 --cost 100")
+    expect result.exit_code == 3 and total_in(result.stdout, "overhead") == "100.00"
+    expect result.stderr == "machine-time: 1970-02-01.samples: damaged lines left out: 2\n"
+  })
+}
+
 const correct_stray = "correct 1970-01 --process 5@100 --to boots --reason pitch"
 
 test "a correction changes the shares, and not the measurements or anyone else's share"
