@@ -2,6 +2,7 @@
 import codec
 import csv
 import sha256
+import time
 import server/scenarios {
   CommandResult, HostProcess, check_all_or_nothing, check_concurrent, read_file, run_command,
   start_command, wait, write_file,
@@ -389,6 +390,37 @@ test "measurements that were copied into another month aren't billed there too" 
     result = run_command("books statement 1970-02 --cost 100")
     expect result.exit_code == 3 and total_in(result.stdout, "overhead") == "100.00"
     expect result.stderr == "machine-time: 1970-02-01.samples: damaged lines left out: 2\n"
+  })
+}
+
+table Day        | date: Str {
+  january_1      | "1970-01-01"
+  january_31     | "1970-01-31"
+  february_1     | "1970-02-01"
+  next_january_1 | "1971-01-01"
+}
+
+data Filing { ended_on: Day, filed_under: Day }
+type Filings = List<Filing> where it.size <= 6
+
+test "wherever lines are filed, a month bills just its own intervals, once each" (filings: Filings)
+    with scenarios {
+  with_campaigns(() => {
+    write_file(january_file, "")
+    var billed = Set<Day>()
+    for Filing { ended_on, filed_under } in filings {
+      until = time.parse("{ended_on.date}T00:00:00Z") else panic("it is a time")
+      var writer = journal.Writer.new()
+      line = writer.line(Sample { ..minute(0, []), from: until - 1m, until })
+      path = "books/{filed_under.date[..7]}/{filed_under.date}.samples"
+      write_file(path, "{read_file(path) else ""}{line}")
+      if [ended_on, filed_under].all(day => day.date.starts_with("1970-01")) {
+        billed.add(ended_on)
+      }
+    }
+
+    printed = run_command("books {january_statement}").stdout
+    expect printed.contains("for {billed.size * 60}.00 CPU seconds")
   })
 }
 
