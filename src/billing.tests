@@ -160,7 +160,9 @@ fn Round.sample(self) -> Sample {
 
 // Returns the samples as they come back from the journal, without the processes that are unchanged.
 fn Month.samples(self) -> List<Sample> {
-  var writer = journal.Writer.new(), reader = journal.Reader.new(), samples = List<Sample>()
+  var writer = journal.Writer.new()
+  var reader = journal.Reader.new(time.date(Moment.epoch()).year_month())
+  var samples = List<Sample>()
   contents = @rounds.map(round => writer.line(round.sample())).join("")
   expect reader.read(contents, interval => samples.push(interval)) == 0
   samples

@@ -6,6 +6,7 @@
 // evidence because that line was damaged or removed.
 import crc
 import json { Json }
+import time
 import ./sample { FinishedChildren, Process, Reading, Sample }
 import ./usage { Quantity, Usage }
 
@@ -69,11 +70,15 @@ pub spec fn is_torn(tail: [u8]) -> Bool {
   }
 }
 
-// Remembers the lines that stand alone, by their checksums and times. A copy of one would pass its
-// own check, and be billed twice.
-pub type Reader { chains: Set<(u32, Moment)> = Set() }
+// Reads one month's files. It remembers the lines that stand alone, by their checksums and times.
+pub type Reader { month: time.YearMonth, chains: Set<(u32, Moment)> = Set() }
 
-pub fn Reader.new() -> Reader { Reader {} }
+pub fn Reader.new(month: time.YearMonth) -> Reader { Reader { month } }
+
+// A line that stands alone passes its own check wherever it's copied to, and would be billed twice.
+fn Reader.begin_chain(edit self, checksum: u32, until: Moment) -> Bool {
+  time.date(until).year_month() == @month and @chains.add((checksum, until))
+}
 
 // Passes each sound sample to `visit`, and returns the number of lines that had to be left out.
 pub fn Reader.read<E>(edit self, contents: [u8], visit: fn(Sample) fails E) -> Int {
@@ -81,7 +86,7 @@ pub fn Reader.read<E>(edit self, contents: [u8], visit: fn(Sample) fails E) -> I
   var chain: u32? = none, damaged = 0
   for line in lines.split('\n') {
     if read_line(line, chain) is some((interval, checksum))
-        and (not line.starts_with("=") or @chains.add((checksum, interval.until))) {
+        and (not line.starts_with("=") or @begin_chain(checksum, interval.until)) {
       chain = checksum
       visit(interval)
     } else {

@@ -19,7 +19,9 @@ fn lines_of(samples: [Sample]) -> List<Text> {
 
 // Returns the samples with their one process put back, and the number of damaged lines.
 fn read_back(contents: [u8]) -> (List<Sample>, Int) {
-  var samples = List<Sample>(), known = List<Process>(), reader = Reader.new()
+  var samples = List<Sample>()
+  var known = List<Process>()
+  var reader = Reader.new(time.date(Moment.epoch()).year_month())
   damaged = reader.read(contents, interval => {
     if not interval.processes.is_empty() { known = interval.processes }
     samples.push(Sample { ..interval, processes: known })

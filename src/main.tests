@@ -118,7 +118,8 @@ fn blender(ticks: Int) -> FakeProcess {
 }
 
 fn samples_in(path: Str) -> List<Sample> {
-  var samples = List<Sample>(), reader = journal.Reader.new()
+  march = time.YearMonth.parse("2027-03") else panic("that's a month")
+  var samples = List<Sample>(), reader = journal.Reader.new(march)
   expect reader.read(read_file(path) else "", interval => samples.push(interval)) == 0
   samples
 }

@@ -65,7 +65,7 @@ pub fn Recording.add(edit self, interval: Sample) {
 }
 
 // The files of a month in which something was recorded.
-pub type Month { folder: Path, names: List<Text> }
+pub type Month { month: time.YearMonth, folder: Path, names: List<Text> }
 
 pub fn find_month(books: Ledger, month: time.YearMonth) -> Month {
   folder = books.month_folder(month)
@@ -75,7 +75,7 @@ pub fn find_month(books: Ledger, month: time.YearMonth) -> Month {
   days = month.first_day().through(month.last_day())
   names = days.map(day => file_name(day)).filter(name => present.has(name))
   if names.is_empty() { fail Refusal { message: "nothing was recorded in {month}" } }
-  Month { folder, names }
+  Month { month, folder, names }
 }
 
 fn file_name(day: time.Date) -> Text { "{day}.samples" }
@@ -88,7 +88,8 @@ pub data Condition {
 
 // Passes each sound sample to `visit`, in order. A recorder may be adding more meanwhile.
 pub fn Month.read<E>(self, visit: fn(Sample) fails E | io.Error) -> Condition fails E | io.Error {
-  var digest = sha256.Sha256.new(), damaged_lines = Map<Text, Int>(), reader = journal.Reader.new()
+  var digest = sha256.Sha256.new(), damaged_lines = Map<Text, Int>()
+  var reader = journal.Reader.new(@month)
   for name in @names {
     contents = io.read("{@folder}/{name}")
     digest.add(contents[..journal.whole_size(contents)])
