@@ -57,6 +57,14 @@ test "a folder can be dropped by the same name that added it" with scenarios {
   })
 }
 
+test "a folder can be dropped when the way to it is blocked" with scenarios {
+  with_campaigns(() => {
+    write_file("/jobs", "")
+    _ = output_of("campaign soda --drop-folder /jobs/soda")
+    expect not output_of("campaigns").contains("/jobs/soda")
+  })
+}
+
 test "a change to a campaign that's refused changes nothing" with scenarios {
   with_campaigns(() => {
     before = output_of("campaigns")
