@@ -1,6 +1,7 @@
 // These tests run the real main on a simulated machine.
 import codec
 import csv
+import file_details
 import sha256
 import time
 import server/scenarios {
@@ -62,6 +63,38 @@ test "a folder can be dropped when the way to it is blocked" with scenarios {
     write_file("/jobs", "")
     _ = output_of("campaign soda --drop-folder /jobs/soda")
     expect not output_of("campaigns").contains("/jobs/soda")
+  })
+}
+
+type Fate = kept | missing | under_a_file | forbidden | looped | linked_to_another
+
+test "a folder is dropped by its listed name, whatever has become of it" with scenarios {
+  with_campaigns(() => {
+    write_file("/art/logo.svg", "")
+    _ = output_of("campaign soda --folder /art")
+    match each(Fate.all) {
+      :kept => write_file("/jobs/soda/can.blend", "")
+      :missing => {}
+      :under_a_file => write_file("/jobs", "")
+      :forbidden => {
+        write_file("/jobs/soda/can.blend", "")
+        scenarios.main_host().edit_disk((edit disk) => disk.denied = ["/jobs", "/jobs/soda"])
+      }
+      :looped => link("/jobs", "/jobs")
+      :linked_to_another => {
+        write_file("/jobs/notes", "")
+        link("/art", "/jobs/soda")
+      }
+    }
+
+    _ = output_of("campaign soda --drop-folder /jobs/soda{each("", "/")}")
+    expect output_of("campaigns").ends_with("/jobs/boots\nsoda      Fizz    /art\n")
+  })
+}
+
+fn link(target: Path, at: Path) {
+  scenarios.main_host().edit_disk((edit disk) => {
+    with Fs, Disk, FileInfo, FileControl = edit disk { file_details.make_symlink(target, at) }
   })
 }
 
