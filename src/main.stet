@@ -117,7 +117,13 @@ fn real_folder(folder: cli.File) -> Text {
 
 fn change_campaign(books: Ledger, id: CampaignId, options: CampaignOptions) {
   added = options.folders.map(folder => real_folder(folder))
-  dropped = options.dropped.map(folder => (copy folder.text(), real_folder(folder)))
+
+  // One that can't be reached any more can still be dropped, by the path that's listed.
+  dropped = options.dropped.map(folder => {
+    written = copy folder.text().trim_suffix("/")
+    (written, real_folder(folder) catch _ { written })
+  })
+
   books.change_catalog((edit catalog) => {
     catalog.register(id, options.client)
 
