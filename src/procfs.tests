@@ -28,6 +28,12 @@ test "the machine's use leaves out idle, waiting and stolen time, and caches" {
   ) == Machine { uptime_ticks: 7391, busy_ticks: 1239, used_kib: 300 }
 }
 
+test "times that Linux could never give are refused" {
+  huge = Int.max_value()
+  expect parse_status(9, "9 (a) S 1 0 0 0 0 0 0 0 0 0 0 0 {huge} 1 0 0 1 0 0") is none
+  expect parse_machine("1.00 0", "cpu 0 8 {huge} 0 0 0 0 0", "MemTotal: 2\nMemAvailable: 1") is none
+}
+
 test "only the variable with the tag's exact name is a tag" {
   expect parse_tag("A=1\u{0}MACHINE_TIME_CAMPAIGN=soda\u{0}") == "soda"
   expect parse_tag("MACHINE_TIME_CAMPAIGNS=soda\u{0}B=MACHINE_TIME_CAMPAIGN=soda\u{0}") is none
