@@ -18,6 +18,8 @@ pub fn machine() -> Machine {
 }
 
 fn parse_machine(uptime: [u8], stat: [u8], meminfo: [u8]) -> Machine? {
+  claim never panics
+
   // Idle, waiting and stolen time aren't use, and guest time is already part of user time.
   times = (try stat.cut('\n').0.strip_prefix("cpu ")).words().filter_map(word => quantity(word))
   [user, nice, kernel, _idle, _waiting, interrupts, soft_interrupts, ..] = times else return none
@@ -68,6 +70,8 @@ pub fn status(pid: Int) -> Status? {
 
 // Returns none for a process that's being reaped, as its time may already be in its parent's.
 fn parse_status(pid: Int, line: [u8]) -> Status? {
+  claim never panics
+
   // A process chooses its name, which may have spaces, brackets or line breaks in it.
   (head, some(tail)) = line.cut_last(')') else return none
   fields = tail.words().list()
