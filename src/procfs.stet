@@ -21,11 +21,15 @@ fn parse_machine(uptime: [u8], stat: [u8], meminfo: [u8]) -> Machine? {
   claim never panics
 
   // Idle, waiting and stolen time aren't use, and guest time is already part of user time.
-  times = (try stat.cut('\n').0.strip_prefix("cpu ")).words().filter_map(word => quantity(word))
+  times = (try stat.cut('\n').0.strip_prefix("cpu ")).words().list()
   [user, nice, kernel, _idle, _waiting, interrupts, soft_interrupts, ..] = times else return none
   Machine {
     uptime_ticks: try quantity(uptime.cut(' ').0.replace(".", "")),  // It has two decimal places.
-    busy_ticks: user + nice + kernel + interrupts + soft_interrupts,
+    busy_ticks: (try ticks(user))
+      + (try ticks(nice))
+      + (try ticks(kernel))
+      + (try ticks(interrupts))
+      + (try ticks(soft_interrupts)),
     used_kib: try Quantity.of(
       (try kib(meminfo, "MemTotal:")) - (try kib(meminfo, "MemAvailable:"))
     ),
@@ -33,6 +37,11 @@ fn parse_machine(uptime: [u8], stat: [u8], meminfo: [u8]) -> Machine? {
 }
 
 fn quantity(digits: [u8]) -> Quantity? { Quantity.of(try digits.to_int()) }
+
+// Linux keeps processor times as 64 bits of nanoseconds.
+type Ticks = Int where 0 <= it <= 1_844_674_407_370
+
+fn ticks(digits: [u8]) -> Ticks? { Ticks.of(try digits.to_int()) }
 
 // Finds a line such as "Pss:   789 kB".
 fn kib(text: [u8], label: Str) -> Quantity? {
@@ -81,8 +90,8 @@ fn parse_status(pid: Int, line: [u8]) -> Status? {
     started: try quantity(fields[19]),
     parent: try fields[1].to_int(),
     name: (try head.cut('(').1).utf8_lossy(),
-    own_ticks: (try quantity(fields[11])) + (try quantity(fields[12])),
-    reaped_ticks: (try quantity(fields[13])) + (try quantity(fields[14])),
+    own_ticks: (try ticks(fields[11])) + (try ticks(fields[12])),
+    reaped_ticks: (try ticks(fields[13])) + (try ticks(fields[14])),
     is_zombie: fields[0] == "Z".bytes,
   }
 }
