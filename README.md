@@ -39,9 +39,10 @@ of each job.
     machine-time books statement 2027-01 --cost 1200.01 --client Fizz
     machine-time books evidence 2027-01 > evidence.csv
 
-A statement has the shares, and then the evidence behind each. With `--client` it names no other
-client. 70% of the cost is for the processor (`--cpu-percent`), and the rest for memory. The CSV goes
-down to each process, period and file.
+A statement has the shares, and then the evidence behind each. With `--client` it lists no other
+client or campaign, though the names of folders and programs are printed as they are. 70% of the cost
+is for the processor (`--cpu-percent`), and the rest for memory. The CSV goes down to each process,
+period and file.
 
     Campaign  Client  CPU seconds  MiB-hours  Processor  Memory     Total
     soda      Fizz          30.00      30.00     210.00   90.00    300.00
@@ -106,7 +107,9 @@ input is only tested.
   where the recorder's last one ended.
 - What's listed for a parent's finished children is at most what it collected, less what its children
   that ended in that interval had used when they were last seen. Taking off the same for
-  grandchildren and for jobs that are collected late, and losing none of the rest, are only tested.
+  grandchildren, orphans and jobs that are collected late, and losing none of the rest, are only
+  tested. NOTES.md has the cases in which an orphan's time can't be traced.
+- Nothing in a process's counters or the machine's totals can crash the code that parses them.
 - Making or withdrawing a correction writes the month's file of corrections, and no other. That this
   isn't the name of a file of measurements is only tested.
 - The recorder only adds to a file of measurements, and syncs each sample. Of what's there, it cuts
@@ -114,11 +117,15 @@ input is only tested.
 
 ## What's only tested
 - Reading /proc, measuring memory and the machine's use, and counting each tick exactly once, against
-  a model of the kernel and with real processes.
-- That samples read back as they were saved, and that damaged or repeated lines aren't billed.
+  a model of the kernel and with real processes. Those include adopted orphans, and processes whose
+  main thread has ended, whose open files are replaced, or that set their titles.
+- That every descendant is sampled, and that a process that's hidden or stuck doesn't stop the
+  recorder, on a fake /proc.
+- That samples read back as they were saved, and that damaged, repeated or misfiled lines aren't
+  billed.
 - That older measurements, which have no rows for finished children, give the answers that they did.
 - The printed charges and the CSV's uses, against a plain model of the rules, and that a client's
-  statement names no other client or campaign.
+  statement lists no other client or campaign.
 - That saved measurements, campaigns and corrections survive kills, power cuts, a failing disk and
   commands that run at once.
 

@@ -159,8 +159,7 @@ fn inspect_hidden(view: Path) -> Inspection {
   :hidden(kib(summary, "VmRSS:") else return :ended)
 }
 
-// A file that's been deleted or replaced has no path now, so it keeps the one that it had
-// `earlier`.
+// A file that's been deleted or replaced keeps the path that it had `earlier`.
 fn read_files(view: Path, earlier: OpenFiles) -> (List<Text>, OpenFiles) {
   var paths = Set<Text>(), files: OpenFiles = Map()
   for descriptor in io.list_names("{view}/fd") {

@@ -28,7 +28,7 @@ pub fn Report.in_full(self) -> Text {
   sections.join("\n")
 }
 
-// This names no other client or campaign, so it can be sent out as it is.
+// This lists no other client or campaign.
 pub fn Report.for_client(self, client: Str) -> Text {
   shares = @priced.shares.filter(share => @client_of(share) == client)
   var used = Usage {}
