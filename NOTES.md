@@ -1,14 +1,8 @@
 # Notes
 
 ## Open questions about the spec
-In the first four, a client can pay for another's use, because Linux doesn't show enough.
-- **Who collected a job that's orphaned and ends within one interval?** Its recorded time is looked for in its nearest living ancestor's total, and what's missing there in the first total above that's large enough. If the nearest had enough unseen time of its own to hide the gap, that much moves to the ancestor that really adopted the job, whose campaign pays. If no sampled process adopted it, up to the job's amount of its ancestors' finished children's time is "the rest of the machine". The alternative is to compare such a job with every ancestor that could have collected it, which would also send ordinary queues' time to overhead.
-- **Whose is a job that has already ended when a sample first sees it?** If its parent hasn't yet collected it, its time can be read but its tag can't. It follows its parent, as does a process that can't be inspected. The alternative is overhead, which would also take time from a tagged queue's own jobs.
-- **Whose is a process that sets its title before a sample has seen its tag?** That erases the tag from /proc, so weaker evidence decides. The alternative is overhead for every process with a title, tagged or not.
-- **Does a helper have a campaign open if the file has no name?** A deleted or replaced file counts only if a sample saw it by name, and it hasn't been written since. One that's only mapped into memory doesn't count. The helper's other campaigns then pay for all of it. The alternative is an equal part for overhead whenever a helper has a nameless file, which most scratch files would set off.
-- **Should a statement notice that measurements were removed?** Losing a day's file, or its last lines, looks like a time when the recorder was off. Only the hours measured and the SHA-256 change. The alternative is to keep a count of each day's lines in a second file.
-- **Which interval is a job in, if it ends while a sample is being taken?** The sample is taken again, up to three times. If one ends during the last too, Linux may add it to its parent's total in that interval or the next, so it's compared with the parent in both, and isn't looked for further up. The same goes for a job whose recorded time hasn't yet shown up in that total. Unless it's an adopted orphan, this can only move time to overhead.
-- **What are the campaigns of a job that has ended?** Those of the evidence that it last showed, under the corrections for the interval in which it ended. If it had none of its own, it has its parent's in that interval, even if the parent's have just changed.
+- **Should the removal of a month's latest revision be noticed?** If its file is deleted by hand, the one before it becomes the latest, and `issue` uses its number again. The alternative is to keep each month's count in a second file, which could be lost in the same way.
+- **Which commands exit with 3 for a revision that was issued with damage?** `statement`, `evidence` and `changes` do, as its reports. `issue --as-found` exits with 0, since it did what was asked. The alternative is 3 there too, which a script could take for a failure, and issue again.
 
 ## Rules that must always hold
 1. Campaign shares and overhead add up to the machine's cost, to the cent.
@@ -21,6 +15,9 @@ In the first four, a client can pay for another's use, because Linux doesn't sho
 8. A process is charged only the processor time that samples saw it use.
 9. Finished children's time that no sample saw is listed under the parent that collected it. It's assigned as the parent is if every descendant that was seen to end in that interval, and collected into that total, has just the parent's campaigns, corrections included. Otherwise it goes to overhead.
 10. Measurements that were saved before rules 8 and 9 give the answers that they gave then.
+11. An issued revision never changes, whatever is later corrected, recorded, issued or done to the campaigns. A crash, or two commands at once, never leaves half of one, replaces one or alters the measurements.
+12. A client's debits less its credits, over all of a month's revisions, equal its charge in the latest. In each revision, all the debits less all the credits equal the change in cost, to the cent.
+13. A client's statement lists no other client or campaign.
 
 ## Other rules
 ### Dividing the cost
@@ -38,6 +35,7 @@ In the first four, a client can pay for another's use, because Linux doesn't sho
 - Memory is the proportional set size, so shared pages count once. A process that can't be inspected is measured by its resident size, and has no evidence of its own.
 - If the applications' measured use comes to more than the machine's, the cost is divided by theirs.
 - Time when the recorder wasn't running, or the machine was asleep, isn't measured. The whole cost is still divided, and the statement says how many hours were measured.
+- If a job ends while a sample is being taken, the sample is taken again, up to three times. If one ends during the last too, Linux may add it to its parent's total in that interval or the next, so it's compared with the parent in both, and isn't looked for further up. The same goes for a job whose recorded time hasn't yet shown up in that total. Unless it's an adopted orphan, this can only move time to overhead.
 - Only the tag is kept from a process's environment. The paths of all its open files are kept.
 
 ### Assigning
@@ -45,7 +43,8 @@ In the first four, a client can pay for another's use, because Linux doesn't sho
 - Two processes have the same campaigns if they have the same set of them, in any order and by any evidence. Overhead counts as one.
 - Finished children's rows have the parent's process, name and application, and no memory. If they're overhead because a job's campaigns differed, the CSV's detail names the first such job. For an adopted orphan, the processes between it and the parent are compared too.
 - A project folder belongs to one campaign, and the innermost one counts. Links are resolved when it's added. One that doesn't exist has to be given by its full real path.
-- Statements always use the campaigns as they are now. Adding or dropping a folder therefore changes earlier months too. A campaign can't be removed.
+- A month that was never issued uses the campaigns as they are now, so adding or dropping a folder changes it. A campaign can't be removed.
+- A job that has ended has the campaigns of the evidence that it last showed, under the corrections for the interval in which it ended. If it had none of its own, it has its parent's in that interval, even if the parent's have just changed.
 - Months and days are in UTC. An interval belongs to the month, and to a correction's period, in which it ends.
 
 ### Correcting
@@ -55,7 +54,25 @@ In the first four, a client can pay for another's use, because Linux doesn't sho
 - A process is named by its pid and its start time since boot. After a reboot another could have the same name, and `--from` and `--until` tell them apart.
 - A withdrawn correction stays on the statement, with both reasons.
 
+### Issuing
+- A month can be issued once it has ended in UTC. Each revision after the first needs a reason, even if nothing has changed. A blank reason is a wrong command line.
+- Damaged measurements, or ones whose SHA-256 isn't the latest revision's, are only issued with `--as-found`. A draft shows them without it.
+- A draft and the next revision have the latest revision's cost, percentage, clients and folders, unless options say otherwise. A campaign that was added since joins with its present client and no folders, and keeps those once it has been in a revision.
+- Two commands that issue a month at once act as if one came after the other.
+- A revision's evidence is worked out again from its own campaigns and corrections. It's refused if the measurements' SHA-256, or the damage in them, isn't what it was.
+- A damaged or missing revision doesn't affect the others, except that there's no draft or next revision while the latest is damaged.
+- A comparison lists a client or a campaign that has a share on either side, even one of 0.00. Names are sorted by their bytes, so capitals come first. A client that's called `overhead` has its own row.
+- A statement nets each client's campaigns against each other, and `changes` doesn't. So their totals of debits and of credits can differ, both by the same amount.
+
 ### Failures
 - A ledger has one recorder at a time. If it can't save a sample, it stops with exit code 1.
 - A last line of measurements that a crash left unfinished is ignored, and the recorder cuts it off. Any other damaged line is kept but left out, along with up to 59 after it that depend on it, and the statement is marked INCOMPLETE. An exact copy of an earlier line of the month counts as damaged, and so do measurements from another month.
-- There's no statement while the campaigns or the month's corrections can't be read.
+- There's no statement while the campaigns or the month's corrections can't be read, except for an issued revision, which needs neither.
+
+### Limits
+In the first four, a client can pay for another's use, because Linux doesn't show enough. The owner has accepted them all.
+- A job that's orphaned and ends within one interval has its recorded time looked for in its nearest living ancestor's total, and what's missing there in the first total above that's large enough. If the nearest had enough unseen time of its own to hide the gap, that much moves to the ancestor that really adopted the job, whose campaign pays. If no sampled process adopted it, up to the job's amount of its ancestors' finished children's time is "the rest of the machine".
+- A job that has ended when a sample first sees it, and that its parent hasn't yet collected, has no tag that can be read. It follows its parent, as does a process that can't be inspected.
+- A process that sets its title before a sample has seen its tag erases the tag from /proc, so weaker evidence decides.
+- A helper's deleted or replaced file counts only if a sample saw it by name, and it hasn't been written since. One that's only mapped into memory doesn't count. The helper's other campaigns then pay for all of it.
+- Losing a day's file, or its last lines, looks like a time when the recorder was off. Only the hours measured and the SHA-256 change, so it's noticed only in a month that has been issued.
