@@ -55,6 +55,17 @@ pub fn Catalog.register(edit self, campaign: CampaignId, client: Text?) {
   }
 }
 
+// Returns these clients and folders, and each campaign that only `present` has, without its
+// folders.
+pub fn Catalog.with_newcomers_from(self, present: Catalog) -> Catalog {
+  var clients = @clients
+  for campaign, client in present.clients {
+    if not clients.has(campaign) { clients[campaign] = client }
+  }
+
+  Catalog { clients, folders: @folders }
+}
+
 // Fails unless `name` is a campaign, or overhead.
 pub fn Catalog.check_name(self, name: Str) {
   if name != overhead and not @clients.has(name) {

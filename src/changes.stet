@@ -1,11 +1,23 @@
 // Compares what two statements of a month charge, to find each client's debit or credit.
+import ./campaigns { Catalog }
 import ./split { Cents }
+import ./statement { Statement }
 
 // What a client is charged for one campaign.
 pub data Item { client: Text, campaign: Text, amount: Cents }
 
 // All that a statement charges. The default is nothing, which the first revision is compared with.
 pub data Charges { items: List<Item> = [], overhead: Cents = 0 }
+
+pub fn Charges.of(priced: Statement, catalog: Catalog) -> Charges {
+  items = priced.shares.map(share => Item {
+    client: catalog.clients.get(share.campaign) else panic("its campaigns are all in its catalog"),
+    campaign: share.campaign,
+    amount: share.charge.total(),
+  })
+
+  Charges { items, overhead: priced.overhead.charge.total() }
+}
 
 pub data Change { before: Cents = 0, after: Cents = 0 }
 

@@ -4,12 +4,14 @@
 //     recorder.lock                held by the recorder that's running
 //     2027-01/2027-01-07.samples   the intervals that ended on that day, in UTC
 //     2027-01/corrections.json     that month's corrections
+//     issued/2027-01/1.revision    its statement as first issued, kept apart from the measurements
 import io
 import json
 import time
 import ./campaigns { Catalog }
 import ./corrections { Corrections }
 import ./refusal { Refusal }
+import ./revision { Revision }
 
 pub data Ledger { folder: Path }
 
@@ -75,4 +77,44 @@ fn decode_corrections(saved: [u8]) -> Corrections {
   json.decode_saved<Corrections>(saved) catch e {
     fail Refusal { message: "corrections.json is damaged: {e}" }
   }
+}
+
+fn Ledger.issued_folder(self, month: time.YearMonth) -> Path { "{@folder}/issued/{month}" }
+
+fn Ledger.revision_file(self, month: time.YearMonth, number: Int) -> Path {
+  "{@issued_folder(month)}/{revision_name(number)}"
+}
+
+fn revision_name(number: Int) -> Text { "{number}.revision" }
+
+fn revision_number(name: Str) -> Int? {
+  number = try name.cut('.').0.to_int()
+  if number >= 1 and name == revision_name(number) { number } else { none }
+}
+
+pub fn Ledger.revision(self, month: time.YearMonth, number: Int) -> Revision {
+  saved = io.read(@revision_file(month, number)) catch io.Error { reason: :missing, .. } {
+    fail Refusal { message: "there's no revision {number} of {month}" }
+  }
+
+  revision.decode(saved, month, number)
+    else fail Refusal { message: "revision {number} of {month} is damaged" }
+}
+
+// Returns none if the month was never issued. An earlier revision never stands in for a damaged
+// one.
+pub fn Ledger.latest_revision(self, month: time.YearMonth) -> Revision? {
+  names = io.list_names(@issued_folder(month)) catch io.Error { reason: :missing, .. } { [] }
+  @revision(month, try names.filter_map(name => revision_number(name)).max())
+}
+
+// Saves all of it or none. Returns false if its number is taken.
+pub fn Ledger.add_revision(self, issued: Revision) -> Bool {
+  // It only makes a new file, so it can replace neither a revision nor any measurements.
+  claim never uses files except [io.make_folders, io.save_new]
+
+  io.make_folders(@issued_folder(issued.month))
+  file = @revision_file(issued.month, issued.number)
+  io.save_new(file, issued.encode()) catch io.Error { reason: :exists, .. } { return false }
+  true
 }

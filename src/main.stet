@@ -9,6 +9,8 @@ import unicode
 import ./campaigns { CampaignId }
 import ./correcting
 import ./corrections { Period, Scope, Targets }
+import ./draft { CostNeeded, Terms }
+import ./issuing
 import ./ledger { Ledger }
 import ./measurements { Condition }
 import ./recorder
@@ -18,6 +20,7 @@ import ./split { Percent }
 // Nothing else writes to the ledger.
 claim never uses files except [
   files.read,
+  Ledger.add_revision,
   Ledger.change_catalog,
   Ledger.change_corrections,
   recorder.record,
@@ -25,7 +28,7 @@ claim never uses files except [
 
 // Divides a workstation's processor and memory use among client campaigns.
 data Options {
-  ledger: cli.File,  // the folder for campaigns, measurements and corrections
+  ledger: cli.File,  // the folder for campaigns, measurements, corrections and revisions
   command: Command,
 }
 
@@ -37,6 +40,7 @@ type Command =
   | evidence(month: time.YearMonth, EvidenceOptions)  // print each assignment in a month, as CSV
   | correct(month: time.YearMonth, CorrectOptions)  // assign some recorded use differently
   | withdraw(month: time.YearMonth, number: Int, WithdrawOptions)  // take a correction back
+  | issue(month: time.YearMonth, IssueOptions)  // save a month's statement as its next revision
 
 data CampaignOptions {
   client: Text?,            // who pays for it
@@ -84,6 +88,14 @@ data CorrectOptions {
 
 data WithdrawOptions { reason: Reason }
 
+data IssueOptions {
+  cost: Cost?,              // what the machine cost that month (as last issued by default)
+  cpu_percent: Percent?,    // how much of that is for the processor (as last issued, or else 70)
+  reason: Reason?,          // why it's revised, which each revision after the first needs
+  present_campaigns: Bool,  // use today's clients and folders, and not those last issued
+  as_found: Bool,           // accept measurements that are damaged, or have changed
+}
+
 type Reason = Text where not it.is_blank(), "can't be blank"
 
 Options is cli.Cli { ledger as "LEDGER", command as "COMMAND" }
@@ -96,6 +108,7 @@ CampaignOptions is cli.Cli {
 
 RecordOptions is cli.Cli { period as "--every DURATION" }
 StatementOptions is cli.Cli { cost as "--cost AMOUNT", client as "--client NAME" }
+IssueOptions is cli.Cli { cost as "--cost AMOUNT", reason as "--reason TEXT" }
 EvidenceOptions is cli.Cli { campaign as "--campaign ID" }
 
 CorrectOptions is cli.Cli {
@@ -161,6 +174,11 @@ fn run(books: Ledger, command: Command) -> u8 {
       Console.print("Saved correction #{number} of {month}.")
     }
     :withdraw(month, number, options) => correcting.withdraw(books, month, number, options.reason)
+    :issue(month, IssueOptions { cost, cpu_percent, reason, present_campaigns, as_found }) => {
+      terms = Terms { cost: cost?.units, cpu_percent, uses_present_campaigns: present_campaigns }
+      number = issuing.issue(books, month, terms, reason, as_found)
+      Console.print("Issued revision {number} of {month}.")
+    }
   }
 
   0
@@ -172,6 +190,10 @@ fn main() -> u8 {
   // The ledger names clients, and the files that people had open.
   system.private_file_modes()
   run(Ledger { folder: options.ledger.path() }, options.command) catch e {
-    io.report(1, "machine-time: {e}")
+    match e {
+      // Only the ledger can tell whether it may be left out.
+      CostNeeded(_) => cli.report(cli.invalid("machine-time", "--cost is needed"))
+      else => io.report(1, "machine-time: {e}")
+    }
   }
 }

@@ -753,3 +753,76 @@ test "correcting a job decides afresh who pays for finished children" with scena
     expect read_file(first_day_file) == measured
   })
 }
+
+const issue_january = "issue 1970-01 --cost 1200.01"
+const revise_january = "issue 1970-01 --reason late"
+
+fn revision_file(number: Int) -> Text { "books/issued/1970-01/{number}.revision" }
+
+test "revisions count from 1, and each after the first needs a reason" with scenarios {
+  with_january(() => {
+    expect run_command("books issue 1970-01")
+      == CommandResult { exit_code: 2, stderr: "machine-time: --cost is needed (see --help)\n" }
+    expect output_of(issue_january) == "Issued revision 1 of 1970-01.\n"
+    expect_refusal(issue_january, "1970-01 has been issued, so a revision needs a --reason")
+    expect run_command("books issue 1970-01 --reason ' '").exit_code == 2
+    for stray in ["copy of 1.revision", "07.revision", "7.revision.bak", "0.revision"] {
+      write_file("books/issued/1970-01/{stray}", "")
+    }
+
+    for number in 2..=11 {
+      expect output_of(revise_january) == "Issued revision {number} of 1970-01.\n"
+    }
+  })
+}
+
+test "a month isn't issued until it has ended" with scenarios {
+  with_campaigns(() => {
+    write_file(first_day_file, "")
+    issue = "issue 2027-03 --cost 1 --as-found"
+    wait(30 * 24h + 14h + 59m)
+    expect_refusal(issue, "2027-03 hasn't ended in UTC")
+    wait(1m)
+    expect output_of(issue) == "Issued revision 1 of 2027-03.\n"
+  })
+}
+
+test "a month that has no statement isn't issued" with scenarios {
+  with_january(() => {
+    expect_refusal("issue 1970-02 --cost 1 --as-found", "nothing was recorded in 1970-02")
+    _ = output_of(correct_stray)
+    (file, contents) =
+      each(("books/1970-01/corrections.json", "["), ("books/campaigns.json", "\{}"))
+    write_file(file, contents)
+    expect run_command("books {issue_january} --as-found").exit_code == 1
+    expect read_file(revision_file(1)) is none
+  })
+}
+
+fn lose_second_minute() {
+  write_file(january_file, "{(read_file(january_file) else "").lines()[0]}\n")
+}
+
+test "measurements that are damaged are only issued as found, each time" with scenarios {
+  with_january(() => {
+    damage_second_minute()
+    for number in 1..=2 {
+      issue = "{issue_january} --reason late"
+      expect_refusal(issue, "some measurements are damaged; --as-found issues it without them")
+      expect output_of("{issue} --as-found") == "Issued revision {number} of 1970-01.\n"
+    }
+  })
+}
+
+test "measurements that aren't the latest revision's are only issued as found" with scenarios {
+  with_january(() => {
+    _ = output_of(issue_january)
+    lose_second_minute()
+    expect_refusal(
+      revise_january,
+      "the measurements have changed since revision 1; --as-found accepts that",
+    )
+    expect output_of("{revise_january} --as-found") == "Issued revision 2 of 1970-01.\n"
+    expect output_of(revise_january) == "Issued revision 3 of 1970-01.\n"
+  })
+}

@@ -1,7 +1,7 @@
 // The commands that read a month's measurements and print what follows from them.
 import io
 import time
-import ./billing { Billing }
+import ./draft { Draft }
 import ./evidence
 import ./ledger { Ledger }
 import ./measurements { Condition }
@@ -34,23 +34,12 @@ pub fn print_statement(
   cpu_percent: Percent,
   client: Text?,
 ) -> Condition {
-  // In this order, the catalog has every campaign that the corrections name.
-  corrected = books.corrections(month)
-  catalog = books.catalog()
-  if client is some(name) and not catalog.clients.values().has(name) {
+  next = Draft.read(books, month, latest: none, uses_present_campaigns: true)
+  if client is some(name) and not next.clients().has(name) {
     fail Refusal { message: "there's no client called {name}" }
   }
 
-  var bill = Billing.new(catalog, corrected)
-  condition = measurements.find_month(books, month).read(interval => {
-    invariant bill.is_balanced()
-
-    bill.add(interval)
-  })
-
-  (priced, tally) = bill.finish(cost, cpu_percent)
-  for share in priced.shares { catalog.check_name(share.campaign) }
-  report = Report { month, catalog, corrected, condition, tally, priced }
+  report = next.report(books, cost, cpu_percent)
   io.write_stdout(if client is some(name) { report.for_client(name) } else { report.in_full() })
-  condition
+  report.condition
 }

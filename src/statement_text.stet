@@ -17,18 +17,23 @@ pub data Report {
   condition: Condition,
   tally: Tally,
   priced: Statement,
+  edition: Edition? = none,  // none if the month was never issued
 }
+
+// Which of an issued month's statements this is.
+pub data Edition { number: Int, reason: Text? = none }
 
 pub fn Report.in_full(self) -> Text {
   shares = @priced.shares.sorted_by(share => (@client_of(share), copy share.campaign))
   total = amounts(["Total", ""], @priced.whole, @priced.pools)
   all = shares + [@priced.overhead]
-  var sections = [@heading(), @charges(all, total)] + all.map(share => @evidence(share))
+  var sections =
+    [@heading(@edition?.reason), @charges(all, total)] + all.map(share => @evidence(share))
   if not @corrected.all.is_empty() { sections.push(@corrections()) }
   sections.join("\n")
 }
 
-// This lists no other client or campaign.
+// This lists no other client or campaign. So it leaves out the reason, which may name one.
 pub fn Report.for_client(self, client: Str) -> Text {
   shares = @priced.shares.filter(share => @client_of(share) == client)
   var used = Usage {}
@@ -39,7 +44,9 @@ pub fn Report.for_client(self, client: Str) -> Text {
   }
 
   total = amounts(["Total", ""], used, charge)
-  ([@heading(), @charges(shares, total)] + shares.map(share => @evidence(share))).join("\n")
+  ([@heading(reason: none), @charges(shares, total)] + shares.map(share => @evidence(share))).join(
+    "\n"
+  )
 }
 
 fn Report.client_of(self, share: Share) -> Text {
@@ -47,10 +54,13 @@ fn Report.client_of(self, share: Share) -> Text {
   @catalog.clients.get(share.campaign) else panic("a report's campaigns are all in its catalog")
 }
 
-fn Report.heading(self) -> Text {
+fn Report.heading(self, reason: Text?) -> Text {
   pools = @priced.pools
   hours = ratio(@tally.measured.ms(), 3_600_000)
-  var rows: List<List<Text>> = [
+  var rows = List<List<Text>>()
+  if @edition is some(edition) { rows.push(["Revision", "{edition.number}"]) }
+  if reason is some(words) { rows.push(["Reason", words]) }
+  rows += [
     ["Cost", money(@priced.cost)],
     [
       "  Processor",

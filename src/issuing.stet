@@ -1,0 +1,67 @@
+// The command that saves a month's statement as its next revision.
+import time
+import ./draft { Draft, Terms }
+import ./ledger { Ledger }
+import ./measurements { Condition }
+import ./refusal { Refusal }
+import ./revision { Revision }
+import ./statement_text { Edition, Report }
+
+// Returns the new revision's number.
+pub fn issue(
+  books: Ledger,
+  month: time.YearMonth,
+  terms: Terms,
+  reason: Text?,
+  is_as_found: Bool,
+) -> Int {
+  // All that it writes is a new revision.
+  claim never uses files except [files.read, Ledger.add_revision]
+
+  loop {
+    latest = books.latest_revision(month)
+    (cost, cpu_percent) = terms.price(latest)
+    if not has_ended(month, Clock.now()) { fail Refusal { message: "{month} hasn't ended in UTC" } }
+    if latest is not none and reason is none {
+      fail Refusal { message: "{month} has been issued, so a revision needs a --reason" }
+    }
+
+    next = Draft.read(books, month, latest, terms.uses_present_campaigns)
+    report = next.report(books, cost, cpu_percent)
+    if not is_as_found { check_measurements(report.condition, latest) }
+
+    // If another command has taken this number meanwhile, start again from the revision it issued.
+    if books.add_revision(as_issued(next, report, reason)) { return next.number() }
+  }
+}
+
+fn has_ended(month: time.YearMonth, now: Moment) -> Bool { month < time.date(now).year_month() }
+
+fn check_measurements(found: Condition, latest: Revision?) {
+  if not found.damaged_lines.is_empty() {
+    fail Refusal { message: "some measurements are damaged; --as-found issues it without them" }
+  }
+
+  if latest is some(issued) and found.sha256 != issued.condition.sha256 {
+    fail Refusal {
+      message: "the measurements have changed since revision {issued.number}; --as-found accepts that",
+    }
+  }
+}
+
+fn as_issued(next: Draft, report: Report, reason: Text?) -> Revision {
+  compared = next.comparison(report.priced)
+  issued = Report { ..report, edition: Edition { number: next.number(), reason } }
+  Revision {
+    month: next.month,
+    number: next.number(),
+    cost: report.priced.cost,
+    cpu_percent: report.priced.cpu_percent,
+    catalog: next.catalog,
+    corrected: next.corrected,
+    condition: report.condition,
+    compared,
+    in_full: issued.in_full(),
+    by_client: Map.of(next.clients().keys(), client => (client, issued.for_client(client))),
+  }
+}
