@@ -9,7 +9,7 @@ import ./measurements
 import ./revision { Revision }
 import ./split { Cents, Percent }
 import ./statement { Statement }
-import ./statement_text { Report }
+import ./statement_text { Edition, Report }
 
 const usual_cpu_percent = 70
 
@@ -66,7 +66,16 @@ pub fn Draft.report(self, books: Ledger, cost: Cents, cpu_percent: Percent) -> R
 
   (priced, tally) = bill.finish(cost, cpu_percent)
   for share in priced.shares { @catalog.check_name(share.campaign) }
-  Report { month: @month, catalog: @catalog, corrected: @corrected, condition, tally, priced }
+  edition = @latest.map(_ => Edition { number: @number(), is_draft: true })
+  Report {
+    month: @month,
+    catalog: @catalog,
+    corrected: @corrected,
+    condition,
+    tally,
+    priced,
+    edition,
+  }
 }
 
 pub fn Draft.comparison(self, priced: Statement) -> Comparison {

@@ -62,10 +62,14 @@ type Spacing = Duration where it > 0s, "must be more than 0s"
 type Count = Int where it >= 1
 
 data StatementOptions {
-  cost: Cost,                 // what the machine cost that month
-  cpu_percent: Percent = 70,  // how much of that is for the processor, and not for memory
-  client: Text?,              // show only this client's campaigns
+  cost: Cost?,              // what the machine cost that month (as last issued by default)
+  cpu_percent: Percent?,    // how much of that is for the processor (as last issued, or else 70)
+  client: Text?,            // show only this client's campaigns
+  present_campaigns: Bool,  // use today's clients and folders, and not those last issued
+  revision: Int?,           // print this revision as it was issued
 }
+  where revision is none or (cost is none and cpu_percent is none and not present_campaigns),
+    "--revision can't be given with --cost, --cpu-percent or --present-campaigns"
 
 type Money = Decimal(2)
 type Cost = Money where it >= 0, "can't be negative"
@@ -149,6 +153,16 @@ fn change_campaign(books: Ledger, id: CampaignId, options: CampaignOptions) {
   })
 }
 
+fn print_statement(books: Ledger, month: time.YearMonth, options: StatementOptions) -> Condition {
+  StatementOptions { cost, cpu_percent, client, present_campaigns, revision } = options
+  if revision is some(number) {
+    return reports.print_issued_statement(books.revision(month, number), client)
+  }
+
+  terms = Terms { cost: cost?.units, cpu_percent, uses_present_campaigns: present_campaigns }
+  reports.print_statement(books, month, terms, client)
+}
+
 // Returns the exit code of a report, which is 3 if it had to leave out damaged measurements.
 fn report_damage(condition: Condition) -> u8 {
   for name, count in condition.damaged_lines {
@@ -164,8 +178,7 @@ fn run(books: Ledger, command: Command) -> u8 {
     :campaigns => io.write_stdout(unicode.format_table(books.catalog().rows(), []))
     :record(applications, options) =>
       recorder.record(books, applications, options.period, options.count)
-    :statement(month, StatementOptions { cost, cpu_percent, client }) =>
-      return report_damage(reports.print_statement(books, month, cost.units, cpu_percent, client))
+    :statement(month, options) => return report_damage(print_statement(books, month, options))
     :evidence(month, options) =>
       return report_damage(reports.print_evidence(books, month, options.campaign))
     :correct(month, CorrectOptions { process, application, tag, from, until, to, reason }) => {

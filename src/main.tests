@@ -826,3 +826,117 @@ test "measurements that aren't the latest revision's are only issued as found" w
     expect output_of(revise_january) == "Issued revision 3 of 1970-01.\n"
   })
 }
+
+fn issued_statement(number: Int) -> Text { "statement 1970-01 --revision {number}" }
+
+test "a first revision is the month's statement, with its number and any reason" with scenarios {
+  with_january(() => {
+    (full, stride) =
+      (output_of(january_statement), output_of("{january_statement} --client Stride"))
+    expect output_of("{january_statement} --present-campaigns") == full
+    (option, row) = each(("", ""), ("--reason 'Fizz asked'", "Reason        Fizz asked\n"))
+    _ = output_of("{issue_january} {option}")
+    expect output_of(issued_statement(1)) == full.replace("\nCost", "\nRevision      1\n{row}Cost")
+    expect output_of("{issued_statement(1)} --client Stride")
+      == stride.replace("\nCost", "\nRevision      1\nCost")
+    expect_refusal("{issued_statement(1)} --client Nobody", "there's no client called Nobody")
+    number = each(0, 2)
+    expect_refusal(issued_statement(number), "there's no revision {number} of 1970-01")
+  })
+}
+
+test "a revision prints as issued when all else in the ledger is gone" with scenarios {
+  with_january(() => {
+    _ = output_of(issue_january)
+    _ = output_of(correct_stray)
+    _ = output_of(revise_january)
+    command = "{issued_statement(2)} {each("", "--client Stride")}"
+    printed = output_of(command)
+    for file in [
+      january_file,
+      "books/campaigns.json",
+      "books/1970-01/corrections.json",
+      "{revision_file(1)}",
+    ] {
+      scenarios.remove_file(file)
+    }
+
+    expect output_of(command) == printed
+  })
+}
+
+test "a revision can't be asked for on other terms" with scenarios {
+  with_january(() => {
+    _ = output_of(issue_january)
+    option = each("--cost 1200.01", "--cpu-percent 70", "--present-campaigns")
+    expect run_command("books {issued_statement(1)} {option}").exit_code == 2
+    expect run_command("books statement 1970-02").exit_code == 2
+  })
+}
+
+test "a revision that was issued with damage stays incomplete after a repair" with scenarios {
+  with_january(() => {
+    measured = read_file(january_file) else ""
+    damage_second_minute()
+    _ = output_of("{issue_january} --as-found")
+    expect run_command("books statement 1970-01").exit_code == 3
+    write_file(january_file, measured)
+    _ = output_of("{revise_january} --as-found")
+    result = run_command("books {issued_statement(1)} {each("", "--client Fizz")}")
+    expect result.exit_code == 3 and result.stdout.contains("\nINCOMPLETE ")
+    expect not output_of(issued_statement(2)).contains("INCOMPLETE")
+  })
+}
+
+test "there's no draft or next revision while the latest is damaged" with scenarios {
+  with_january(() => {
+    _ = output_of(issue_january)
+    _ = output_of(revise_january)
+    (first, second) = (read_file(revision_file(1)) else "", read_file(revision_file(2)) else "")
+    write_file(revision_file(2), each("", first, second.replace("60.00", "50.00")))
+    for command in [
+      issued_statement(2),
+      "{january_statement} --present-campaigns",
+      "{issue_january} --reason late --as-found --present-campaigns",
+    ] {
+      expect_refusal(command, "revision 2 of 1970-01 is damaged")
+    }
+
+    expect total_in(output_of(issued_statement(1)), "boots") == "60.00"
+
+    // Damage to an earlier one stops nothing else.
+    write_file(revision_file(2), second)
+    write_file(revision_file(1), "")
+    expect output_of(revise_january) == "Issued revision 3 of 1970-01.\n"
+  })
+}
+
+test "a draft has the latest revision's cost, percentage, clients and folders" with scenarios {
+  with_january(() => {
+    _ = output_of("{issue_january} --cpu-percent 25")
+    draft = output_of("statement 1970-01")
+    expect draft.contains("\nRevision      draft, after 1\nCost          1,200.01\n")
+    expect draft.contains("300.00 (25%)")
+    _ = output_of("campaign boots --client Heel --drop-folder /jobs/boots")
+    expect output_of("statement 1970-01") == draft
+    expect total_in(output_of("statement 1970-01 --present-campaigns"), "soda") == "360.00"
+    expect_refusal("statement 1970-01 --client Heel", "there's no client called Heel")
+    _ = output_of(revise_january)
+    expect output_of(issued_statement(2))
+      == draft.replace("draft, after 1", "2\nReason        late")
+  })
+}
+
+test "a campaign that was added since joins a draft with its client, but no folders"
+    with scenarios {
+  with_january(() => {
+    _ = output_of(issue_january)
+    _ = output_of("campaign tea --client Leaf --folder /home/ann")
+    expect total_in(output_of("statement 1970-01 --client Leaf"), "Total") == "0.00"
+    expect total_in(output_of("statement 1970-01 --present-campaigns"), "tea") == "120.00"
+    _ = output_of("correct 1970-01 --application ffmpeg --to tea --reason theirs")
+    _ = output_of(revise_january)
+    _ = output_of("campaign tea --client Brew")
+    expect total_in(output_of("statement 1970-01 --client Leaf"), "tea") == "120.00"
+  })
+}

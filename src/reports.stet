@@ -1,12 +1,12 @@
 // The commands that read a month's measurements and print what follows from them.
 import io
 import time
-import ./draft { Draft }
+import ./draft { Draft, Terms }
 import ./evidence
 import ./ledger { Ledger }
 import ./measurements { Condition }
 import ./refusal { Refusal }
-import ./split { Cents, Percent }
+import ./revision { Revision }
 import ./statement_text { Report }
 import ./timeline { Timeline }
 
@@ -30,16 +30,25 @@ pub fn print_evidence(books: Ledger, month: time.YearMonth, campaign: Text?) -> 
 pub fn print_statement(
   books: Ledger,
   month: time.YearMonth,
-  cost: Cents,
-  cpu_percent: Percent,
+  terms: Terms,
   client: Text?,
 ) -> Condition {
-  next = Draft.read(books, month, latest: none, uses_present_campaigns: true)
-  if client is some(name) and not next.clients().has(name) {
-    fail Refusal { message: "there's no client called {name}" }
-  }
-
+  latest = books.latest_revision(month)
+  (cost, cpu_percent) = terms.price(latest)
+  next = Draft.read(books, month, latest, terms.uses_present_campaigns)
+  if client is some(name) and not next.clients().has(name) { fail unknown_client(name) }
   report = next.report(books, cost, cpu_percent)
   io.write_stdout(if client is some(name) { report.for_client(name) } else { report.in_full() })
   report.condition
 }
+
+pub fn print_issued_statement(issued: Revision, client: Text?) -> Condition {
+  io.write_stdout(match client {
+    some(name) => issued.by_client.get(name) else fail unknown_client(name)
+    none => issued.in_full
+  })
+
+  issued.condition
+}
+
+fn unknown_client(name: Str) -> Refusal { Refusal { message: "there's no client called {name}" } }

@@ -21,7 +21,11 @@ pub data Report {
 }
 
 // Which of an issued month's statements this is.
-pub data Edition { number: Int, reason: Text? = none }
+pub data Edition { number: Int, is_draft: Bool, reason: Text? = none }
+
+fn Edition.words(self) -> Text {
+  if @is_draft { "draft, after {@number - 1}" } else { "{@number}" }
+}
 
 pub fn Report.in_full(self) -> Text {
   shares = @priced.shares.sorted_by(share => (@client_of(share), copy share.campaign))
@@ -58,7 +62,7 @@ fn Report.heading(self, reason: Text?) -> Text {
   pools = @priced.pools
   hours = ratio(@tally.measured.ms(), 3_600_000)
   var rows = List<List<Text>>()
-  if @edition is some(edition) { rows.push(["Revision", "{edition.number}"]) }
+  if @edition is some(edition) { rows.push(["Revision", edition.words()]) }
   if reason is some(words) { rows.push(["Reason", words]) }
   rows += [
     ["Cost", money(@priced.cost)],
