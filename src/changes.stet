@@ -23,6 +23,7 @@ pub data Change { before: Cents = 0, after: Cents = 0 }
 
 pub fn Change.debit(self) -> Cents { max(@after - @before, 0) }
 pub fn Change.credit(self) -> Cents { max(@before - @after, 0) }
+pub fn Change.columns(self) -> List<Int> { [@before, @after, @debit(), @credit()] }
 
 // The campaign is empty in a row for all of a client's campaigns.
 pub data Row { client: Text, campaign: Text, change: Change }

@@ -66,7 +66,8 @@ pub fn Draft.report(self, books: Ledger, cost: Cents, cpu_percent: Percent) -> R
 
   (priced, tally) = bill.finish(cost, cpu_percent)
   for share in priced.shares { @catalog.check_name(share.campaign) }
-  edition = @latest.map(_ => Edition { number: @number(), is_draft: true })
+  edition =
+    @latest.map(_ => Edition { number: @number(), is_draft: true, compared: @comparison(priced) })
   Report {
     month: @month,
     catalog: @catalog,

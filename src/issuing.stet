@@ -51,7 +51,11 @@ fn check_measurements(found: Condition, latest: Revision?) {
 
 fn as_issued(next: Draft, report: Report, reason: Text?) -> Revision {
   compared = next.comparison(report.priced)
-  issued = Report { ..report, edition: Edition { number: next.number(), is_draft: false, reason } }
+  issued = Report {
+    ..report,
+    edition: Edition { number: next.number(), is_draft: false, compared, reason },
+  }
+
   Revision {
     month: next.month,
     number: next.number(),

@@ -940,3 +940,43 @@ test "a campaign that was added since joins a draft with its client, but no fold
     expect total_in(output_of("statement 1970-01 --client Leaf"), "tea") == "120.00"
   })
 }
+
+// Returns the section that compares a statement with the revision before it.
+fn changes_in(statement: Str) -> Text? {
+  section = try statement.split_text("\n\n").first_where(part => part.starts_with("Changes since"))
+  copy section.trim_end()
+}
+
+test "a client that lost its last campaign gets its credit, in that revision alone" with scenarios {
+  with_january(() => {
+    _ = output_of("campaign tea --client Leaf")
+    _ = output_of(issue_january)
+    _ = output_of("campaign boots --client overhead")
+    _ = output_of("{revise_january} --present-campaigns --cost 600")
+    expect changes_in(output_of(issued_statement(2))) == """
+      Changes since revision 1
+        Client      Before   After  Debit  Credit
+        Fizz        300.00  150.00   0.00  150.00
+        Stride       60.00    0.00   0.00   60.00
+        overhead      0.00   30.00  30.00    0.00
+        overhead    840.01  420.00   0.00  420.01
+        Total     1,200.01  600.00  30.00  630.01
+      """
+
+    stride = output_of("{issued_statement(2)} --client Stride")
+    expect not stride.contains("boots") and changes_in(stride) == """
+      Changes since revision 1
+        Client  Before  After  Debit  Credit
+        Stride   60.00   0.00   0.00   60.00
+      """
+
+    expect changes_in(output_of("{issued_statement(2)} --client Leaf")) == """
+      Changes since revision 1
+        Client  Before  After  Debit  Credit
+        Leaf      0.00   0.00   0.00    0.00
+      """
+
+    expect_refusal("{issued_statement(1)} --client overhead", "there's no client called overhead")
+    expect_refusal("statement 1970-01 --client Stride", "there's no client called Stride")
+  })
+}

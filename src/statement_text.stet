@@ -2,6 +2,7 @@
 import time
 import unicode
 import ./campaigns { Catalog, overhead }
+import ./changes { Change, Comparison }
 import ./corrections { Corrections, Note }
 import ./measurements { Condition }
 import ./split { Charge }
@@ -21,7 +22,7 @@ pub data Report {
 }
 
 // Which of an issued month's statements this is.
-pub data Edition { number: Int, is_draft: Bool, reason: Text? = none }
+pub data Edition { number: Int, is_draft: Bool, compared: Comparison, reason: Text? = none }
 
 fn Edition.words(self) -> Text {
   if @is_draft { "draft, after {@number - 1}" } else { "{@number}" }
@@ -31,8 +32,9 @@ pub fn Report.in_full(self) -> Text {
   shares = @priced.shares.sorted_by(share => (@client_of(share), copy share.campaign))
   total = amounts(["Total", ""], @priced.whole, @priced.pools)
   all = shares + [@priced.overhead]
-  var sections =
-    [@heading(@edition?.reason), @charges(all, total)] + all.map(share => @evidence(share))
+  var sections: List<Text> = [@heading(@edition?.reason), @charges(all, total)]
+  if @edition is some(edition) and edition.number > 1 { sections.push(edition.all_changes()) }
+  sections += all.map(share => @evidence(share))
   if not @corrected.all.is_empty() { sections.push(@corrections()) }
   sections.join("\n")
 }
@@ -48,9 +50,10 @@ pub fn Report.for_client(self, client: Str) -> Text {
   }
 
   total = amounts(["Total", ""], used, charge)
-  ([@heading(reason: none), @charges(shares, total)] + shares.map(share => @evidence(share))).join(
-    "\n"
-  )
+  var sections: List<Text> = [@heading(reason: none), @charges(shares, total)]
+  if @edition is some(edition) and edition.number > 1 { sections.push(edition.changes_for(client)) }
+  sections += shares.map(share => @evidence(share))
+  sections.join("\n")
 }
 
 fn Report.client_of(self, share: Share) -> Text {
@@ -105,6 +108,25 @@ fn amounts(labels: List<Text>, used: Usage, charge: Charge) -> List<Text> {
     money(charge.memory),
     money(charge.total()),
   ]
+}
+
+fn Edition.all_changes(self) -> Text {
+  var lines = @compared.by_client().map(row => (copy row.client, row.change.columns()))
+  lines.push((overhead, @compared.for_overhead().columns()))
+  totals = List.filled_by(4, column => lines.sum(line => line.1[column]))
+  lines.push(("Total", totals))
+  @changes(lines)
+}
+
+fn Edition.changes_for(self, client: Str) -> Text {
+  @changes([(client, @compared.for_client(client).columns())])
+}
+
+fn Edition.changes(self, lines: [(Text, List<Int>)]) -> Text {
+  var rows: List<List<Text>> = [["", "Client", "Before", "After", "Debit", "Credit"]]
+  for (name, columns) in lines { rows.push(["", name] + columns.map(cents => money(cents))) }
+  laid_out = unicode.format_table(rows, [:left, :left, :right, :right, :right, :right])
+  "Changes since revision {@number - 1}\n{laid_out}"
 }
 
 fn Report.evidence(self, share: Share) -> Text {
