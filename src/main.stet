@@ -75,8 +75,12 @@ type Money = Decimal(2)
 type Cost = Money where it >= 0, "can't be negative"
 
 data EvidenceOptions {
-  campaign: Text?,  // only this campaign's, or overhead's
+  campaign: Text?,          // only this campaign's, or overhead's
+  present_campaigns: Bool,  // use today's clients and folders, and not those last issued
+  revision: Int?,           // the rows behind this revision
 }
+  where revision is none or not present_campaigns,
+    "--revision can't be given with --present-campaigns"
 
 data CorrectOptions {
   process: Text?,      // this process, as the evidence names it
@@ -163,6 +167,14 @@ fn print_statement(books: Ledger, month: time.YearMonth, options: StatementOptio
   reports.print_statement(books, month, terms, client)
 }
 
+fn print_evidence(books: Ledger, month: time.YearMonth, options: EvidenceOptions) -> Condition {
+  if options.revision is some(number) {
+    return reports.print_issued_evidence(books, books.revision(month, number), options.campaign)
+  }
+
+  reports.print_evidence(books, month, options.present_campaigns, options.campaign)
+}
+
 // Returns the exit code of a report, which is 3 if it had to leave out damaged measurements.
 fn report_damage(condition: Condition) -> u8 {
   for name, count in condition.damaged_lines {
@@ -179,8 +191,7 @@ fn run(books: Ledger, command: Command) -> u8 {
     :record(applications, options) =>
       recorder.record(books, applications, options.period, options.count)
     :statement(month, options) => return report_damage(print_statement(books, month, options))
-    :evidence(month, options) =>
-      return report_damage(reports.print_evidence(books, month, options.campaign))
+    :evidence(month, options) => return report_damage(print_evidence(books, month, options))
     :correct(month, CorrectOptions { process, application, tag, from, until, to, reason }) => {
       scope = Scope { process, application, tag, period: Period { from, until } }
       number = correcting.correct(books, month, scope, to, reason)

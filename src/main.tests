@@ -828,6 +828,7 @@ test "measurements that aren't the latest revision's are only issued as found" w
 }
 
 fn issued_statement(number: Int) -> Text { "statement 1970-01 --revision {number}" }
+fn issued_evidence(number: Int) -> Text { "evidence 1970-01 --revision {number}" }
 
 test "a first revision is the month's statement, with its number and any reason" with scenarios {
   with_january(() => {
@@ -870,6 +871,7 @@ test "a revision can't be asked for on other terms" with scenarios {
     _ = output_of(issue_january)
     option = each("--cost 1200.01", "--cpu-percent 70", "--present-campaigns")
     expect run_command("books {issued_statement(1)} {option}").exit_code == 2
+    expect run_command("books {issued_evidence(1)} {option}").exit_code == 2
     expect run_command("books statement 1970-02").exit_code == 2
   })
 }
@@ -896,7 +898,9 @@ test "there's no draft or next revision while the latest is damaged" with scenar
     write_file(revision_file(2), each("", first, second.replace("60.00", "50.00")))
     for command in [
       issued_statement(2),
+      issued_evidence(2),
       "{january_statement} --present-campaigns",
+      "evidence 1970-01 --present-campaigns",
       "{issue_january} --reason late --as-found --present-campaigns",
     ] {
       expect_refusal(command, "revision 2 of 1970-01 is damaged")
@@ -978,5 +982,57 @@ test "a client that lost its last campaign gets its credit, in that revision alo
 
     expect_refusal("{issued_statement(1)} --client overhead", "there's no client called overhead")
     expect_refusal("statement 1970-01 --client Stride", "there's no client called Stride")
+  })
+}
+
+test "a revision's evidence keeps its own corrections and folders" with scenarios {
+  with_january(() => {
+    only = each("", "--campaign boots")
+    uncorrected = output_of("evidence 1970-01 {only}")
+    _ = output_of(correct_stray)
+    corrected = output_of("evidence 1970-01 {only}")
+    _ = output_of(issue_january)
+    _ = output_of("withdraw 1970-01 1 --reason undone")
+    _ = output_of("campaign boots --drop-folder /jobs/boots")
+    _ = output_of("campaign tea --client Leaf")
+    expect output_of("{issued_evidence(1)} {only}") == corrected
+    expect output_of("evidence 1970-01 {only}") == uncorrected
+    expect not output_of("evidence 1970-01 {only} --present-campaigns").contains("boots")
+    expect_refusal("{issued_evidence(1)} --campaign tea", "there's no campaign called tea")
+    expect_refusal(issued_evidence(2), "there's no revision 2 of 1970-01")
+  })
+}
+
+type Mishap = damaged | cut_short | added_to | moved_in_part | removed
+
+test "a revision has no evidence once its measurements have changed" with scenarios {
+  with_january(() => {
+    _ = output_of(issue_january)
+    next_day_file = "books/1970-01/1970-01-02.samples"
+    match each(Mishap.all) {
+      :damaged => damage_second_minute()
+      :cut_short => lose_second_minute()
+      :added_to => {
+        var writer = journal.Writer.new()
+        write_file(next_day_file, writer.line(minute(1500, [])))
+      }
+      :moved_in_part => {
+        write_file(next_day_file, "{(read_file(january_file) else "").lines()[1]}\n")
+        lose_second_minute()
+      }
+      :removed => scenarios.remove_file(january_file)
+    }
+
+    result = run_command("books {issued_evidence(1)}")
+    expect result.exit_code == 1 and result.stdout == ""
+  })
+}
+
+test "a revision that was issued with damage has evidence, and reports the damage" with scenarios {
+  with_january(() => {
+    damage_second_minute()
+    found = run_command("books evidence 1970-01")
+    _ = output_of("{issue_january} --as-found")
+    expect found.exit_code == 3 and run_command("books {issued_evidence(1)}") == found
   })
 }

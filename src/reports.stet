@@ -1,6 +1,8 @@
 // The commands that read a month's measurements and print what follows from them.
 import io
 import time
+import ./campaigns { Catalog }
+import ./corrections { Corrections }
 import ./draft { Draft, Terms }
 import ./evidence
 import ./ledger { Ledger }
@@ -10,21 +12,61 @@ import ./revision { Revision }
 import ./statement_text { Report }
 import ./timeline { Timeline }
 
-pub fn print_evidence(books: Ledger, month: time.YearMonth, campaign: Text?) -> Condition {
-  catalog = books.catalog()
-  if campaign is some(name) { catalog.check_name(name) }
-  recorded = measurements.find_month(books, month)
-  var spans = Timeline.new(catalog, books.corrections(month)), condition: Condition? = none
+pub fn print_evidence(
+  books: Ledger,
+  month: time.YearMonth,
+  uses_present_campaigns: Bool,
+  campaign: Text?,
+) -> Condition {
+  next = Draft.read(books, month, books.latest_revision(month), uses_present_campaigns)
+  var condition: Condition? = none
   io.with_stdout(print => {
-    print(evidence.heading())
-    condition = recorded.read(interval => {
-      for span in spans.add(interval) { print(evidence.rows_of(span, campaign)) }
-    })
-
-    for span in spans.finish() { print(evidence.rows_of(span, campaign)) }
+    condition =
+      list_evidence(books, month, next.catalog, next.corrected, campaign, rows => print(rows))
   })
 
   condition else panic("the closure has run")
+}
+
+pub fn print_issued_evidence(books: Ledger, issued: Revision, campaign: Text?) -> Condition {
+  // The rows are held back, as only the last file shows whether the measurements are the same.
+  var held = ""
+  condition = list_evidence(
+    books,
+    issued.month,
+    issued.catalog,
+    issued.corrected,
+    campaign,
+    rows => held.add(rows),
+  )
+
+  // Lines that were moved to another day's file can be damaged, and leave the SHA-256 as it was.
+  if condition != issued.condition {
+    fail Refusal { message: "the measurements have changed since revision {issued.number}" }
+  }
+
+  io.write_stdout(held)
+  condition
+}
+
+fn list_evidence(
+  books: Ledger,
+  month: time.YearMonth,
+  catalog: Catalog,
+  corrected: Corrections,
+  campaign: Text?,
+  add: fn(Str) fails io.Error,
+) -> Condition {
+  if campaign is some(name) { catalog.check_name(name) }
+  recorded = measurements.find_month(books, month)
+  var spans = Timeline.new(catalog, corrected)
+  add(evidence.heading())
+  condition = recorded.read(interval => {
+    for span in spans.add(interval) { add(evidence.rows_of(span, campaign)) }
+  })
+
+  for span in spans.finish() { add(evidence.rows_of(span, campaign)) }
+  condition
 }
 
 pub fn print_statement(
