@@ -10,7 +10,7 @@ const columns: List<Text> = [
 ]
 
 // A process chooses its own name and tag, so they mustn't run as formulas in a spreadsheet.
-fn writer() -> csv.Writer { csv.Writer.for_people(',', line_ending: :lf) }
+pub fn writer() -> csv.Writer { csv.Writer.for_people(',', line_ending: :lf) }
 
 pub fn heading() -> Text {
   var rows = writer()

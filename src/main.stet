@@ -41,6 +41,7 @@ type Command =
   | correct(month: time.YearMonth, CorrectOptions)  // assign some recorded use differently
   | withdraw(month: time.YearMonth, number: Int, WithdrawOptions)  // take a correction back
   | issue(month: time.YearMonth, IssueOptions)  // save a month's statement as its next revision
+  | changes(month: time.YearMonth, number: Int)  // print a revision's debits and credits, as CSV
 
 data CampaignOptions {
   client: Text?,            // who pays for it
@@ -203,6 +204,8 @@ fn run(books: Ledger, command: Command) -> u8 {
       number = issuing.issue(books, month, terms, reason, as_found)
       Console.print("Issued revision {number} of {month}.")
     }
+    :changes(month, number) =>
+      return report_damage(reports.print_changes(books.revision(month, number)))
   }
 
   0

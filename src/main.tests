@@ -887,6 +887,7 @@ test "a revision that was issued with damage stays incomplete after a repair" wi
     result = run_command("books {issued_statement(1)} {each("", "--client Fizz")}")
     expect result.exit_code == 3 and result.stdout.contains("\nINCOMPLETE ")
     expect not output_of(issued_statement(2)).contains("INCOMPLETE")
+    expect [1, 2].map(number => run_command("books changes 1970-01 {number}").exit_code) == [3, 0]
   })
 }
 
@@ -899,6 +900,7 @@ test "there's no draft or next revision while the latest is damaged" with scenar
     for command in [
       issued_statement(2),
       issued_evidence(2),
+      "changes 1970-01 2",
       "{january_statement} --present-campaigns",
       "evidence 1970-01 --present-campaigns",
       "{issue_january} --reason late --as-found --present-campaigns",
@@ -1034,5 +1036,148 @@ test "a revision that was issued with damage has evidence, and reports the damag
     found = run_command("books evidence 1970-01")
     _ = output_of("{issue_january} --as-found")
     expect found.exit_code == 3 and run_command("books {issued_evidence(1)}") == found
+  })
+}
+
+test "a first revision is compared with nothing" with scenarios {
+  with_january(() => {
+    expect_refusal("changes 1970-01 1", "there's no revision 1 of 1970-01")
+    _ = output_of(issue_january)
+    expect output_of("changes 1970-01 1") == """
+      client,campaign,before,after,debit,credit
+      Fizz,soda,0.00,300.00,300.00,0.00
+      Stride,boots,0.00,60.00,60.00,0.00
+      ,overhead,0.00,840.01,840.01,0.00
+
+      """
+  })
+}
+
+const december_lines: List<Text> = [
+  `=f8658c68 {"from": "2026-12-01T09:00:00Z", "until": "2026-12-01T09:00:10Z", "elapsed_ms": 10000, "machine": {"cpu_micros": 10000000, "memory_kib_seconds": 36864000}, "processes": [{"pid": 101, "started": 101, "parent": 1, "name": "blender", "application": "blender", "context": {"open_files": [], "tag": "soda"}}, {"pid": 102, "started": 102, "parent": 1, "name": "blender", "application": "blender", "context": {"open_files": [], "folder": "/jobs/boots"}}, {"pid": 103, "started": 103, "parent": 1, "name": "ffmpeg", "application": "ffmpeg", "context": {"open_files": ["/jobs/boots/b.mov", "/jobs/soda/a.mov"]}}, {"pid": 104, "started": 104, "parent": 1, "name": "blender", "application": "blender", "context": {"open_files": [], "tag": "cola"}}], "readings": [[101, 2000000, 7372800], [102, 1000000, 11059200], [103, 4000000, 7372800], [104, 1000000, 3686400]], "finished": []}`,
+  `+fcd11d36 {"from": "2026-12-01T09:00:10Z", "until": "2026-12-01T09:00:20Z", "elapsed_ms": 10000, "machine": {"cpu_micros": 10000000, "memory_kib_seconds": 36864000}, "processes": [], "readings": [[101, 2000000, 7372800], [102, 1000000, 11059200], [103, 4000000, 7372800], [104, 1000000, 3686400]], "finished": []}`,
+]
+
+test "December is issued, revised for a new client and cost, and then corrected" with scenarios {
+  with_campaigns(() => {
+    _ = output_of("campaign cola --client Fizz")
+    write_file("books/2026-12/2026-12-01.samples", december_lines.join("\n") + "\n")
+    expect output_of("issue 2026-12 --cost 1000.01") == "Issued revision 1 of 2026-12.\n"
+    expect output_of("campaign soda --client Pop --drop-folder /jobs/soda") == ""
+    expect output_of("statement 2026-12 --cost 1100 --client Fizz") == """
+      Machine time for 2026-12 (UTC)
+
+      Revision      draft, after 1
+      Cost          1,100.00
+        Processor   770.00 (70%) for 20.00 CPU seconds
+        Memory      330.00 for 20.00 MiB-hours
+      Measured      0.01 of 744 hours, in 2 intervals
+      Measurements  SHA-256 488ee79e6b4ed5fc0ff66326d4fe3c4c66f8225fa47a9998c90eb9a8a0b1da61
+
+      Campaign  Client  CPU seconds  MiB-hours  Processor  Memory   Total
+      cola      Fizz           2.00       2.00      77.00   33.00  110.00
+      soda      Fizz           8.00       6.00     308.00   99.00  407.00
+      Total                   10.00       8.00     385.00  132.00  517.00
+
+      Changes since revision 1
+        Client  Before   After  Debit  Credit
+        Fizz    470.00  517.00  47.00    0.00
+
+      Evidence for cola
+        CPU seconds  MiB-hours  Share  Application  Evidence
+               2.00       2.00    all  blender      tag: cola
+
+      Evidence for soda
+        CPU seconds  MiB-hours  Share  Application  Evidence
+               4.00       4.00    all  blender      tag: soda
+               4.00       2.00    1/2  ffmpeg       open files: /jobs/soda
+
+      """
+
+    expect output_of(
+      "issue 2026-12 --cost 1100 --present-campaigns --reason \"Soda was Pop's, and the power bill came\""
+    ) == "Issued revision 2 of 2026-12.\n"
+    expect output_of(
+      "correct 2026-12 --process 102@102 --to soda --reason \"Started in the wrong folder\""
+    ) == "Saved correction #1 of 2026-12.\n"
+    expect output_of("statement 2026-12 --revision 2") == """
+      Machine time for 2026-12 (UTC)
+
+      Revision      2
+      Reason        Soda was Pop's, and the power bill came
+      Cost          1,100.00
+        Processor   770.00 (70%) for 20.00 CPU seconds
+        Memory      330.00 for 20.00 MiB-hours
+      Measured      0.01 of 744 hours, in 2 intervals
+      Measurements  SHA-256 488ee79e6b4ed5fc0ff66326d4fe3c4c66f8225fa47a9998c90eb9a8a0b1da61
+
+      Campaign  Client  CPU seconds  MiB-hours  Processor  Memory     Total
+      cola      Fizz           2.00       2.00      77.00   33.00    110.00
+      soda      Pop            4.00       4.00     154.00   66.00    220.00
+      boots     Stride        10.00      10.00     385.00  165.00    550.00
+      overhead                 4.00       4.00     154.00   66.00    220.00
+      Total                   20.00      20.00     770.00  330.00  1,100.00
+
+      Changes since revision 1
+        Client      Before     After   Debit  Credit
+        Fizz        470.00    110.00    0.00  360.00
+        Pop           0.00    220.00  220.00    0.00
+        Stride      330.00    550.00  220.00    0.00
+        overhead    200.01    220.00   19.99    0.00
+        Total     1,000.01  1,100.00  459.99  360.00
+
+      Evidence for cola
+        CPU seconds  MiB-hours  Share  Application  Evidence
+               2.00       2.00    all  blender      tag: cola
+
+      Evidence for soda
+        CPU seconds  MiB-hours  Share  Application  Evidence
+               4.00       4.00    all  blender      tag: soda
+
+      Evidence for boots
+        CPU seconds  MiB-hours  Share  Application  Evidence
+               8.00       4.00    all  ffmpeg       open files: /jobs/boots
+               2.00       6.00    all  blender      working folder: /jobs/boots
+
+      Evidence for overhead
+        CPU seconds  MiB-hours  Share  Application  Evidence
+               4.00       4.00    all               the rest of the machine
+
+      """
+
+    expect output_of("changes 2026-12 2") == """
+      client,campaign,before,after,debit,credit
+      Fizz,cola,100.00,110.00,10.00,0.00
+      Fizz,soda,370.00,0.00,0.00,370.00
+      Pop,soda,0.00,220.00,220.00,0.00
+      Stride,boots,330.00,550.00,220.00,0.00
+      ,overhead,200.01,220.00,19.99,0.00
+
+      """
+
+    expect output_of("statement 2026-12 --client Pop") == """
+      Machine time for 2026-12 (UTC)
+
+      Revision      draft, after 2
+      Cost          1,100.00
+        Processor   770.00 (70%) for 20.00 CPU seconds
+        Memory      330.00 for 20.00 MiB-hours
+      Measured      0.01 of 744 hours, in 2 intervals
+      Measurements  SHA-256 488ee79e6b4ed5fc0ff66326d4fe3c4c66f8225fa47a9998c90eb9a8a0b1da61
+
+      Campaign  Client  CPU seconds  MiB-hours  Processor  Memory   Total
+      soda      Pop            6.00      10.00     231.00  165.00  396.00
+      Total                    6.00      10.00     231.00  165.00  396.00
+
+      Changes since revision 2
+        Client  Before   After   Debit  Credit
+        Pop     220.00  396.00  176.00    0.00
+
+      Evidence for soda
+        CPU seconds  MiB-hours  Share  Application  Evidence
+               4.00       4.00    all  blender      tag: soda
+               2.00       6.00    all  blender      correction: #1
+
+      """
   })
 }

@@ -2,6 +2,7 @@
 import io
 import time
 import ./campaigns { Catalog }
+import ./changes_csv
 import ./corrections { Corrections }
 import ./draft { Draft, Terms }
 import ./evidence
@@ -90,6 +91,11 @@ pub fn print_issued_statement(issued: Revision, client: Text?) -> Condition {
     none => issued.in_full
   })
 
+  issued.condition
+}
+
+pub fn print_changes(issued: Revision) -> Condition {
+  io.write_stdout(changes_csv.text_of(issued.compared))
   issued.condition
 }
 
