@@ -113,7 +113,10 @@ pub fn Ledger.add_revision(self, issued: Revision) -> Bool {
   // It only makes a new file, so it can replace neither a revision nor any measurements.
   claim never uses files except [io.make_folders, io.save_new]
 
+  // If an interrupted run has left them unsynced, one call would only make up for the inner one.
+  io.make_folders("{@folder}/issued")
   io.make_folders(@issued_folder(issued.month))
+
   file = @revision_file(issued.month, issued.number)
   io.save_new(file, issued.encode()) catch io.Error { reason: :exists, .. } { return false }
   true
