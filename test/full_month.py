@@ -1,5 +1,6 @@
 #!/usr/bin/env python3
 """Runs each report on a whole month of samples, taken every 10 seconds."""
+import concurrent.futures
 import json
 import os
 import subprocess
@@ -68,18 +69,30 @@ for day in range(31):
             file.write(f"{'=' if stands_alone else '+'}{checksum:08x} {body}\n")
 
 
-def totals():
-    printed = meter("statement", "1971-01", "--cost", "900")
+def totals(*options):
+    printed = meter("statement", "1971-01", *options)
     assert "744.00 of 744 hours" in printed
     return [row.split()[-1] for row in printed.split("\n\n")[2].splitlines()[1:]]
 
 
-assert totals() == ["45.00"] * CAMPAIGNS + ["450.00", "900.00"]
+assert totals("--cost", "900") == ["45.00"] * CAMPAIGNS + ["450.00", "900.00"]
 
 # There's a row for each file that a parent had open, and one for each child and finished job.
 intervals, parents = 31 * SAMPLES_PER_DAY, PROCESSES // 2
 rows = 2 * intervals + (parents - 1) * intervals // 60 + parents
-assert meter("evidence", "1971-01").count("\n") == 1 + rows
+evidence = meter("evidence", "1971-01")
+assert evidence.count("\n") == 1 + rows
+
+meter("issue", "1971-01", "--cost", "900")
 
 meter("correct", "1971-01", "--application", "blender", "--to", "c3", "--reason", "all theirs")
 assert totals() == ["481.50", "418.50", "900.00"]
+
+# Three commands revise it at once. Each gets a number of its own, and only one has any changes.
+with concurrent.futures.ThreadPoolExecutor() as pool:
+    issued = pool.map(lambda reason: meter("issue", "1971-01", "--reason", reason), "abc")
+assert sorted(issued) == [f"Issued revision {number} of 1971-01.\n" for number in (2, 3, 4)]
+assert "Client 3,c3,45.00,481.50,436.50,0.00\n" in meter("changes", "1971-01", "2")
+assert "Client 3,c3,481.50,481.50,0.00,0.00\n" in meter("changes", "1971-01", "4")
+assert totals("--revision", "1") == ["45.00"] * CAMPAIGNS + ["450.00", "900.00"]
+assert meter("evidence", "1971-01", "--revision", "1") == evidence
