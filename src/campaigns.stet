@@ -58,8 +58,19 @@ pub fn Catalog.register(edit self, campaign: CampaignId, client: Text?) {
 // Returns these clients and folders, and each campaign that only `present` has, without its
 // folders.
 pub fn Catalog.with_newcomers_from(self, present: Catalog) -> Catalog {
+  claim result.folders == @folders
+  claim every campaign: Text {
+    result.clients.get(campaign) == (@clients.get(campaign) else present.clients.get(campaign))
+  }
+
   var clients = @clients
   for campaign, client in present.clients {
+    invariant every other: Text {
+      clients.get(other)
+        == (@clients.get(other)
+          else if _rest.has(other) { none } else { present.clients.get(other) })
+    }
+
     if not clients.has(campaign) { clients[campaign] = client }
   }
 

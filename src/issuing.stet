@@ -18,6 +18,27 @@ pub fn issue(
   // All that it writes is a new revision.
   claim never uses files except [files.read, Ledger.add_revision]
 
+  // That follows the latest one, so the debits and credits add up over all of them.
+  claim before Ledger.add_revision(_, issued) {
+    last Ledger.latest_revision returned latest and issued.follows(latest)
+  }
+
+  // It has the cost and percentage that were given, or else the latest one's.
+  claim before Ledger.add_revision(_, issued) {
+    last Ledger.latest_revision returned latest
+      and issued.month == month
+      and issued.cost == (terms.cost else latest?.cost)
+      and issued.cpu_percent == (terms.cpu_percent else latest?.cpu_percent else 70)
+  }
+
+  // Nothing is revised without a reason, or issued from doubtful measurements unless that's asked.
+  claim before Ledger.add_revision(_, issued) {
+    last Ledger.latest_revision returned latest
+      and (latest is none or reason is not none)
+      and (is_as_found or issued.condition.damaged_lines.is_empty())
+      and (is_as_found or latest is none or latest?.condition.sha256 == issued.condition.sha256)
+  }
+
   loop {
     latest = books.latest_revision(month)
     (cost, cpu_percent) = terms.price(latest)

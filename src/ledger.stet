@@ -112,6 +112,7 @@ pub fn Ledger.latest_revision(self, month: time.YearMonth) -> Revision? {
 pub fn Ledger.add_revision(self, issued: Revision) -> Bool {
   // It only makes a new file, so it can replace neither a revision nor any measurements.
   claim never uses files except [io.make_folders, io.save_new]
+  claim if succeeds and result { io.save_new returned _ }
 
   // If an interrupted run has left them unsynced, one call would only make up for the inner one.
   io.make_folders("{@folder}/issued")

@@ -20,9 +20,9 @@ import ./split { Percent }
 // Nothing else writes to the ledger.
 claim never uses files except [
   files.read,
-  Ledger.add_revision,
   Ledger.change_catalog,
   Ledger.change_corrections,
+  issuing.issue,
   recorder.record,
 ]
 

@@ -4,7 +4,7 @@ import json { Json }
 import sha256
 import time
 import ./campaigns { Catalog }
-import ./changes { Comparison }
+import ./changes { Charges, Comparison }
 import ./corrections { Corrections }
 import ./measurements { Condition }
 import ./split { Cents, Percent }
@@ -28,6 +28,36 @@ pub data Revision {
 }
 
 Revision is Json { is_saved = true }
+
+// Whether it charges its whole cost, and is compared with just what the one before it charged.
+pub spec fn Revision.follows(self, earlier: Revision?) -> Bool {
+  is_next = match earlier {
+    some(last) => @number == last.number + 1 and @compared.before == last.compared.after
+    none => @number == 1 and @compared.before == Charges {}
+  }
+
+  is_next and @compared.after.total() == @cost
+}
+
+spec fn is_history(all: [Revision]) -> Bool {
+  all.size > 0 and all[0].follows(none) and every i in 1..all.size { all[i].follows(all[i - 1]) }
+}
+
+// A client's debits less its credits, over all of a month's revisions, are its latest charge.
+pub proof fn revisions_add_up(all: [Revision], client: Text) {
+  require is_history(all)
+  claim all.sum(one => one.compared.rise_for(client))
+    == all[all.size - 1].compared.after.owed_by(client)
+
+  if all.size > 1 { revisions_add_up(all[..all.size - 1], client) }
+}
+
+// What a revision's debits and credits settle is the change in cost.
+pub proof fn changes_match_the_cost(all: [Revision], at: Int) {
+  require is_history(all) and 0 <= at < all.size
+  claim all[at].compared.after.total() - all[at].compared.before.total()
+    == all[at].cost - if at == 0 { 0 } else { all[at - 1].cost }
+}
 
 pub fn Revision.encode(self) -> Text {
   body = "{json.encode(self)}\n"
