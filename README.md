@@ -63,11 +63,41 @@ corrections, and its SHA-256 of the measurements stays the same unless more have
     machine-time books correct 2027-01 --tag soda --from 2027-01-07T09:00:00Z --to boots --reason "Wrong tag"
     machine-time books withdraw 2027-01 1 --reason "It was right after all"
 
+Once a month has ended, issue its statement. That saves it in the ledger's folder issued/ as revision
+1, which never changes, and prints even if the measurements are gone. Its evidence needs them to be as
+they were.
+
+    machine-time books issue 2027-01 --cost 1200.01
+    machine-time books statement 2027-01 --revision 1 --client Fizz
+    machine-time books evidence 2027-01 --revision 1 > evidence.csv
+
+From then on, `statement` and `evidence` without `--revision` show a draft of the next revision. It
+has today's corrections, and the latest revision's cost, percentage, clients and folders. A campaign
+that was added since joins without its folders. `--cost` and `--cpu-percent` change the first two, and
+`--present-campaigns` uses today's clients and folders. Give `issue` the same options and a reason. If
+the measurements are damaged, or have changed since the latest revision, it also needs `--as-found`.
+
+    machine-time books statement 2027-01
+    machine-time books issue 2027-01 --reason "A render had the wrong tag"
+    machine-time books changes 2027-01 2 > changes.csv
+
+A draft, and each revision after the first, shows each client's debit or credit. `changes` prints them
+as CSV, for each campaign. With `--client`, a statement has only that client's row, and no reason.
+
+    Changes since revision 1
+      Client      Before     After   Debit  Credit
+      Fizz        300.00    180.00    0.00  120.00
+      Stride       60.00    180.00  120.00    0.00
+      overhead    840.01    840.01    0.00    0.00
+      Total     1,200.01  1,200.01  120.00  120.00
+
 The exit code is 1 if a command fails, 2 for a wrong command line, and 3 for a report that had to
 leave out damaged measurements. NOTES.md has the finer rules.
 
 With 20 busy processes, a month takes about 300 MB, and its statement 2 seconds. With 200 it's 1.6 GB
-and 8 seconds. A job that ends in every interval adds about 150 MB.
+and 8 seconds. A job that ends in every interval adds about 150 MB. Issuing takes as long as a
+statement. `evidence --revision` holds its rows in memory until it has checked all the measurements,
+which is about 170 MB more for the larger month.
 
 ## What's proved
 These hold for any input, whenever the calculation finishes. That it doesn't refuse or crash on good
@@ -83,6 +113,19 @@ input is only tested.
 - The order in which campaigns and folders were added can't change any use or charge.
 - These proofs start from samples that have been read, and stop at the amounts. Reading the ledger,
   passing on the command's options, and printing the statement and the CSV are only tested.
+
+**Revisions** (src/issuing.stet, src/revision.stet and src/changes.stet)
+- A new revision has the next number after the latest one that was read, and is compared with just
+  what that one charged, or with nothing if it's the first. Its charges add up to its cost.
+- So over an unbroken run of revisions from the first, a client's debits less its credits equal its
+  charge in the last. In each, all the debits less all the credits, with overhead's, equal the change
+  in cost. That holds whether they're listed by client or by campaign. Which rows there are, their
+  order, and printing them are only tested.
+- A revision has the cost and percentage that were given, or else the latest one's. None after the
+  first is saved without a reason. Without `--as-found`, none is saved if damage was found, or if the
+  SHA-256 isn't the latest one's.
+- Issuing writes only by making folders and a new file, under a name that's free. Finding the latest
+  revision, and that no other command's file has a revision's name, are only tested.
 
 **Who is assigned a process's use**
 - The latest correction that applies overrules the evidence. One applies just when it isn't
@@ -126,10 +169,12 @@ input is only tested.
 - That older measurements, which have no rows for finished children, give the answers that they did.
 - The printed charges and the CSV's uses, against a plain model of the rules, and that a client's
   statement lists no other client or campaign.
-- That saved measurements, campaigns and corrections survive kills, power cuts, a failing disk and
-  commands that run at once.
+- Drafts and revisions, against a plain model, through corrections and changes of clients, folders and
+  cost. That includes that each revision goes on printing as it did.
+- That saved measurements, campaigns, corrections and revisions survive kills, power cuts, a failing
+  disk and commands that run at once.
 
 ## What's checked at run time
-Each line of measurements is checked against its checksum whenever it's read. That catches accidents,
-and not someone who rewrites the ledger on purpose, or removes lines that no other depends on. Totals
-that are too large to add up are refused.
+Each line of measurements, and each revision, is checked against its checksum whenever it's read. That
+catches accidents, and not someone who rewrites the ledger on purpose, or removes a month's latest
+revision or lines that no other depends on. Totals that are too large to add up are refused.
