@@ -1,8 +1,7 @@
 # Notes
 
 ## Open questions about the spec
-- **Should the removal of a month's latest revision be noticed?** If its file is deleted by hand, the one before it becomes the latest, and `issue` uses its number again. The alternative is to keep each month's count in a second file, which could be lost in the same way.
-- **Which commands exit with 3 for a revision that was issued with damage?** `statement`, `evidence` and `changes` do, as its reports. `issue --as-found` exits with 0, since it did what was asked. The alternative is 3 there too, which a script could take for a failure, and issue again.
+- **May a correction show a client the name of another client or campaign?** Its `--to`, its `--tag` and its reasons can each have one, and rule 13 forbids listing it. So the correction is listed, with `[another campaign]` or `[another client]` in place of just that name. The alternative is to print it in full, as an exception to rule 13.
 
 ## Rules that must always hold
 1. Campaign shares and overhead add up to the machine's cost, to the cent.
@@ -18,6 +17,7 @@
 11. An issued revision never changes, whatever is later corrected, recorded, issued or done to the campaigns. A crash, or two commands at once, never leaves half of one, replaces one or alters the measurements.
 12. A client's debits less its credits, over all of a month's revisions, equal its charge in the latest. In each revision, all the debits less all the credits equal the change in cost, to the cent.
 13. A client's statement lists no other client or campaign.
+14. Every correction that a client's evidence cites by number is listed on that statement, under the same number. Revisions that were issued before clients' statements had that list stay as they were, by rule 11.
 
 ## Other rules
 ### Dividing the cost
@@ -54,9 +54,16 @@
 - A process is named by its pid and its start time since boot. After a reboot another could have the same name, and `--from` and `--until` tell them apart.
 - A withdrawn correction stays on the statement, with both reasons.
 
+### A client's corrections
+- A client's statement ends with each correction whose `--to` has a campaign that's the client's in that statement, even if it's overruled or withdrawn. They keep their order and numbers, and have their reasons but not the dates on which they were made or withdrawn. With none, there's no section.
+- In a tag or a reason, another's name is hidden where it stands as whole words, in any case or spacing, even if it's meant as an ordinary word. In a script without capitals, it's hidden inside a word too. It's left where it's `overhead` or one of the client's own names, or part of one.
+- The names that are hidden are those of all the campaigns, and of the clients that they have today, in that statement or in the revision before it.
+- A correction's process, application and period are printed as they are.
+
 ### Issuing
 - A month can be issued once it has ended in UTC. Each revision after the first needs a reason, even if nothing has changed. A blank reason is a wrong command line.
 - Damaged measurements, or ones whose SHA-256 isn't the latest revision's, are only issued with `--as-found`. A draft shows them without it.
+- `issue --as-found` exits with 0 despite damage. That revision's `statement`, `evidence` and `changes` exit with 3.
 - A draft and the next revision have the latest revision's cost, percentage, clients and folders, unless options say otherwise. A campaign that was added since joins with its present client and no folders, and keeps those once it has been in a revision.
 - Two commands that issue a month at once act as if one came after the other.
 - A revision's evidence is worked out again from its own campaigns and corrections. It's refused if the measurements' SHA-256, or the damage in them, isn't what it was.
@@ -76,3 +83,5 @@ In the first four, a client can pay for another's use, because Linux doesn't sho
 - A process that sets its title before a sample has seen its tag erases the tag from /proc, so weaker evidence decides.
 - A helper's deleted or replaced file counts only if a sample saw it by name, and it hasn't been written since. One that's only mapped into memory doesn't count. The helper's other campaigns then pay for all of it.
 - Losing a day's file, or its last lines, looks like a time when the recorder was off. Only the hours measured and the SHA-256 change, so it's noticed only in a month that has been issued.
+- Removing a month's latest revision by hand isn't noticed. The one before it becomes the latest, and `issue` uses its number again.
+- A reason can still give another client away, by a nickname, a misspelling, a description or a name that the ledger no longer uses.
