@@ -7,6 +7,7 @@ import ./evidence
 import ./fixtures { minute, three_campaigns }
 import ./journal
 import ./measurements { Condition }
+import ./names { Names }
 import ./sample { Context, FinishedChildren, Process, Reading }
 import ./statement_text { Report }
 import ./usage { Usage }
@@ -212,6 +213,10 @@ fn Month.report(self, cost: Cents) -> Report {
   }
 }
 
+fn Report.sent_to(self, client: Str) -> Text {
+  @for_client(client, Names.new(@catalog, Set.of(@catalog.clients.values())))
+}
+
 // Returns the last three amounts in the row that begins with `label`, in cents.
 fn printed_charge(statement: Str, label: Str) -> List<Int> {
   row = statement.lines().first_where(line => line.starts_with("{label} ")) else return [0, 0, 0]
@@ -253,12 +258,12 @@ test "a client's statement adds up its own charges, and names nobody else" (
   cost: u32,
 ) {
   report = Month.of(steps).report(cost)
-  (full, fizz) = (report.in_full(), report.for_client("Fizz"))
+  (full, fizz) = (report.in_full(), report.sent_to("Fizz"))
   (soda, tea) = (printed_charge(full, "soda"), printed_charge(full, "tea"))
   expect printed_charge(fizz, "soda") == soda and printed_charge(fizz, "tea") == tea
   expect printed_charge(fizz, "Total") == List.filled_by(3, i => soda[i] + tea[i])
   expect not fizz.contains("boots") and not fizz.contains("Stride")
-  expect not ["soda", "tea", "Fizz"].any(name => report.for_client("Stride").contains(name))
+  expect not ["soda", "tea", "Fizz"].any(name => report.sent_to("Stride").contains(name))
 }
 
 test "the rows of evidence add up to the model's uses" (steps: List<Step>) {

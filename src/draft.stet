@@ -6,6 +6,7 @@ import ./changes { Charges, Comparison }
 import ./corrections { Corrections }
 import ./ledger { Ledger }
 import ./measurements
+import ./names { Names }
 import ./revision { Revision }
 import ./split { Cents, Percent }
 import ./statement { Statement }
@@ -28,6 +29,7 @@ pub data Draft {
   latest: Revision?,
   catalog: Catalog,
   corrected: Corrections,
+  present_clients: List<Text>,
 }
 
 pub fn Draft.read(
@@ -39,11 +41,12 @@ pub fn Draft.read(
   // In this order, the catalog has every campaign that the corrections name.
   corrected = books.corrections(month)
   var catalog = books.catalog()
+  present_clients = catalog.clients.values()
   if latest is some(issued) and not uses_present_campaigns {
     catalog = issued.catalog.with_newcomers_from(catalog)
   }
 
-  Draft { month, latest, catalog, corrected }
+  Draft { month, latest, catalog, corrected, present_clients }
 }
 
 // The number of the revision that it would be.
@@ -54,6 +57,11 @@ pub fn Draft.clients(self) -> Set<Text> {
   var clients = Set.of(@catalog.clients.values())
   if @latest is some(issued) { clients.extend(issued.catalog.clients.values()) }
   clients
+}
+
+// A reason may name a client that a campaign has passed to since the latest revision.
+pub fn Draft.known_names(self) -> Names {
+  Names.new(@catalog, @clients().union(Set.of(@present_clients)))
 }
 
 pub fn Draft.report(self, books: Ledger, cost: Cents, cpu_percent: Percent) -> Report {

@@ -77,6 +77,7 @@ fn as_issued(next: Draft, report: Report, reason: Text?) -> Revision {
     edition: Edition { number: next.number(), is_draft: false, compared, reason },
   }
 
+  known = next.known_names()
   Revision {
     month: next.month,
     number: next.number(),
@@ -87,6 +88,6 @@ fn as_issued(next: Draft, report: Report, reason: Text?) -> Revision {
     condition: report.condition,
     compared,
     in_full: issued.in_full(),
-    by_client: Map.of(next.clients().keys(), client => (client, issued.for_client(client))),
+    by_client: Map.of(next.clients().keys(), client => (client, issued.for_client(client, known))),
   }
 }

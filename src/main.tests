@@ -1183,7 +1183,236 @@ test "December is issued, revised for a new client and cost, and then corrected"
                4.00       4.00    all  blender      tag: soda
                2.00       6.00    all  blender      correction: #1
 
+      Corrections
+        #1  process 102@102 to soda
+            reason: Started in the wrong folder
+
       """
+  })
+}
+
+const december_corrections: List<Text> = [
+  `{"scope":{"period":{"from":"2026-12-01T09:00:10Z"},"process":"103@103"},"campaigns":["boots"],"made":{"at":"2027-01-02T10:00:00Z","reason":"The encoder had only one film left"}}`,
+  `{"scope":{"period":{},"tag":"cola"},"campaigns":["soda"],"made":{"at":"2027-01-03T10:00:00Z","reason":"Started with last week's tag"}}`,
+  `{"scope":{"period":{},"process":"102@102"},"campaigns":["boots"],"made":{"at":"2027-01-04T10:00:00Z","reason":"Checked against the job sheet"}}`,
+  `{"scope":{"period":{},"process":"102@102"},"campaigns":["boots","overhead"],"made":{"at":"2027-01-05T10:00:00Z","reason":"Half of it was our own test"}}`,
+]
+
+test "each client is told about December's corrections to its own campaigns" with scenarios {
+  with_campaigns(() => {
+    _ = output_of("campaign cola --client Fizz")
+    _ = output_of("campaign cake --client Crumb")
+    write_file("books/2026-12/2026-12-01.samples", december_lines.join("\n") + "\n")
+    write_file("books/2026-12/corrections.json", "\{\"all\":[{december_corrections.join(",")}]}")
+    expect output_of("statement 2026-12 --cost 1000.01 --client Fizz") == """
+      Machine time for 2026-12 (UTC)
+
+      Cost          1,000.01
+        Processor   700.00 (70%) for 20.00 CPU seconds
+        Memory      300.01 for 20.00 MiB-hours
+      Measured      0.01 of 744 hours, in 2 intervals
+      Measurements  SHA-256 488ee79e6b4ed5fc0ff66326d4fe3c4c66f8225fa47a9998c90eb9a8a0b1da61
+
+      Campaign  Client  CPU seconds  MiB-hours  Processor  Memory   Total
+      soda      Fizz           8.00       7.00     280.00  105.00  385.00
+      Total                    8.00       7.00     280.00  105.00  385.00
+
+      Evidence for soda
+        CPU seconds  MiB-hours  Share  Application  Evidence
+               4.00       4.00    all  blender      tag: soda
+               2.00       2.00    all  blender      correction: #2
+               2.00       1.00    1/2  ffmpeg       open files: /jobs/soda
+
+      Corrections
+        #2  tag cola to soda
+            reason: Started with last week's tag
+
+      """
+
+    expect output_of("statement 2026-12 --cost 1000.01 --client Stride") == """
+      Machine time for 2026-12 (UTC)
+
+      Cost          1,000.01
+        Processor   700.00 (70%) for 20.00 CPU seconds
+        Memory      300.01 for 20.00 MiB-hours
+      Measured      0.01 of 744 hours, in 2 intervals
+      Measurements  SHA-256 488ee79e6b4ed5fc0ff66326d4fe3c4c66f8225fa47a9998c90eb9a8a0b1da61
+
+      Campaign  Client  CPU seconds  MiB-hours  Processor  Memory   Total
+      boots     Stride         7.00       6.00     245.00   90.00  335.00
+      Total                    7.00       6.00     245.00   90.00  335.00
+
+      Evidence for boots
+        CPU seconds  MiB-hours  Share  Application  Evidence
+               4.00       2.00    all  ffmpeg       correction: #1
+               2.00       1.00    1/2  ffmpeg       open files: /jobs/boots
+               1.00       3.00    1/2  blender      correction: #4
+
+      Corrections
+        #1  process 103@103, from 2026-12-01T09:00:10.000Z to boots
+            reason: The encoder had only one film left
+        #3  process 102@102 to boots
+            reason: Checked against the job sheet
+        #4  process 102@102 to boots, overhead
+            reason: Half of it was our own test
+
+      """
+
+    expect output_of("statement 2026-12 --cost 1000.01 --client Crumb") == """
+      Machine time for 2026-12 (UTC)
+
+      Cost          1,000.01
+        Processor   700.00 (70%) for 20.00 CPU seconds
+        Memory      300.01 for 20.00 MiB-hours
+      Measured      0.01 of 744 hours, in 2 intervals
+      Measurements  SHA-256 488ee79e6b4ed5fc0ff66326d4fe3c4c66f8225fa47a9998c90eb9a8a0b1da61
+
+      Campaign  Client  CPU seconds  MiB-hours  Processor  Memory  Total
+      Total                    0.00       0.00       0.00    0.00   0.00
+
+      """
+
+    expect output_of("statement 2026-12 --cost 1000.01") == """
+      Machine time for 2026-12 (UTC)
+
+      Cost          1,000.01
+        Processor   700.00 (70%) for 20.00 CPU seconds
+        Memory      300.01 for 20.00 MiB-hours
+      Measured      0.01 of 744 hours, in 2 intervals
+      Measurements  SHA-256 488ee79e6b4ed5fc0ff66326d4fe3c4c66f8225fa47a9998c90eb9a8a0b1da61
+
+      Campaign  Client  CPU seconds  MiB-hours  Processor  Memory     Total
+      soda      Fizz           8.00       7.00     280.00  105.00    385.00
+      boots     Stride         7.00       6.00     245.00   90.00    335.00
+      overhead                 5.00       7.00     175.00  105.01    280.01
+      Total                   20.00      20.00     700.00  300.01  1,000.01
+
+      Evidence for soda
+        CPU seconds  MiB-hours  Share  Application  Evidence
+               4.00       4.00    all  blender      tag: soda
+               2.00       2.00    all  blender      correction: #2
+               2.00       1.00    1/2  ffmpeg       open files: /jobs/soda
+
+      Evidence for boots
+        CPU seconds  MiB-hours  Share  Application  Evidence
+               4.00       2.00    all  ffmpeg       correction: #1
+               2.00       1.00    1/2  ffmpeg       open files: /jobs/boots
+               1.00       3.00    1/2  blender      correction: #4
+
+      Evidence for overhead
+        CPU seconds  MiB-hours  Share  Application  Evidence
+               1.00       3.00    1/2  blender      correction: #4
+               4.00       4.00    all               the rest of the machine
+
+      Corrections
+        #1  process 103@103, from 2026-12-01T09:00:10.000Z to boots
+            made on 2027-01-02: The encoder had only one film left
+        #2  tag cola to soda
+            made on 2027-01-03: Started with last week's tag
+        #3  process 102@102 to boots
+            made on 2027-01-04: Checked against the job sheet
+        #4  process 102@102 to boots, overhead
+            made on 2027-01-05: Half of it was our own test
+
+      """
+
+    expect output_of("issue 2026-12 --cost 1000.01") == "Issued revision 1 of 2026-12.\n"
+    expect output_of("withdraw 2026-12 2 --reason 'The tag was right after all'") == ""
+    expect output_of("statement 2026-12 --client Fizz") == """
+      Machine time for 2026-12 (UTC)
+
+      Revision      draft, after 1
+      Cost          1,000.01
+        Processor   700.00 (70%) for 20.00 CPU seconds
+        Memory      300.01 for 20.00 MiB-hours
+      Measured      0.01 of 744 hours, in 2 intervals
+      Measurements  SHA-256 488ee79e6b4ed5fc0ff66326d4fe3c4c66f8225fa47a9998c90eb9a8a0b1da61
+
+      Campaign  Client  CPU seconds  MiB-hours  Processor  Memory   Total
+      cola      Fizz           2.00       2.00      70.00   30.00  100.00
+      soda      Fizz           6.00       5.00     210.00   75.00  285.00
+      Total                    8.00       7.00     280.00  105.00  385.00
+
+      Changes since revision 1
+        Client  Before   After  Debit  Credit
+        Fizz    385.00  385.00   0.00    0.00
+
+      Evidence for cola
+        CPU seconds  MiB-hours  Share  Application  Evidence
+               2.00       2.00    all  blender      tag: cola
+
+      Evidence for soda
+        CPU seconds  MiB-hours  Share  Application  Evidence
+               4.00       4.00    all  blender      tag: soda
+               2.00       1.00    1/2  ffmpeg       open files: /jobs/soda
+
+      Corrections
+        #2  tag cola to soda
+            reason: Started with last week's tag
+            withdrawn: The tag was right after all
+
+      """
+
+    expect output_of("statement 2026-12 --revision 1 --client Fizz") == """
+      Machine time for 2026-12 (UTC)
+
+      Revision      1
+      Cost          1,000.01
+        Processor   700.00 (70%) for 20.00 CPU seconds
+        Memory      300.01 for 20.00 MiB-hours
+      Measured      0.01 of 744 hours, in 2 intervals
+      Measurements  SHA-256 488ee79e6b4ed5fc0ff66326d4fe3c4c66f8225fa47a9998c90eb9a8a0b1da61
+
+      Campaign  Client  CPU seconds  MiB-hours  Processor  Memory   Total
+      soda      Fizz           8.00       7.00     280.00  105.00  385.00
+      Total                    8.00       7.00     280.00  105.00  385.00
+
+      Evidence for soda
+        CPU seconds  MiB-hours  Share  Application  Evidence
+               4.00       4.00    all  blender      tag: soda
+               2.00       2.00    all  blender      correction: #2
+               2.00       1.00    1/2  ffmpeg       open files: /jobs/soda
+
+      Corrections
+        #2  tag cola to soda
+            reason: Started with last week's tag
+
+      """
+  })
+}
+
+// Returns the lines under a statement's heading of Corrections.
+fn corrections_in(statement: Str) -> List<Text> {
+  (_, some(section)) = statement.cut_text("\n\nCorrections\n") else return []
+  section.lines().map(line => copy line)
+}
+
+test "a client's corrections name no other client or campaign" with scenarios {
+  with_january(() => {
+    _ = output_of(
+      "correct 1970-01 --tag soda --to soda --to boots --reason 'Fizz and Stride share'"
+    )
+    _ = output_of("withdraw 1970-01 1 --reason 'It was all Soda, and no boots'")
+    full = output_of(january_statement)
+    _ = output_of(issue_january)
+    command = each("statement 1970-01", issued_statement(1))
+    expect corrections_in(output_of("{command} --client Fizz")) == [
+      "  #1  tag soda to [another campaign], soda",
+      "      reason: Fizz and [another client] share",
+      "      withdrawn: It was all Soda, and no [another campaign]",
+    ]
+
+    expect corrections_in(output_of("{command} --client Stride")) == [
+      "  #1  tag [another campaign] to boots, [another campaign]",
+      "      reason: [another client] and Stride share",
+      "      withdrawn: It was all [another campaign], and no boots",
+    ]
+
+    expect corrections_in(full) == [
+      "  #1  tag soda to boots, soda",
+      "      made on 2027-03-01: Fizz and Stride share",
+      "      withdrawn on 2027-03-01: It was all Soda, and no boots",
+    ]
   })
 }
 

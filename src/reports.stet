@@ -81,7 +81,11 @@ pub fn print_statement(
   next = Draft.read(books, month, latest, terms.uses_present_campaigns)
   if client is some(name) and not next.clients().has(name) { fail unknown_client(name) }
   report = next.report(books, cost, cpu_percent)
-  io.write_stdout(if client is some(name) { report.for_client(name) } else { report.in_full() })
+  io.write_stdout(match client {
+    some(name) => report.for_client(name, next.known_names())
+    none => report.in_full()
+  })
+
   report.condition
 }
 

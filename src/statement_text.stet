@@ -3,8 +3,10 @@ import time
 import unicode
 import ./campaigns { Catalog, overhead }
 import ./changes { Change, Comparison }
-import ./corrections { Corrections, Note }
+import ./client_corrections { Entry }
+import ./corrections { Corrections, Note, Scope }
 import ./measurements { Condition }
+import ./names { Names }
 import ./split { Charge }
 import ./statement { Share, Statement, Tally }
 import ./usage { Usage }
@@ -39,8 +41,9 @@ pub fn Report.in_full(self) -> Text {
   sections.join("\n")
 }
 
-// This lists no other client or campaign. So it leaves out the reason, which may name one.
-pub fn Report.for_client(self, client: Str) -> Text {
+// This lists no other client or campaign. So it leaves out the revision's reason, which may name
+// one.
+pub fn Report.for_client(self, client: Str, known: Names) -> Text {
   shares = @priced.shares.filter(share => @client_of(share) == client)
   var used = Usage {}
   for share in shares { used = used.plus(share.used) }
@@ -53,6 +56,8 @@ pub fn Report.for_client(self, client: Str) -> Text {
   var sections: List<Text> = [@heading(reason: none), @charges(shares, total)]
   if @edition is some(edition) and edition.number > 1 { sections.push(edition.changes_for(client)) }
   sections += shares.map(share => @evidence(share))
+  entries = client_corrections.entries(@corrected, @catalog, known, client)
+  if not entries.is_empty() { sections.push(corrections_for_client(entries)) }
   sections.join("\n")
 }
 
@@ -157,16 +162,28 @@ fn Report.evidence(self, share: Share) -> Text {
 fn Report.corrections(self) -> Text {
   var rows = List<List<Text>>()
   for index, correction in @corrected.all {
-    rows.push([
-      "",
-      "#{index + 1}",
-      "{correction.scope.words()} to {correction.campaigns.join(", ")}",
-    ])
+    rows.push(first_row(index + 1, correction.scope, correction.campaigns))
     rows.push(["", "", noted("made", correction.made)])
     if correction.withdrawn is some(note) { rows.push(["", "", noted("withdrawn", note)]) }
   }
 
   "Corrections\n{unicode.format_table(rows, [])}"
+}
+
+fn corrections_for_client(entries: [Entry]) -> Text {
+  var rows = List<List<Text>>()
+  for entry in entries {
+    rows.push(first_row(entry.number, entry.scope, entry.campaigns))
+    rows.push(["", "", "reason: {entry.reason}"])
+    if entry.withdrawal is some(reason) { rows.push(["", "", "withdrawn: {reason}"]) }
+  }
+
+  "Corrections\n{unicode.format_table(rows, [])}"
+}
+
+// What a correction picked, and where that went.
+fn first_row(number: Int, scope: Scope, to: [Text]) -> List<Text> {
+  ["", "#{number}", "{scope.words()} to {to.join(", ")}"]
 }
 
 fn noted(action: Str, note: Note) -> Text { "{action} on {time.date(note.at)}: {note.reason}" }
