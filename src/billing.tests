@@ -266,6 +266,32 @@ test "a client's statement adds up its own charges, and names nobody else" (
   expect not ["soda", "tea", "Fizz"].any(name => report.sent_to("Stride").contains(name))
 }
 
+// Returns each number that follows a #.
+fn numbers_in(text: Str) -> List<Int> {
+  text.split('#').list()[1..].map(rest => {
+    rest[..rest.skip(0, digits)].to_int() else panic("each # has a number")
+  })
+}
+
+const digits = ascii_set("0123456789")
+
+test "a client is told of just its own corrections, which include all that its evidence cites" (
+  steps: List<Step>,
+) {
+  month = Month.of(steps)
+  (client, target) = each(("Fizz", Target.tea), ("Stride", Target.boots))
+  printed = month.report(100).sent_to(client)
+  (above, section) = printed.cut_text("\n\nCorrections\n")
+  listed = numbers_in(section else "")
+  var expected = List<Int>()
+  for index, fix in month.fixes {
+    if fix.to == target { expected.push(index + 1) }
+  }
+
+  expect listed == expected and (section is none) == expected.is_empty()
+  expect numbers_in(above).all(cited => listed.has(cited))
+}
+
 test "the rows of evidence add up to the model's uses" (steps: List<Step>) {
   month = Month.of(steps)
   var spans = Timeline.new(nested_campaigns(), month.corrections()), listed = Map<Text, Usage>()

@@ -1416,6 +1416,50 @@ test "a client's corrections name no other client or campaign" with scenarios {
   })
 }
 
+test "a correction goes to whoever has its campaign in that statement" with scenarios {
+  with_january(() => {
+    _ = output_of("correct 1970-01 --process 5@100 --to boots --reason 'Stride or Heel'")
+    _ = output_of(issue_january)
+    _ = output_of("campaign boots --client Heel")
+    first_line = "  #1  process 5@100 to boots"
+    expect corrections_in(output_of("statement 1970-01 --client Stride"))
+      == [first_line, "      reason: Stride or [another client]"]
+
+    _ = output_of("{revise_january} --present-campaigns")
+    expect corrections_in(output_of("{issued_statement(2)} --client Stride")) == []
+    expect corrections_in(output_of("{issued_statement(2)} --client Heel"))
+      == [first_line, "      reason: [another client] or Heel"]
+  })
+}
+
+test "a correction that finished children cite is listed, with its reason on one line"
+    with scenarios {
+  with_mixed_queue(() => {
+    _ = output_of("correct 2027-03 --process 20@0 --to soda --reason 'one\ntwo'")
+    printed = output_of("{march_statement} --client Fizz")
+    expect printed.contains("finished children: blender, by correction #1\n")
+    expect corrections_in(printed) == ["  #1  process 20@0 to soda", "      reason: one\u{fffd}two"]
+  })
+}
+
+// This was issued before clients' statements listed corrections.
+const older_revision: List<Text> = [
+  `98eaf9d2a058b28e38e268faed2302366b523baba537a31d683aa15af11e13cd`,
+  `{"month":"2026-12","number":1,"cost":1000,"cpu_percent":70,"catalog":{"clients":{"soda":"Fizz"},"folders":{}},"corrected":{"all":[{"scope":{"application":"blender","period":{}},"campaigns":["soda"],"made":{"at":"2027-01-07T21:16:53.451374Z","reason":"slip"}}]},"condition":{"sha256":"488ee79e6b4ed5fc0ff66326d4fe3c4c66f8225fa47a9998c90eb9a8a0b1da61","damaged_lines":{}},"compared":{"before":{"items":[],"overhead":0},"after":{"items":[{"client":"Fizz","campaign":"soda","amount":460}],"overhead":540}},"in_full":"Machine time for 2026-12 (UTC)\n\nRevision      1\nCost          10.00\n  Processor   7.00 (70%) for 20.00 CPU seconds\n  Memory      3.00 for 20.00 MiB-hours\nMeasured      0.01 of 744 hours, in 2 intervals\nMeasurements  SHA-256 488ee79e6b4ed5fc0ff66326d4fe3c4c66f8225fa47a9998c90eb9a8a0b1da61\n\nCampaign  Client  CPU seconds  MiB-hours  Processor  Memory  Total\nsoda      Fizz           8.00      12.00       2.80    1.80   4.60\noverhead                12.00       8.00       4.20    1.20   5.40\nTotal                   20.00      20.00       7.00    3.00  10.00\n\nEvidence for soda\n  CPU seconds  MiB-hours  Share  Application  Evidence\n         8.00      12.00    all  blender      correction: #1\n\nEvidence for overhead\n  CPU seconds  MiB-hours  Share  Application  Evidence\n         8.00       4.00    all  ffmpeg       no evidence\n         4.00       4.00    all               the rest of the machine\n\nCorrections\n  #1  application blender to soda\n      made on 2027-01-07: slip\n","by_client":{"Fizz":"Machine time for 2026-12 (UTC)\n\nRevision      1\nCost          10.00\n  Processor   7.00 (70%) for 20.00 CPU seconds\n  Memory      3.00 for 20.00 MiB-hours\nMeasured      0.01 of 744 hours, in 2 intervals\nMeasurements  SHA-256 488ee79e6b4ed5fc0ff66326d4fe3c4c66f8225fa47a9998c90eb9a8a0b1da61\n\nCampaign  Client  CPU seconds  MiB-hours  Processor  Memory  Total\nsoda      Fizz           8.00      12.00       2.80    1.80   4.60\nTotal                    8.00      12.00       2.80    1.80   4.60\n\nEvidence for soda\n  CPU seconds  MiB-hours  Share  Application  Evidence\n         8.00      12.00    all  blender      correction: #1\n"}}`,
+]
+
+test "an older revision gains no corrections, though the next one lists them" with scenarios {
+  with_campaigns(() => {
+    write_file("books/2026-12/2026-12-01.samples", december_lines.join("\n") + "\n")
+    write_file("books/issued/2026-12/1.revision", older_revision.join("\n") + "\n")
+    _ = output_of("correct 2026-12 --application blender --to soda --reason slip")
+    _ = output_of("issue 2026-12 --reason again")
+    expect output_of("statement 2026-12 --revision 1 --client Fizz").ends_with("correction: #1\n")
+    expect corrections_in(output_of("statement 2026-12 --revision 2 --client Fizz"))
+      == ["  #1  application blender to soda", "      reason: slip"]
+  })
+}
+
 fn january_revisions() -> List<Text> {
   [1, 2, 3].flat_map(number => [
     "books {issued_statement(number)}",
@@ -1478,12 +1522,14 @@ type Events = List<Event> where it.size <= 8
 // Tea's folder is the stray process's.
 data Roster { clients: Map<Advert, Payer>, with_folder: Set<Advert> }
 
+data Fix { pid: Int, to: Advert, is_withdrawn: Bool = false }
+
 data Agency {
   today: Roster,
   billed: Roster,
   cost: Int = 120_001,
   cpu_percent: Int = 70,
-  fixes: List<(Int, Advert)?> = [],      // none once it's withdrawn
+  fixes: List<Fix> = [],
   owed: Map<(Text, Text), Int> = Map(),  // by client and campaign, in the latest revision
   invoiced: Map<Text, Int> = Map(),      // each client's debits less its credits so far
   printed: List<(Text, Text)> = [],      // commands that read a revision, and their output
@@ -1491,7 +1537,10 @@ data Agency {
 }
 
 fn Agency.users_of(self, pid: Int) -> List<Advert> {
-  if @fixes.filter_map(fix => fix).last_where(fix => fix.0 == pid) is some(fix) { return [fix.1] }
+  if @fixes.last_where(fix => fix.pid == pid and not fix.is_withdrawn) is some(fix) {
+    return [fix.to]
+  }
+
   match pid {
     2 => [:soda]
     3 => @users_of(2)
@@ -1516,6 +1565,18 @@ fn Agency.charges(self) -> Map<(Text, Text), Int> {
 
   charges[("", "overhead")] = @cost - charges.values().sum()
   charges
+}
+
+// There are fewer than ten, so their numbers need no padding.
+fn Agency.corrections_for(self, payer: Payer) -> List<Text> {
+  var lines = List<Text>()
+  for index, fix in @fixes {
+    if @billed.clients[fix.to] != payer { continue }
+    lines += ["  #{index + 1}  process {fix.pid}@100 to {fix.to.name}", "      reason: slip"]
+    if fix.is_withdrawn { lines.push("      withdrawn: undone") }
+  }
+
+  lines
 }
 
 fn cents_in(amount: Str) -> Int {
@@ -1561,6 +1622,7 @@ fn Agency.issue(edit self, options: Str) {
     expect cents_in(total_in(own, "Total") else "") == owed_by(payer.client, @owed)
     expect Payer.all.all(other => other == payer or not own.contains(other.client))
     expect @billed.clients.all((advert, other) => other == payer or not own.contains(advert.name))
+    expect corrections_in(own) == @corrections_for(payer)
     for statement in [own, full] {
       section = changes_in(statement) else continue
       row = section.lines().first_where(line => line.contains(payer.client)) else ""
@@ -1593,11 +1655,11 @@ fn Agency.apply(edit self, event: Event) {
     }
     :correct(pid, advert) => if @today.clients.has(advert) {
       _ = output_of("correct 1970-01 --process {pid}@100 --to {advert.name} --reason slip")
-      @fixes.push((pid, advert))
+      @fixes.push(Fix { pid, to: advert })
     }
-    :withdraw_latest => if @fixes.find_last_where(fix => fix is not none) is some(at) {
+    :withdraw_latest => if @fixes.find_last_where(fix => not fix.is_withdrawn) is some(at) {
       _ = output_of("withdraw 1970-01 {at + 1} --reason undone")
-      @fixes[at] = none
+      @fixes[at].is_withdrawn = true
     }
     :issue(cost, cpu_percent, is_present) => {
       var options = ""

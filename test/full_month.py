@@ -94,5 +94,7 @@ with concurrent.futures.ThreadPoolExecutor() as pool:
 assert sorted(issued) == [f"Issued revision {number} of 1971-01.\n" for number in (2, 3, 4)]
 assert "Client 3,c3,45.00,481.50,436.50,0.00\n" in meter("changes", "1971-01", "2")
 assert "Client 3,c3,481.50,481.50,0.00,0.00\n" in meter("changes", "1971-01", "4")
+told = meter("statement", "1971-01", "--revision", "4", "--client", "Client 3")
+assert told.endswith("\n\nCorrections\n  #1  application blender to c3\n      reason: all theirs\n")
 assert totals("--revision", "1") == ["45.00"] * CAMPAIGNS + ["450.00", "900.00"]
 assert meter("evidence", "1971-01", "--revision", "1") == evidence
