@@ -106,6 +106,15 @@ pub fn Corrections.rulings_on(self, process: Process) -> List<Ruling> {
     ruled(result, interval_end) == @in_force(process, interval_end)?.campaigns
   }
 
+  // Each stake cites a correction that names its campaign.
+  claim every ruling in result {
+    every stake in ruling.assignment.stakes {
+      any index, correction in @all {
+        stake.source == "#{index + 1}" and correction.campaigns.has(stake.campaign)
+      }
+    }
+  }
+
   var rulings = List<Ruling>()
   for index, correction in @all {
     invariant every interval_end: Moment {

@@ -9,8 +9,13 @@ pub table Kind | stand_in: Str {
 
 data Name { text: Text, kind: Kind, client: Text }
 
+type WordCount = Int where it >= 1
+
 // They're looked up by their words, so that reading a text doesn't take longer with more clients.
-pub type Names { by_words: Map<List<Text>, List<Name>> = Map(), word_counts: Set<Int> = Set() }
+pub type Names {
+  by_words: Map<List<Text>, List<Name>> = Map(),
+  word_counts: Set<WordCount> = Set(),
+}
 
 // The catalog says whose each campaign is. `clients` may have some that have no campaign in it.
 pub fn Names.new(catalog: Catalog, clients: Set<Text>) -> Names {
