@@ -63,6 +63,17 @@ corrections, and its SHA-256 of the measurements stays the same unless more have
     machine-time books correct 2027-01 --tag soda --from 2027-01-07T09:00:00Z --to boots --reason "Wrong tag"
     machine-time books withdraw 2027-01 1 --reason "It was right after all"
 
+A `--client` statement ends with the corrections whose `--to` has one of that client's campaigns, even
+those that were overruled or withdrawn. **So the client reads your reasons.** Where a tag, a `--to` or
+a reason names another client or its campaign, it has `[another client]` or `[another campaign]`
+instead. Only names are hidden, so a reason can still give somebody away by describing them. Revisions
+that were issued before this section existed don't gain it.
+
+    Corrections
+      #1  tag [another campaign], from 2027-01-07T09:00:00.000Z to boots
+          reason: Wrong tag
+          withdrawn: It was right after all
+
 Once a month has ended, issue its statement. That saves it in the ledger's folder issued/ as revision
 1, which never changes, and prints even if the measurements are gone. Its evidence needs them to be as
 they were.
@@ -82,7 +93,8 @@ the measurements are damaged, or have changed since the latest revision, it also
     machine-time books changes 2027-01 2 > changes.csv
 
 A draft, and each revision after the first, shows each client's debit or credit. `changes` prints them
-as CSV, for each campaign. With `--client`, a statement has only that client's row, and no reason.
+as CSV, for each campaign. With `--client`, a statement has only that client's row, and not
+the revision's reason.
 
     Changes since revision 1
       Client      Before     After   Debit  Credit
@@ -127,6 +139,13 @@ input is only tested.
 - Issuing writes only by making folders and a new file, under a name that's free. Finding the latest
   revision, and that no other command's file has a revision's name, are only tested.
 
+**A client's corrections** (src/client_corrections.stet)
+- The list has just the corrections that name one of the client's campaigns as a target, once each, in
+  order and under their own numbers. No target that it shows is another client's campaign.
+- Where a correction gives one of the client's campaigns a process's own use, the number that it's
+  cited by is in the list. Carrying that number on to children's use and the printed evidence, printing
+  the list, and hiding names in tags and reasons are only tested.
+
 **Who is assigned a process's use**
 - The latest correction that applies overrules the evidence. One applies just when it isn't
   withdrawn, and its process, application, tag and period all match. Withdrawing one changes no other.
@@ -168,7 +187,7 @@ input is only tested.
   billed.
 - That older measurements, which have no rows for finished children, give the answers that they did.
 - The printed charges and the CSV's uses, against a plain model of the rules, and that a client's
-  statement lists no other client or campaign.
+  statement lists no other client or campaign, and lists each correction that its evidence cites.
 - Drafts and revisions, against a plain model, through corrections and changes of clients, folders and
   cost. That includes that each revision goes on printing as it did.
 - That saved measurements, campaigns, corrections and revisions survive kills, power cuts, a failing
