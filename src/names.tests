@@ -48,6 +48,11 @@ test "the spelling decides between names that differ only in case" {
   expect for_fizz("Stride stride overhead", more) == "[another client] [another campaign] overhead"
 }
 
+test "overhead is shown, even if a client is called that" {
+  name = each("overhead", "overhead\r")
+  expect for_fizz(name, [("tea", name)]) == name
+}
+
 test "whatever is around another's name, it's hidden" (before: Text, after: Text) {
   shown = for_fizz("{before} boots, Stride {after}")
   expect shown.contains(" [another campaign], [another client] ")
@@ -56,7 +61,9 @@ test "whatever is around another's name, it's hidden" (before: Text, after: Text
 test "whatever a client is called, others don't see it and it does" (name: Text) {
   names = Names.new(Catalog {}, Set.of([name]))
   expect names.hide_others(name, name) == name
-  if name != overhead and name.bytes.any(byte => byte.is_letter()) {
+  if words_in(name) is [word] and name[word.from..word.until] == overhead {
+    expect names.hide_others("not {name}", name) == name
+  } else if name.bytes.any(byte => byte.is_letter()) {
     shown = names.hide_others("not {name}", name).replace("[another client]", "")
     expect not shown.bytes.any(byte => byte.is_letter())
   }
