@@ -115,36 +115,40 @@ which is about 170 MB more for the larger month.
 These hold for any input, whenever the calculation finishes. That it doesn't refuse or crash on good
 input is only tested.
 
+The proofs are about what was recorded, and they stop before it's printed. So a bill can meet them all
+and still miss a job, or count one that was recorded twice. Finding the processes and their evidence,
+reading the ledger, passing on a command's options, and all printing are only tested.
+
 **From the samples to the charges** (src/billing.stet)
 - The campaigns' charges and overhead add up to the cost, to the cent.
-- A campaign's charge for each resource is its exact share of the machine's use, rounded down to a
-  cent. The machine's use is the sum of its samples, or the applications' if that's more.
-- A campaign's use is its equal part of each reading, and of each total for finished children, that's
-  assigned to it. Each counts once. A shared one's part may be rounded either way, by less than a
-  microsecond or a KiB-second, but the campaigns together never get more than was recorded.
+- A campaign pays for the processor, and for memory, in proportion to its share of the machine's use,
+  rounded down to a cent. If the applications' use comes to more than the machine's, theirs is used.
+- A campaign's use is all the recorded use that's assigned to it, with each record counted once.
+  Shared use is divided equally, to within a microsecond or a KiB-second for each record. The
+  campaigns together never get more than was recorded.
 - The order in which campaigns and folders were added can't change any use or charge.
-- These proofs start from samples that have been read, and stop at the amounts. Reading the ledger,
-  passing on the command's options, and printing the statement and the CSV are only tested.
 
 **Revisions** (src/issuing.stet, src/revision.stet and src/changes.stet)
-- A new revision has the next number after the latest one that was read, and is compared with just
-  what that one charged, or with nothing if it's the first. Its charges add up to its cost.
-- So over an unbroken run of revisions from the first, a client's debits less its credits equal its
-  charge in the last. In each, all the debits less all the credits, with overhead's, equal the change
-  in cost. That holds whether they're listed by client or by campaign. Which rows there are, their
-  order, and printing them are only tested.
+- A new revision has the next number, and is compared with what the latest one charged, or with
+  nothing if it's the first. Its charges add up to its cost. That they're the ones on its statement,
+  from the right campaigns and corrections, is only tested.
+- If no revision has been removed, a client's debits less its credits, over all of them, equal its
+  latest charge. In each revision, all the debits less all the credits, with overhead's, equal the
+  change in cost. Both hold for the list by client and for the list by campaign. Which rows those
+  have, and in what order, is only tested.
 - A revision has the cost and percentage that were given, or else the latest one's. None after the
-  first is saved without a reason. Without `--as-found`, none is saved if damage was found, or if the
-  SHA-256 isn't the latest one's.
+  first is saved unless a reason was given. Without `--as-found`, none is saved if damage was found in
+  the measurements, or if their SHA-256 has changed since the latest one.
 - Issuing writes only by making folders and a new file, under a name that's free. Finding the latest
   revision, and that no other command's file has a revision's name, are only tested.
 
 **A client's corrections** (src/client_corrections.stet)
-- The list has just the corrections that name one of the client's campaigns as a target, once each, in
-  order and under their own numbers. No target that it shows is another client's campaign.
-- Where a correction gives one of the client's campaigns a process's own use, the number that it's
-  cited by is in the list. Carrying that number on to children's use and the printed evidence, printing
-  the list, and hiding names in tags and reasons are only tested.
+- A client's list has just the corrections whose `--to` has one of its campaigns, once each, in order
+  and under their own numbers. No `--to` in the list shows another client's campaign. That each has
+  its own tag, `--to` and reasons is only tested, and so is hiding names in tags and reasons.
+- When a process is corrected to a client's campaign, the number that's cited for it is in that
+  client's list. That it's the number of the correction that won, and that the process's children cite
+  it too, are only tested.
 
 **Who is assigned a process's use**
 - The latest correction that applies overrules the evidence. One applies just when it isn't
@@ -154,23 +158,26 @@ input is only tested.
   around a name. That part is overhead unless the name is a campaign's.
 - A helper gets one equal part for each campaign that it has open, and none for any other.
 - A file or a working folder belongs to the innermost project folder around it, by its path as it
-  was recorded. Adding a folder never takes one from another campaign.
-- A process with neither evidence nor a correction has just the campaigns of its nearest sampled
-  ancestor that has either, however distant. If there's none, it goes to overhead.
-- Each process is judged by the evidence that it last showed. One that a sample leaves out isn't a
-  parent in it. That assumes that no sample has two readings for one pid, which is only tested.
-- Finished children's time gets the parent's campaigns if each job that's listed with it, and has
-  evidence or a correction of its own, has just those campaigns. Otherwise it all goes to overhead.
-  Listing the right jobs is only tested.
+  was recorded. So adding a folder inside another campaign's takes over the files in it. The same
+  folder can't be added to two campaigns.
+- Each process is judged by the latest evidence that was recorded for it.
+- A process with neither evidence nor a correction follows its parent, or that one's parent, and so on
+  up to the first that has either. If there's none, it goes to overhead.
+- That search stops at a parent that isn't in the sample, so a job that outlives its parent no longer
+  follows it. This assumes that no sample lists a pid twice, which is only tested.
+- Finished children's time goes to their parent's campaigns. But it all goes to overhead if a job
+  that was recorded with it has different campaigns, by its own evidence or a correction. Recording
+  the right jobs with it is only tested.
 
 **Measuring and saving**
-- A process's own processor time in an interval is just what its count grew by between two samples,
-  or since it started. An older one that has only just come into view has none. Each interval begins
-  where the recorder's last one ended.
-- What's listed for a parent's finished children is at most what it collected, less what its children
-  that ended in that interval had used when they were last seen. Taking off the same for
-  grandchildren, orphans and jobs that are collected late, and losing none of the rest, are only
-  tested. NOTES.md has the cases in which an orphan's time can't be traced.
+- A sampled process's processor time in an interval is just what Linux's count for it grew by. A new
+  process counts from its start, and an older one that has only just come into view has none.
+- Within one run of the recorder, each interval begins where the last one ended. That only one
+  recorder runs at a time is only tested.
+- When a parent collects its own child in the interval in which that ended, what the child was already
+  seen to use isn't counted again as finished children's time. The same for grandchildren, orphans and
+  jobs that are collected late is only tested, and so is losing none of the remaining time. NOTES.md
+  has the cases in which an orphan's time can't be traced.
 - Nothing in a process's counters or the machine's totals can crash the code that parses them.
 - Making or withdrawing a correction writes the month's file of corrections, and no other. That this
   isn't the name of a file of measurements is only tested.
