@@ -73,3 +73,72 @@ Named already, and able to hurt a client or the agency:
   - soda paid for 0.49 s of a boots job that had ended and wasn't yet collected.
   - soda paid for all of a boots job that set its title at once, in soda's folder.
   - boots paid for all of a shared helper whose soda file was only mapped, or deleted and then written.
+
+## 2027-01-07, of 7011f8d (second review)
+The code is as it was above, and so are the names soda, boots and `rend`. I looked at restarts while
+jobs end, memory, queues of 200 jobs, links inside the ledger and inside projects, and repeated options.
+Nothing went wrong with names that aren't UTF-8, FIFOs, looping links, Perl's titles, odd spellings of a
+cost, or corrections in the years 0000 and 9999. A linked month, day or revision is refused. I ran as
+root, and didn't try other users' processes, containers, a hung file server or a change of the clock.
+
+### Bugs, worst first
+Each statement below exited with 0, and had no warning.
+
+1. **A job that ends as the recorder restarts is billed twice, the second time to another client.**
+   - Input: with `record rend --every 1s` running, a `rend` queue that's tagged soda and holds 4 GiB
+     starts a job that's tagged boots, and waits for it. The job uses 10 CPU seconds, and then sleeps.
+     Stop the recorder, start it again, and kill the job while the first sample is being taken. Run
+     `statement 2027-01 --cost 100 --cpu-percent 100`.
+   - Right: boots has 10 s and pays about 80, and soda has its own 2 s and pays about 16. That's the
+     answer if the job is killed 300 ms later. No use is counted twice (rule 6), and no client pays for
+     use that the evidence doesn't give to it (rule 2).
+   - Seen: boots has 9.99 s and pays 45.34. soda has the same 9.99 s again, as `finished children: rend,
+     by tag soda`, and pays 54.65. That's the job's whole life, in one interval of 1 s. Correcting the
+     job doesn't move it.
+   - The moment is brief, so try a range of delays. In one sweep it happened at 4, 7, 10 and 13 ms after
+     the start, and not from 16 ms on. In another it happened at 10, 20 and 30 ms. With 200 jobs, a
+     sample takes up to 0.4 s.
+2. **A client whose job maps a file into memory pays for memory that other programs used.**
+   - Input: a program that isn't sampled holds 4 GiB. A `rend` job that's tagged soda maps a file of
+     4 GiB with `mmap`, and reads a byte of each page. Run `record rend --every 1s --count 5`, and then
+     `statement 2027-01 --cost 100 --cpu-percent 0`.
+   - Right: soda pays a little under half, as the two hold the same amount. README.md says that whatever
+     else the machine ran goes to overhead. If the job uses `read` instead, soda has 5.70 MiB-hours, the
+     rest of the machine has 6.39, and soda pays 47.14.
+   - Seen: soda has 5.71 MiB-hours, the rest of the machine has only 0.64, and soda pays 89.88.
+3. **An issued month is billed afresh if issued/ is behind a broken link.** This is like bug 3 of the
+   first review, at another place.
+   - Input: issue revision 1, and then change soda's client from Fizz to Pop. Move issued/ to another
+     folder and leave a link to it. `statement` is still a draft that bills Fizz. Rename that folder, as
+     if its disk were gone, and run `statement` with `--cost 200`.
+   - Right: a refusal, as there's no draft while the latest revision can't be read.
+   - Seen: it prints the statement of a month that was never issued, which bills Pop and has no debits
+     or credits. `--revision 1` says that there's no revision 1. `issue` does fail, so nothing is saved.
+4. **On a busy queue, a job that has ended goes on sending finished children's time to overhead.**
+   - Input: with `record rend` running, at the usual 10 s, a soda render holds 16 GiB, and a soda queue
+     keeps 200 jobs going, each for 2 to 20 s and with 20 files open. The queue also runs one `sleep 45`
+     that's tagged boots.
+   - Right: the boots job sends the queue's finished children's time to overhead in two intervals at
+     most. NOTES.md says that a job which ends during a sample is compared "in that interval or the next".
+   - Seen: it did so in three, for 30.55 s in place of about 20. With `--every 1s` and jobs of 1 to 4 s,
+     ended jobs were carried on for up to seven intervals, and a line of measurements grew from 150 KB to
+     640 KB. Here only the agency loses by it.
+
+### For the owner to decide
+I saw each of these. None gave a warning.
+
+- **A repeated option keeps only its last value.** `correct --process 103@103 --process 104@104 --to boots`
+  says that it saved the correction, and moves only the second. So it is with `--tag`, and with
+  `evidence --campaign`. A repeated `--to` does add up, so a user could expect the same of these.
+- **A pause of the recorder is billed as one interval.** I stopped it for 22 s, as Ctrl-Z does. A helper
+  worked for 20 s on soda's file and then opened boots's, and boots paid for all 19.99 s. NOTES.md says
+  that the evidence at an interval's end stands for all of it, but also that time when the recorder
+  wasn't running isn't measured. Should a very long interval go to overhead?
+- **A link inside a project folder doesn't count as the project's.** With soda/footage linked to a folder
+  outside, a helper had soda/footage/a and boots/a open. boots paid for all of its 1.03 s.
+- **A tag that a program sets for itself after it has started isn't seen.** A job in boots's folder set
+  its tag to soda through `os.environ`, and boots paid for its 1.04 s.
+- **A queue that ignores SIGCHLD has no finished children.** Its 20 short jobs' 1.0 s went to the rest of
+  the machine, with no row in the CSV to correct. README.md says that Linux adds it to the parent's total.
+- **Use goes to overhead once a project folder is renamed during a job,** and so does use whose path is
+  over 4,096 bytes long.
