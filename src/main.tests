@@ -8,7 +8,7 @@ import server/scenarios {
   CommandResult, HostProcess, check_all_or_nothing, check_concurrent, read_file, run_command,
   start_command, wait, write_file,
 }
-import ./fake_proc { FakeProcess }
+import ./fake_proc { FakeProcess, Region, gib }
 import ./fixtures { minute, process }
 import ./journal
 import ./sample { Context, Process, Sample }
@@ -612,6 +612,20 @@ fn seconds_charged() -> List<Text> {
   ["soda ", "boots ", "overhead "].map(label => {
     row = printed.lines().first_where(line => line.starts_with(label)) else return "no share"
     copy row.words().list().reversed()[4]
+  })
+}
+
+test "a job pays the same for memory whether it reads its file or maps it" with scenarios {
+  with_campaigns(() => {
+    show(0, [blender(0), FakeProcess { pid: 30, name: "browser" }])
+    regions = [
+      Region { kind: each(:private, :file), kib: 4 * gib, users: [20] },
+      Region { kind: :private, kib: 4 * gib, users: [30] },
+    ]
+
+    for (path, text) in fake_proc.memory_files(regions) { write_file(path, text) }
+    expect run_command("books record blender --count 1").exit_code == 0
+    expect total_in(output_of("{march_statement} --cpu-percent 0"), "soda") == "50.00"
   })
 }
 
