@@ -1,6 +1,6 @@
 import file_details
 import system { FakeDisk }
-import ./fake_proc { FakeProcess }
+import ./fake_proc { FakeProcess, PageKind, Region }
 
 with Fs, Disk, FileInfo, FileControl = FakeDisk.new()
 
@@ -217,4 +217,48 @@ test "a process has the tag that its program was started with" (changes: List<Ch
     last = capture(["blender"], last)
     expect last.processes[2].watched?.context.tag == tag
   }
+}
+
+type User = Int where 2 <= it <= 5
+data Pages { kind: PageKind, size: u16, users: Set<User> }
+
+// Shows a render with a child, and two other programs. Returns the KiB that are really in use,
+// which is all but the files that are only cached.
+fn show_memory(drawn: [Pages]) -> Int {
+  show([
+    FakeProcess { pid: 2, name: "blender" },
+    FakeProcess { pid: 3, name: "denoise", parent: 2 },
+    FakeProcess { pid: 4, name: "browser" },
+    FakeProcess { pid: 5, name: "desktop" },
+  ])
+
+  // Any number of them can share 12 KiB equally.
+  regions = drawn.map(one => {
+    Region { kind: one.kind, kib: Int(one.size) * 12, users: one.users.map(pid => Int(pid)) }
+  }) + [Region { kind: :private, kib: 12, users: [2, 3, 4, 5] }]
+
+  for (path, text) in fake_proc.memory_files(regions) { Fs.files[path] = copy text.bytes }
+  regions.filter(one => one.kind != :file or not one.users.is_empty()).sum(one => one.kib)
+}
+
+test "each page in use counts once for the machine, whoever holds it and however" (
+  drawn: List<Pages>,
+) {
+  in_use = show_memory(drawn)
+  first = capture(["blender"], none)
+  expect first.machine.used_kib == in_use
+  expect capture(["blender"], first).machine.used_kib == in_use
+}
+
+test "no page in use is left out for the machine, whoever can't be inspected" (
+  drawn: List<Pages>,
+  hidden: Set<User>,
+) {
+  in_use = show_memory(drawn)
+  Fs.denied = hidden.keys().flat_map(pid => ["/proc/{pid}/environ", "/proc/{pid}/smaps_rollup"])
+
+  // Only the shared memory that a hidden process maps may count again.
+  in_doubt = drawn.filter(one => one.kind.is_shmem and one.users.any(pid => hidden.has(pid)))
+  excess = capture(["blender"], none).machine.used_kib - in_use
+  expect 0 <= excess <= in_doubt.sum(one => Int(one.size) * 12)
 }
