@@ -18,6 +18,7 @@
 12. A client's debits less its credits, over all of a month's revisions, equal its charge in the latest. In each revision, all the debits less all the credits equal the change in cost, to the cent.
 13. A client's statement lists no other client or campaign.
 14. Every correction that a client's evidence cites by number is listed on that statement, under the same number. Revisions that were issued before clients' statements had that list stay as they were, by rule 11.
+15. No client pays for memory that other programs hold.
 
 ## Other rules
 ### Dividing the cost

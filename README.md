@@ -35,6 +35,16 @@ own pays for unseen jobs even if they were tagged for another campaign. Otherwis
 overhead. Corrections count in that comparison. A shorter `--every` helps, as samples then see more
 of each job.
 
+A process's memory is its part of each page that it maps. Mapped pages that are in memory count once in
+the machine's use, whoever maps them, and files that are only cached count for nobody. Linux has no
+total for that, so it's worked out from several, with these limits:
+- Shared memory, such as a file in /dev/shm, counts twice for the machine as far as it's mapped by
+  processes that the recorder can't inspect. Overhead pays for that, and running as root avoids it.
+- Files on a tmpfs or a ramfs are in use even if nobody maps them, as Linux can't drop them. Those on a
+  ramfs can count twice if they're mapped, or be missed by as much as is locked or lazily freed.
+- The machine's use includes the kernel's own memory and reserves, which Linux only estimates. It's
+  read a moment before the processes are.
+
     machine-time books statement 2027-01 --cost 1200.01
     machine-time books statement 2027-01 --cost 1200.01 --client Fizz
     machine-time books evidence 2027-01 > evidence.csv
@@ -188,6 +198,8 @@ reading the ledger, passing on a command's options, and all printing are only te
 - Reading /proc, measuring memory and the machine's use, and counting each tick exactly once, against
   a model of the kernel and with real processes. Those include adopted orphans, and processes whose
   main thread has ended, whose open files are replaced, or that set their titles.
+- That each page counts once in the machine's memory, against a model of Linux's totals. slow/memory.py
+  tries real pages. It needs a quiet machine, so run it by hand, with the program's path in PROGRAM.
 - That every descendant is sampled, and that a process that's hidden or stuck doesn't stop the
   recorder, on a fake /proc.
 - That samples read back as they were saved, and that damaged, repeated or misfiled lines aren't

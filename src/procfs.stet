@@ -10,7 +10,18 @@ pub const tag_variable = "MACHINE_TIME_CAMPAIGN"
 // Times in /proc are in ticks, of which there are 100 a second whatever the kernel's own rate is.
 pub const micros_per_tick = 10_000
 
-pub data Machine { uptime_ticks: Quantity, busy_ticks: Quantity, used_kib: Quantity }
+pub data Machine {
+  uptime_ticks: Quantity,
+  busy_ticks: Quantity,
+  used_kib: Quantity,
+  doubtful_kib: Quantity = 0,  // how much of that may be shared memory that was counted twice
+} where doubtful_kib <= used_kib
+
+// Linux's totals don't say how much of the shared memory is mapped. Only the processes do.
+pub fn Machine.less_mapped_shared(self, shared_kib: Quantity) -> Machine {
+  twice = min(shared_kib, @doubtful_kib)  // They may have mapped more since the totals were read.
+  Machine { ..self, used_kib: @used_kib - twice, doubtful_kib: @doubtful_kib - twice }
+}
 
 pub fn machine() -> Machine {
   parse_machine(io.read("/proc/uptime"), io.read("/proc/stat"), io.read("/proc/meminfo"))
@@ -23,6 +34,7 @@ fn parse_machine(uptime: [u8], stat: [u8], meminfo: [u8]) -> Machine? {
   // Idle, waiting and stolen time aren't use, and guest time is already part of user time.
   times = (try stat.cut('\n').0.strip_prefix("cpu ")).words().list()
   [user, nice, kernel, _idle, _waiting, interrupts, soft_interrupts, ..] = times else return none
+  (used_kib, doubtful_kib) = try parse_memory(meminfo)
   Machine {
     uptime_ticks: try quantity(uptime.cut(' ').0.replace(".", "")),  // It has two decimal places.
     busy_ticks: (try ticks(user))
@@ -30,10 +42,25 @@ fn parse_machine(uptime: [u8], stat: [u8], meminfo: [u8]) -> Machine? {
       + (try ticks(kernel))
       + (try ticks(interrupts))
       + (try ticks(soft_interrupts)),
-    used_kib: try Quantity.of(
-      (try kib(meminfo, "MemTotal:")) - (try kib(meminfo, "MemAvailable:"))
-    ),
+    used_kib,
+    doubtful_kib,
   }
+}
+
+// Returns the KiB in use, and how many of them may have been counted twice. Every page that's in a
+// process's use has to be in this, though Linux calls it available if it could be dropped.
+fn parse_memory(meminfo: [u8]) -> (Quantity, Quantity)? {
+  unavailable = (try kib(meminfo, "MemTotal:")) - (try kib(meminfo, "MemAvailable:"))
+  (mapped, shared) = (try kib(meminfo, "Mapped:"), try kib(meminfo, "Shmem:"))
+
+  // What it could drop is the files' pages, less those that are locked, plus what processes have
+  // freed lazily. The first are both unavailable and mapped, and the second are neither.
+  droppable = (try kib(meminfo, "Active(file):")) + (try kib(meminfo, "Inactive(file):"))
+  of_files = (try kib(meminfo, "Buffers:")) + (try kib(meminfo, "Cached:")) - shared
+  lazy_less_locked = max(droppable - of_files, -(try kib(meminfo, "Mlocked:")))
+
+  used = try Quantity.of(unavailable + mapped + lazy_less_locked)
+  (used, min(used, min(mapped, shared)))
 }
 
 fn quantity(digits: [u8]) -> Quantity? { Quantity.of(try digits.to_int()) }
@@ -43,10 +70,13 @@ type Ticks = Int where 0 <= it <= 1_844_674_407_370
 
 fn ticks(digits: [u8]) -> Ticks? { Ticks.of(try digits.to_int()) }
 
+// Addresses have 64 bits.
+type Kib = Int where 0 <= it <= 1 << 54
+
 // Finds a line such as "Pss:   789 kB".
-fn kib(text: [u8], label: Str) -> Quantity? {
+fn kib(text: [u8], label: Str) -> Kib? {
   line = try text.split('\n').first_where(each_line => each_line.starts_with(label))
-  quantity(try line.words().get(1))
+  Kib.of(try (try line.words().get(1)).to_int())
 }
 
 pub fn pids() -> List<Int> { io.list_names("/proc").filter_map(name => name.to_int()) }
@@ -67,14 +97,16 @@ fn is_about_process(failure: io.Error) -> Bool {
   failure.reason is :missing | :other | :denied | :busy | :changed
 }
 
-// Returns none if the process has gone, or can't be read.
-pub fn status(pid: Int) -> Status? {
-  line = io.read("/proc/{pid}/stat") catch e {
+// Reads one of a process's files. Returns none if the process has gone, or can't be read.
+fn read_about_process(file: Path) -> List<u8>? {
+  io.read(file) catch e {
     if is_about_process(e) { return none }
     fail e
   }
+}
 
-  parse_status(pid, line)
+pub fn status(pid: Int) -> Status? {
+  parse_status(pid, try read_about_process("/proc/{pid}/stat"))
 }
 
 // Returns none for a process that's being reaped, as its time may already be in its parent's.
@@ -128,7 +160,7 @@ pub fn executable_name(view: Path) -> Text? {
 pub type OpenFiles = Map<(Text, system.Stat), Text>
 
 pub type Inspection =
-  | seen(context: Context, files: OpenFiles, memory_kib: Quantity)
+  | seen(context: Context, files: OpenFiles, memory_kib: Quantity, shared_kib: Quantity)
   | hidden(memory_kib: Quantity)  // It belongs to another user.
   | ended                         // or it can't be read just now
 
@@ -142,8 +174,9 @@ pub fn inspect(view: Path, last_files: OpenFiles = Map(), last_tag: Text? = none
 
     // An ending process gives up its memory before its files. So if this read succeeds, the files
     // weren't missed. Pss divides each shared page among its users, so that it's counted once.
-    memory_kib = kib(io.read("{view}/smaps_rollup"), "Pss:") else return :ended
-    :seen(context, files, memory_kib)
+    rollup = io.read("{view}/smaps_rollup")
+    memory_kib = kib(rollup, "Pss:") else return :ended
+    :seen(context, files, memory_kib, kib(rollup, "Pss_Shmem:") else return :ended)
   } catch e {
     if not is_about_process(e) { fail e }
     if e.reason is :denied { inspect_hidden(view) } else { :ended }
@@ -151,12 +184,15 @@ pub fn inspect(view: Path, last_files: OpenFiles = Map(), last_tag: Text? = none
 }
 
 fn inspect_hidden(view: Path) -> Inspection {
-  summary = io.read("{view}/status") catch e {
-    if is_about_process(e) { return :ended }
-    fail e
-  }
-
+  summary = read_about_process("{view}/status") else return :ended
   :hidden(kib(summary, "VmRSS:") else return :ended)
+}
+
+// Returns a process's part of the shared memory that it maps, or none if it doesn't show that.
+pub fn shared_kib(view: Path) -> Quantity? {
+  // Most have none, and Linux has to go through all of a process's pages to find its part.
+  if (try kib(try read_about_process("{view}/status"), "RssShmem:")) == 0 { return 0 }
+  try kib(try read_about_process("{view}/smaps_rollup"), "Pss_Shmem:")
 }
 
 // A file that's been deleted or replaced keeps the path that it had `earlier`.

@@ -20,18 +20,36 @@ test "any bytes can be parsed" (line: List<u8>) {
   _ = parse_tag(line)
 }
 
+const meminfo = """
+  MemTotal:       900 kB
+  MemFree:        100 kB
+  MemAvailable:   600 kB
+  Buffers:         20 kB
+  Cached:         480 kB
+  SwapCached:       7 kB
+  Active(file):   200 kB
+  Inactive(file): 300 kB
+  Mlocked:          0 kB
+  Mapped:           0 kB
+  Shmem:            0 kB
+  """
+
 test "the machine's use leaves out idle, waiting and stolen time, and caches" {
   expect parse_machine(
     "73.91 273.05\n",
     "cpu  1000 200 30 27305 447 4 5 19 7 0\ncpu0 1 1 1 1 1 1 1 1 0 0\n",
-    "MemTotal:   900 kB\nMemFree:   100 kB\nMemAvailable:   600 kB\n",
+    meminfo,
   ) == Machine { uptime_ticks: 7391, busy_ticks: 1239, used_kib: 300 }
+}
+
+test "files that Linux can never drop, as on a ramfs, are in use" {
+  expect parse_memory(meminfo.replace("480", "580")) == (300, 0)
 }
 
 test "times that Linux could never give are refused" {
   huge = Int.max_value()
   expect parse_status(9, "9 (a) S 1 0 0 0 0 0 0 0 0 0 0 0 {huge} 1 0 0 1 0 0") is none
-  expect parse_machine("1.00 0", "cpu 0 8 {huge} 0 0 0 0 0", "MemTotal: 2\nMemAvailable: 1") is none
+  expect parse_machine("1.00 0", "cpu 0 8 {huge} 0 0 0 0 0", meminfo) is none
 }
 
 test "only the variable with the tag's exact name is a tag" {
@@ -45,7 +63,8 @@ with Fs, Disk, FileInfo, FileControl = FakeDisk.new()
 fn add_renderer() {
   Fs.files["/jobs/soda/can.blend"] = []
   Fs.files["/proc/9/environ"] = copy "MACHINE_TIME_CAMPAIGN=soda\u{0}".bytes
-  Fs.files["/proc/9/smaps_rollup"] = copy "Rss: 90 kB\nPss: 50 kB\nPss_Anon: 1 kB\n".bytes
+  Fs.files["/proc/9/smaps_rollup"] =
+    copy "Rss: 90 kB\nPss: 50 kB\nPss_Anon: 1 kB\nPss_Shmem: 8 kB\n".bytes
   Fs.files["/proc/9/status"] = copy "VmRSS:\t 90 kB\n".bytes
   Fs.folders["/proc/9/fd"] = true
   file_details.make_symlink("/jobs/soda", "/proc/9/cwd")
@@ -57,10 +76,10 @@ fn add_renderer() {
 
 test "a process shows its tag, its files and its folder" {
   add_renderer()
-  :seen(context, files, memory_kib) = inspect("/proc/9") else panic("it's there")
+  :seen(context, files, memory_kib, shared) = inspect("/proc/9") else panic("it's there")
   expect context
     == Context { tag: "soda", open_files: ["/jobs/soda/can.blend"], folder: "/jobs/soda" }
-  expect files.keys().map(key => key.0) == ["3", "4"] and memory_kib == 50
+  expect files.keys().map(key => key.0) == ["3", "4"] and memory_kib == 50 and shared == 8
 }
 
 test "another user's process shows only its memory" {

@@ -9,6 +9,7 @@ pub data Watched {
   context: Context = Context {},
   files: OpenFiles = Map(),
   memory_kib: Quantity = 0,
+  shared_kib: Quantity = 0,  // the part of that which is shared memory
   is_hidden: Bool = false,
 }
 
@@ -76,6 +77,7 @@ fn capture_once(applications: [Text], previous: read Snapshot?) -> Snapshot {
   }
 
   pids = procfs.pids()
+  var shared_kib: Quantity = 0
   for found in parents_first(pids.filter_map(pid => procfs.status(pid))) {
     // Reading it again puts each parent's counters before its children's. Otherwise a child could
     // be read, and then be reaped, and be counted again in its parent.
@@ -88,8 +90,10 @@ fn capture_once(applications: [Text], previous: read Snapshot?) -> Snapshot {
       else earlier?.application  // An orphan is still its application's.
     watched = if application is some(name) { inspect(views, name, earlier) } else { none }
     snapshot.processes[status.pid] = Observed { status, watched }
+    shared_kib += watched?.shared_kib else shared_kib_of(views)
   }
 
+  snapshot.machine = snapshot.machine.less_mapped_shared(shared_kib)
   snapshot.vanished = Set.of(pids.filter(pid => not snapshot.processes.has(pid)))
   snapshot
 }
@@ -118,11 +122,12 @@ fn inspect(views: [Path], application: Str, earlier: read Watched?) -> Watched? 
   last = earlier else Watched { application }
   for view in views {
     match procfs.inspect(view, last.files, last.context.tag) {
-      :seen(context, files, memory_kib) => return Watched {
+      :seen(context, files, memory_kib, shared_kib) => return Watched {
         application,
         context,
         files,
         memory_kib,
+        shared_kib,
       }
       :hidden(memory_kib) => return Watched { application, memory_kib, is_hidden: true }
       :ended => {}
@@ -130,4 +135,13 @@ fn inspect(views: [Path], application: Str, earlier: read Watched?) -> Watched? 
   }
 
   Watched { application, context: last.context, files: last.files }
+}
+
+// What a process doesn't show stays in the machine's use twice, which only overhead pays for.
+fn shared_kib_of(views: [Path]) -> Quantity {
+  for view in views {
+    if procfs.shared_kib(view) is some(kib) { return kib }
+  }
+
+  0
 }

@@ -232,8 +232,9 @@ fn show_memory(drawn: [Pages]) -> Int {
     FakeProcess { pid: 5, name: "desktop" },
   ])
 
-  // Any number of them can share 12 KiB equally.
-  regions = drawn.map(one => {
+  // A page is only locked while it's mapped. Any number of them can share 12 KiB equally.
+  possible = drawn.filter(one => not (one.kind.is_locked and one.users.is_empty()))
+  regions = possible.map(one => {
     Region { kind: one.kind, kib: Int(one.size) * 12, users: one.users.map(pid => Int(pid)) }
   }) + [Region { kind: :private, kib: 12, users: [2, 3, 4, 5] }]
 
