@@ -629,6 +629,16 @@ test "a job pays the same for memory whether it reads its file or maps it" with 
   })
 }
 
+test "a tagged job that's started in the background is sampled, and again after a restart"
+    with scenarios {
+  with_campaigns(() => {
+    orphan = FakeProcess { ..job(21, "soda", 100), parent: 1 }
+    record_rounds([[blender(0)], [blender(0), orphan]])
+    record_rounds([[orphan], [FakeProcess { ..orphan, ticks: 300 }]])
+    expect seconds_charged() == ["3.00", "no share", "0.00"]
+  })
+}
+
 test "a job that one sample saw isn't charged for the jobs that came after it" with scenarios {
   with_campaigns(() => {
     // Soda's job uses 1 second, and then three of boots's use 2 seconds each.

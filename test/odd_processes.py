@@ -180,3 +180,22 @@ work(0.5)
 pause()
 """
 check_seconds(run("title", TITLE, tag="soda", folder="boots"), soda=0.5)
+
+# A job is started in the background under another name, and is an orphan before any sample sees it.
+BACKGROUND = """
+ended, is_running = os.pipe()
+if os.fork():
+    os.close(is_running)
+    os.wait()
+    os.read(ended, 1)
+else:
+    shell = os.getpid()
+    if os.fork(): os._exit(0)
+    os.setsid()
+    libc.prctl(15, b"denoise", 0, 0, 0)  # PR_SET_NAME
+    while os.getppid() == shell: time.sleep(0.01)
+    work(0.5)
+    pause()
+"""
+rows = run("background", BACKGROUND, tag="soda")
+check_seconds([row for row in rows if row["application"] == "denoise"], soda=0.5)
