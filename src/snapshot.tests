@@ -1,8 +1,12 @@
 import file_details
 import system { FakeDisk }
+import unix
 import ./fake_proc { FakeProcess, PageKind, Region }
 
+const recorder_pid = 4242
+
 with Fs, Disk, FileInfo, FileControl = FakeDisk.new()
+with unix.Process = unix.FakeProcess { own_pid: recorder_pid }
 
 fn show(processes: [FakeProcess]) {
   for (path, text) in fake_proc.machine_files(0) + processes.flat_map(process => process.files()) {
@@ -111,6 +115,70 @@ test "every descendant is watched, and is read after its parent" (births: List<B
     expect snapshot.application_of(child.pid) == "blender"
     expect order[..order.find(child.pid) else 0].has(child.parent)
   }
+}
+
+type Program = blender | sh | gzip
+data Launch { program: Program, parent: u8?, is_tagged: Bool, is_recorder: Bool }
+
+test "just the applications, what has a tag and all that they start are watched" (
+  launches: List<Launch>,
+) {
+  // Each has a process's ancestors, from the oldest, and then the process.
+  var lineages = List<List<FakeProcess>>()
+  for index, Launch { program, parent, is_tagged, is_recorder } in launches {
+    above: List<FakeProcess> = if parent is some(choice) and index > 0 {
+      lineages[Int(choice) % index]
+    } else {
+      []
+    }
+
+    is_free = lineages.all(line => line.last()?.pid != recorder_pid)
+    parents = above.filter(one => one.pid != recorder_pid)  // It starts nothing.
+    lineages.push(
+      parents + [
+        FakeProcess {
+          pid: if is_recorder and is_free { recorder_pid } else { index + 2 },
+          name: program.name,
+          parent: parents.last()?.pid else 1,
+          tag: if is_tagged { "soda" } else { "" },
+        },
+      ]
+    )
+  }
+
+  show(lineages.map(line => line[line.size - 1]))
+  first = capture(["blender"], none)
+  second = capture(["blender"], first)
+  for line in lineages {
+    pid = line[line.size - 1].pid
+    expected: Text? = if line.any(one => one.name == "blender") {
+      "blender"
+    } else if pid == recorder_pid {
+      none
+    } else {
+      line.first_where(one => one.tag != "")?.name
+    }
+
+    expect first.application_of(pid) == expected and second.application_of(pid) == expected
+  }
+}
+
+test "a tagged parent doesn't take a process from the application that it had" {
+  shell = FakeProcess { pid: 2, name: "sh", tag: "soda" }
+  launcher = FakeProcess { pid: 3, name: "blender", parent: 2, tag: "soda" }
+  show([shell, launcher])
+  first = capture(["blender"], none)
+  show([FakeProcess { ..launcher, name: "engine" }])
+  expect capture(["blender"], first).application_of(3) == "blender"
+}
+
+test "a tag is found through another thread once the main one has ended" {
+  show([FakeProcess { pid: 2, name: "render", state: "Z" }])
+  for (path, text) in FakeProcess { pid: 7, name: "worker", tag: "soda" }.files() {
+    Fs.files[path.replace("/proc/7", "/proc/2/task/7")] = copy text.bytes
+  }
+
+  expect capture(["blender"], none).application_of(2) == "render"
 }
 
 test "a script is found even if its name was cut in the middle of a letter" {
