@@ -31,7 +31,9 @@
 - The evidence at the end of an interval stands for all of it. A file that's opened and closed between samples isn't seen, and nor is a working folder that's deleted.
 - A process that has set its title keeps the tag that it last showed. One that can't be read in time keeps all its evidence and has no memory, or if even its counters can't be, is taken to have ended.
 - An executable that was replaced before the first sample has no name, so only the process's name can match.
-- Only an ancestor that's one of the given applications, or descends from one, counts as a parent. An orphan is still sampled, but needs evidence of its own.
+- A tagged process that isn't a given application's has its sampled parent's application, or else the name that it had when it was first sampled, with control characters replaced. Its tag needn't be a campaign, but the recorder has to be allowed to read it.
+- The recorder isn't sampled for its own tag or an ancestor's. It is if it's one of the given applications, or descends from one.
+- Only an ancestor that's sampled counts as a parent. A process that has been sampled stays so until the recorder stops, even as an orphan, which needs evidence of its own.
 - Finished children's time is part of "the rest of the machine" if the process that collected it isn't sampled.
 - Memory is the proportional set size, so shared pages count once. A process that can't be inspected is measured by its resident size, and has no evidence of its own.
 - If the applications' measured use comes to more than the machine's, the cost is divided by theirs.

@@ -16,8 +16,10 @@ campaigns, and leave the recorder running. Run it as root to see other users' ev
     machine-time books campaigns
     machine-time books record blender ffmpeg
 
-Every 10 seconds (`--every`), it samples those applications and all that they start, until it gets
-Ctrl-C, SIGTERM or SIGHUP. Each process's interval is assigned by the first of these that it has:
+Every 10 seconds (`--every`), it samples those applications, any process but itself that has a tag, and
+all that they start, until it gets Ctrl-C, SIGTERM or SIGHUP. **An orphan with no tag can still be
+missed:** one that's started in the background, as with `&` or `setsid -f`, or that's already an orphan
+when the recorder starts. Each process's interval is assigned by the first of these that it has:
 
 1. A **tag**, as in `MACHINE_TIME_CAMPAIGN=soda blender`. Put commas between several campaigns.
 2. **Open files** in project folders. A helper is divided equally among the campaigns it has open.
@@ -200,8 +202,8 @@ reading the ledger, passing on a command's options, and all printing are only te
   main thread has ended, whose open files are replaced, or that set their titles.
 - That each page counts once in the machine's memory, against a model of Linux's totals. slow/memory.py
   tries real pages. It needs a quiet machine, so run it by hand, with the program's path in PROGRAM.
-- That every descendant is sampled, and that a process that's hidden or stuck doesn't stop the
-  recorder, on a fake /proc.
+- That every tagged process and every descendant is sampled, and that a process that's hidden or stuck
+  doesn't stop the recorder, on a fake /proc.
 - That samples read back as they were saved, and that damaged, repeated or misfiled lines aren't
   billed.
 - That older measurements, which have no rows for finished children, give the answers that they did.

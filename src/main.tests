@@ -639,6 +639,15 @@ test "a tagged job that's started in the background is sampled, and again after 
   })
 }
 
+test "a tagged process counts as a parent, even of a given application" with scenarios {
+  with_campaigns(() => {
+    shell = FakeProcess { pid: 19, name: "sh", tag: "boots" }
+    render = FakeProcess { pid: 20, name: each("blender", "gzip"), parent: 19 }
+    record_rounds([[shell, render], [shell, FakeProcess { ..render, ticks: 200 }]])
+    expect seconds_charged() == ["no share", "2.00", "0.00"]
+  })
+}
+
 test "a job that one sample saw isn't charged for the jobs that came after it" with scenarios {
   with_campaigns(() => {
     // Soda's job uses 1 second, and then three of boots's use 2 seconds each.

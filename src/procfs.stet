@@ -216,6 +216,10 @@ fn may_be_project_file(path: Str) -> Bool {
     or not (path.starts_with("/dev/") or path.starts_with("/proc/") or path.starts_with("/sys/"))
 }
 
+pub fn has_tag(view: Path) -> Bool {
+  read_about_process("{view}/environ") is some(environment) and parse_tag(environment) is not none
+}
+
 // The rest of the environment may hold secrets, so only the tag is kept.
 fn parse_tag(environment: [u8]) -> Text? {
   for variable in environment.split(0) {

@@ -15,7 +15,7 @@ pub data Process {
   started: Int,  // in ticks since boot, which tells it from others that had its pid
   parent: Int,
   name: Text,
-  application: Text,  // the given application that it is, or that it descends from
+  application: Text,  // the given application, or else tagged process, that it is or descends from
   context: Context = Context {},
 }
 

@@ -1,9 +1,11 @@
 // The state of the machine at one moment.
+import printf
+import unix
 import ./procfs { Machine, OpenFiles, Status }
 import ./sample { Context }
 import ./usage { Quantity }
 
-// What's known of a process that belongs to one of the given applications.
+// What's known of a process that's sampled.
 pub data Watched {
   application: Text,
   context: Context = Context {},
@@ -48,6 +50,18 @@ fn application_named(applications: [Text], name: Str, executable: Text?) -> read
     else applications.first_where(given => is_cut_to(given, name) or executable == given)
 }
 
+// Any other process with a tag is watched too, with all that it starts, under its own name. The
+// recorder isn't, as it may well have been started from a shell that has a tag.
+fn application_by_tag(status: Status, views: [Path], inherited: [Text]) -> Text? {
+  if status.pid == unix.Process.pid() { return none }
+  if inherited.first() is some(name) { return name }
+  if views.any(view => procfs.has_tag(view)) {
+    printf.replace_control_chars(status.name)
+  } else {
+    none
+  }
+}
+
 const max_retakes = 3
 
 // If a watched process ends during a snapshot, there's no telling whether its time is in an
@@ -85,9 +99,15 @@ fn capture_once(applications: [Text], previous: read Snapshot?) -> Snapshot {
     earlier = if previous is some(last) { last.find(status)?.watched } else { none }
     views = procfs.views_of(status)
     executable = if views.first() is some(view) { procfs.executable_name(view) } else { none }
+
+    // An orphan is still its application's.
+    inherited = [
+      snapshot.processes.get(status.parent)?.watched?.application,
+      earlier?.application,
+    ].filter_map(name => name)
     application = application_named(applications, status.name, executable)
-      else snapshot.processes.get(status.parent)?.watched?.application
-      else earlier?.application  // An orphan is still its application's.
+      else inherited.first_where(name => applications.has(name))
+      else application_by_tag(status, views, inherited)
     watched = if application is some(name) { inspect(views, name, earlier) } else { none }
     snapshot.processes[status.pid] = Observed { status, watched }
     shared_kib += watched?.shared_kib else shared_kib_of(views)

@@ -172,6 +172,11 @@ test "a tagged parent doesn't take a process from the application that it had" {
   expect capture(["blender"], first).application_of(3) == "blender"
 }
 
+test "a name that serves as an application is safe to print" {
+  show([FakeProcess { pid: 2, name: "a\u{1b}[2J\n", tag: "soda" }])
+  expect capture(["blender"], none).application_of(2) == "a\u{fffd}[2J\u{fffd}"
+}
+
 test "a tag is found through another thread once the main one has ended" {
   show([FakeProcess { pid: 2, name: "render", state: "Z" }])
   for (path, text) in FakeProcess { pid: 7, name: "worker", tag: "soda" }.files() {

@@ -100,6 +100,8 @@ class Run:
         """Checks each campaign's seconds, in processes' own rows and in finished children's."""
         found = {False: Counter(), True: Counter()}
         for row in csv.DictReader(self.meter("evidence", month).splitlines()):
+            if row["application"] != os.path.basename(APPLICATION):
+                continue  # Other scripts' tagged jobs are sampled too.
             found[row["basis"] == "finished children"][row["campaign"]] += float(row["cpu_seconds"])
         for actual, expected in [(found[False], own), (found[True], finished)]:
             for campaign in set(actual) | set(expected):

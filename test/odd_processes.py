@@ -26,7 +26,7 @@ pause()
 """
 
 
-def run(ledger, source, tag="", folder="/"):
+def run(ledger, source, tag="", folder="/", application=None):
     """Runs a job, and returns its rows of evidence. The recorder is held except while the job
     pauses, so that a busy machine can't change what each sample sees."""
 
@@ -54,6 +54,7 @@ def run(ledger, source, tag="", folder="/"):
     name = os.path.basename(APPLICATION)
     recorder = subprocess.Popen(
         [PROGRAM, ledger, "record", name, "--every", "100ms", "--count", "600"],
+        env={"MACHINE_TIME_CAMPAIGN": tag},
         stderr=subprocess.PIPE,
     )
     try:
@@ -73,7 +74,11 @@ def run(ledger, source, tag="", folder="/"):
             process.kill()
             process.wait()
     months = sorted(os.path.basename(path) for path in glob(f"{ledger}/????-??"))
-    return [row for month in months for row in csv.DictReader(meter("evidence", month).splitlines())]
+    rows = [row for month in months for row in csv.DictReader(meter("evidence", month).splitlines())]
+    assert not any(row["process"].startswith(f"{recorder.pid}@") for row in rows)
+
+    # Other scripts' tagged jobs are sampled too.
+    return [row for row in rows if row["application"] == (application or name)]
 
 
 def check_seconds(rows, **expected):
@@ -197,5 +202,4 @@ else:
     work(0.5)
     pause()
 """
-rows = run("background", BACKGROUND, tag="soda")
-check_seconds([row for row in rows if row["application"] == "denoise"], soda=0.5)
+check_seconds(run("background", BACKGROUND, tag="soda", application="denoise"), soda=0.5)

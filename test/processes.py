@@ -58,7 +58,9 @@ def start(*arguments, folder="/", tag=""):
 
 
 def evidence():
-    return list(csv.DictReader(meter("evidence", month).splitlines()))
+    """Returns this script's rows. Other scripts' tagged jobs are sampled too."""
+    rows = csv.DictReader(meter("evidence", month).splitlines())
+    return [row for row in rows if row["application"] == APPLICATION[2:]]
 
 
 def check_seconds(expected):
