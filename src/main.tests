@@ -210,6 +210,57 @@ test "a second recorder is refused" with scenarios {
   })
 }
 
+type Meddling = lock_deleted | lock_replaced | ledger_swapped | ledger_removed
+
+fn meddle(meddling: Meddling) {
+  scenarios.main_host().edit_disk((edit disk) => {
+    with Fs, Disk, FileInfo, FileControl = edit disk {
+      from: Path = if meddling is :lock_deleted | :lock_replaced {
+        "books/recorder.lock"
+      } else {
+        "books"
+      }
+
+      _ = Fs.rename(:path(from), :path("old"))
+    }
+
+    if meddling == :lock_replaced { disk.write_file("books/recorder.lock", "") }
+    if meddling == :ledger_swapped {
+      for (path, contents) in disk.files.map((path, contents) => (path, contents)) {
+        disk.write_file("books/{path.strip_prefix("old/") else continue}", contents)
+      }
+    }
+  })
+}
+
+test "a recorder stops if its ledger is swapped for a copy, which another may record in"
+    with scenarios {
+  with_campaigns(() => {
+    show(0, [blender(0)])
+    first = start_recorder()
+    wait(10s)
+    meddle(:ledger_swapped)
+    second = start_recorder("--count 1")
+    show(0, [blender(200)])
+    expect second.wait_for_exit(1m) == 0
+    expect seconds_charged() == ["2.00", "no share", "0.00"]
+    expect first.exit_code() == 1
+      and first.stderr().ends_with(
+        "machine-time: the ledger was moved or replaced, so another recorder may be using it\n"
+      )
+  })
+}
+
+test "a second recorder is refused even if the first one's lock is deleted" with scenarios {
+  with_campaigns(() => {
+    show(0, [blender(0)])
+    first = start_recorder("--count 1")
+    meddle(:lock_deleted)
+    expect_refusal("record blender --count 1", "another recorder is using this ledger")
+    expect first.wait_for_exit(1m) == 0 and samples_in(first_day_file).size == 1
+  })
+}
+
 test "the recorder cuts off a line that a crash tore, and keeps the others" with scenarios {
   with_campaigns(() => {
     show(0, [blender(0)])
