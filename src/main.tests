@@ -3,6 +3,7 @@ import codec
 import csv
 import file_details
 import sha256
+import sim
 import time
 import server/scenarios {
   CommandResult, HostProcess, check_all_or_nothing, check_concurrent, read_file, run_command,
@@ -258,6 +259,37 @@ test "a second recorder is refused even if the first one's lock is deleted" with
     meddle(:lock_deleted)
     expect_refusal("record blender --count 1", "another recorder is using this ledger")
     expect first.wait_for_exit(1m) == 0 and samples_in(first_day_file).size == 1
+  })
+}
+
+test "no time is saved twice, whatever is done to the ledger at any step of a recorder"
+    with scenarios {
+  set_time_limit(120s)
+  with_campaigns(() => {
+    show(0, [blender(0)])
+    (meddling, operation) = (each(Meddling.all), each(1..=130))
+    first = start_command("books record blender --count 2")
+    (_, started) = sim.pause_at_file_operation(
+      operation,
+      1m,
+      () => wait(30s),
+      _ => {
+        meddle(meddling)
+        running = start_recorder("--count 2")
+        expect running.stderr() != ""  // It has begun, or been refused.
+        show(0, [blender(200)])
+        running
+      },
+    )
+
+    if operation == 130 { expect started is none }  // So no step was left out.
+    second = started else return
+    codes = [first, second].map(running => running.wait_for_exit(1m) else -1)
+    expect codes is [0, 0] | [0, 1] | [1, 0]
+
+    samples = samples_in(first_day_file).sorted_by(interval => interval.from)
+    expect samples.sum(interval => interval.readings[0].used.cpu_micros) <= 2_000_000
+    for index in 1..samples.size { expect samples[index - 1].until <= samples[index].from }
   })
 }
 
