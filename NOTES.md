@@ -9,7 +9,7 @@
 3. A tag comes before open project files, those come before the working folder, and that comes before the parent.
 4. Correcting an assignment never alters the recorded measurements.
 5. The order of clients never affects the split.
-6. No processor time is lost, and no use is counted twice, whether it's a shared helper's or a finished child's.
+6. No processor time is lost, and no use is counted twice, whether it's a shared helper's or a finished child's. None is counted twice however recorders are started and stopped.
 7. A crash never spoils the measurements that were already saved, and damaged ones are never billed.
 8. A process is charged only the processor time that samples saw it use.
 9. Finished children's time that no sample saw is listed under the parent that collected it. It's assigned as the parent is if every descendant that was seen to end in that interval, and collected into that total, has just the parent's campaigns, corrections included. Otherwise it goes to overhead.
@@ -75,7 +75,7 @@
 - A statement nets each client's campaigns against each other, and `changes` doesn't. So their totals of debits and of credits can differ, both by the same amount.
 
 ### Failures
-- A ledger has one recorder at a time. If it can't save a sample, it stops with exit code 1.
+- A ledger has one recorder at a time, even if recorder.lock is deleted. It stops with exit code 1 if it can't save a sample, or if the ledger's folder has been moved, removed or replaced. That interval isn't saved.
 - A last line of measurements that a crash left unfinished is ignored, and the recorder cuts it off. Any other damaged line is kept but left out, along with up to 59 after it that depend on it, and the statement is marked INCOMPLETE. An exact copy of an earlier line of the month counts as damaged, and so do measurements from another month.
 - There's no statement while the campaigns or the month's corrections can't be read, except for an issued revision, which needs neither.
 

@@ -9,7 +9,8 @@ later.
 
 ## Using it
 The first argument is the ledger, a folder that the program makes and keeps private. Name the
-campaigns, and leave the recorder running. Run it as root to see other users' evidence.
+campaigns, and leave the recorder running. Run it as root to see other users' evidence. A second
+recorder is refused. If you move or replace the ledger, the recorder stops, so start it again.
 
     machine-time books campaign soda --client Fizz --folder /jobs/soda
     machine-time books campaign boots --client Stride --folder /jobs/boots

@@ -1,7 +1,7 @@
 // The folder that holds all that the meter knows:
 //
 //     campaigns.json               the campaigns and their project folders
-//     recorder.lock                held by the recorder that's running
+//     recorder.lock                locked by the recorder that's running, as the folder is
 //     2027-01/2027-01-07.samples   the intervals that ended on that day, in UTC
 //     2027-01/corrections.json     that month's corrections
 //     issued/2027-01/1.revision    its statement as first issued, kept apart from the measurements

@@ -2,6 +2,7 @@
 import codec
 import io
 import sha256
+import system
 import time
 import ./journal
 import ./ledger { Ledger }
@@ -11,21 +12,43 @@ import ./sample { Sample }
 // The right to add measurements to a ledger. Two recorders would count everything twice.
 pub type Recording {
   books: Ledger,
-  _lock: io.Lock,
+  _locks: (io.Lock, io.Lock),
+  locked_folder: system.Stat,
   day: time.Date? = none,
   bookmark: io.Bookmark? = none,
   writer: journal.Writer = journal.Writer.new(),
 }
 
 pub fn Recording.begin(books: Ledger) -> Recording {
-  claim never uses files except [io.make_folders, io.lock]
+  claim never uses files except [files.read, io.make_folders, io.lock]
 
   io.make_folders(books.folder)
-  lock = io.lock("{books.folder}/recorder.lock", 0s) catch io.Error { reason: :busy, .. } {
-    fail Refusal { message: "another recorder is using this ledger" }
+
+  // The file could be deleted, so the folder's lock is the one that's relied on. But a recorder of
+  // an earlier release only holds the file's.
+  file = lock("{books.folder}/recorder.lock")
+  folder = lock("{books.folder}/")
+  locked_folder = match Disk.stat_file(folder.file) {
+    :ok(stat) => stat
+    :failed(reason) => fail io.error(books.folder, reason)
   }
 
-  Recording { books, _lock: lock }
+  Recording { books, _locks: (file, folder), locked_folder }
+}
+
+fn lock(path: Path) -> io.Lock {
+  io.lock(path, 0s) catch io.Error { reason: :busy, .. } {
+    fail Refusal { message: "another recorder is using this ledger" }
+  }
+}
+
+// The locks keep nobody out of another folder that has taken the ledger's name.
+fn Recording.check_ledger(self) {
+  if not (io.stat(@books.folder) is some(found) and found.is_same_file(@locked_folder)) {
+    fail Refusal {
+      message: "the ledger was moved or replaced, so another recorder may be using it",
+    }
+  }
 }
 
 // The sample is on the disk when this returns.
@@ -51,8 +74,10 @@ pub fn Recording.add(edit self, interval: Sample) {
 
   day = time.date(interval.until)
   folder = @books.month_folder(day.year_month())
+  @check_ledger()
   io.make_folders(folder)
   var log = io.open_appender("{folder}/{file_name(day)}", @bookmark.take())
+  @check_ledger()  // It may have been replaced as the file was being opened.
   if log.change is not :same or @day != day {
     @writer = journal.Writer.new()
     log.cut_to(journal.whole_size(log.file.read_all()))

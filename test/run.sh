@@ -31,3 +31,19 @@ expect_text err 'already belongs to soda'
 
 expect_exit 0 "$PROGRAM" --help
 expect_text out usage
+
+# Deleting the lock lets no second recorder in, and the first stops if its ledger is swapped. The
+# ledger may be named through a link.
+ln -s books linked
+"$PROGRAM" linked record nothing --every 100ms --count 600 2> first &
+first=$!
+until [ -s first ]; do sleep 0.01; done
+rm books/recorder.lock
+expect_exit 1 "$PROGRAM" books record nothing --every 100ms --count 1
+expect_text err 'another recorder is using this ledger'
+expect_exit 0 "$PROGRAM" books campaign boots --client Stride
+mkdir other
+ln -s other swapped
+mv -T swapped linked
+expect_exit 0 "$PROGRAM" linked record nothing --every 100ms --count 1
+expect_exit 1 wait "$first"
