@@ -662,17 +662,23 @@ test "whatever fails, a correction is saved whole or not at all" with scenarios 
   ]))
 }
 
+// Replaces all the processes in one instant.
+fn show_only(processes: [FakeProcess]) {
+  scenarios.main_host().edit_disk((edit disk) => {
+    disk.files.retain((path, _) => not path.starts_with("/proc/"))
+    disk.folders.retain((path, _) => not path.starts_with("/proc/"))
+    for (path, text) in fake_proc.machine_files(0) + processes.flat_map(one => one.files()) {
+      disk.write_file(path, text)
+    }
+  })
+}
+
 // Records a queue and its jobs, with one sample of each round.
 fn record_rounds(rounds: [List<FakeProcess>]) {
   show(0, rounds[0])
   running = start_recorder("--count {rounds.size - 1}")
   for index in 1..rounds.size {
-    scenarios.main_host().edit_disk((edit disk) => {
-      disk.files.retain((path, _) => not path.starts_with("/proc/"))
-      disk.folders.retain((path, _) => not path.starts_with("/proc/"))
-    })
-
-    show(0, rounds[index])
+    show_only(rounds[index])
     wait(10s)
   }
 
@@ -728,6 +734,38 @@ test "a tagged process counts as a parent, even of a given application" with sce
     render = FakeProcess { pid: 20, name: each("blender", "gzip"), parent: 19 }
     record_rounds([[shell, render], [shell, FakeProcess { ..render, ticks: 200 }]])
     expect seconds_charged() == ["no share", "2.00", "0.00"]
+  })
+}
+
+test "a job that ends as the recorder restarts isn't billed again, to its queue" with scenarios {
+  with_campaigns(() => {
+    record_rounds([[queue(0, "soda")], [queue(0, "soda"), job(21, "boots", 100)]])
+    running = start_command("books record blender --count 1")
+    operation = each(1..=130)
+    (_, ended) = sim.pause_at_file_operation(
+      operation,
+      1m,
+      () => wait(20s),
+      _ => { show_only([queue(100, "soda")]) },
+    )
+
+    if operation == 130 { expect ended is none }  // So no moment was left out.
+    expect running.wait_for_exit(1m) == 0
+    expect seconds_charged() == ["0.00", "1.00", "0.00"]
+  })
+}
+
+test "a job that's slow to end as the recorder restarts isn't billed to its queue" with scenarios {
+  with_campaigns(() => {
+    record_rounds([[queue(0, "soda")], [queue(0, "soda"), job(21, "boots", 100)]])
+
+    // It shows no tag any more, and it takes a second to free its memory.
+    show(0, [job(21, "", 100)])
+    scenarios.remove_file("/proc/21/smaps_rollup")
+    running = start_recorder("--count 1")
+    show_only([queue(200, "soda")])
+    expect running.wait_for_exit(1m) == 0
+    expect seconds_charged() == ["0.00", "1.00", "0.00"]
   })
 }
 
