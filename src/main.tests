@@ -769,6 +769,52 @@ test "a job that's slow to end as the recorder restarts isn't billed to its queu
   })
 }
 
+// Each number picks one of the living processes.
+data Ending { after_ms: Delay, job: u8 }
+type Delay = Int where 0 <= it <= 40
+type Parents = List<u8> where it.size <= 8
+
+// Its parent collects a job, and the first process adopts its children.
+fn end_job(edit family: List<FakeProcess>, at: Int) {
+  ended = family.remove(at)
+  for edit other in family {
+    if other.pid == ended.parent { other.reaped += ended.ticks + ended.reaped }
+    if other.parent == ended.pid { other.parent = 20 }
+  }
+}
+
+test "a recorder has just the time that's used after it starts, whichever jobs end meanwhile" (
+  parents: Parents,
+  endings: List<Ending>,
+) with scenarios {
+  set_time_limit(120s)
+  with_campaigns(() => {
+    var family: List<FakeProcess> = [queue(0, "soda")]
+    for index, choice in parents {
+      parent = family[Int(choice) % family.size].pid
+      family.push(FakeProcess { pid: 21 + index, name: "render", parent, tag: "boots", ticks: 100 })
+    }
+
+    show_only(family)
+    running = start_command("books record blender --count 2")
+    for ending in endings.first_items(parents.size) {
+      wait(Duration.from_ms(ending.after_ms))
+      end_job(edit family, 1 + Int(ending.job) % (family.size - 1))
+      show_only(family)
+    }
+
+    // All that's used from here on is 7 ticks, by a job that no sample sees.
+    wait(5s)
+    family[0].reaped += 7
+    show_only(family)
+    expect running.wait_for_exit(1m) == 0
+    samples = samples_in(first_day_file)
+    expect samples.all(interval => interval.readings.all(reading => reading.used.cpu_micros == 0))
+    expect samples.flat_map(interval => interval.finished.map(total => total.cpu_micros))
+      == [70_000]
+  })
+}
+
 test "a job that one sample saw isn't charged for the jobs that came after it" with scenarios {
   with_campaigns(() => {
     // Soda's job uses 1 second, and then three of boots's use 2 seconds each.
