@@ -84,6 +84,14 @@ test "a process that's always listed, and can never be read, doesn't hold up the
   expect capture(["blender"], first).vanished == Set.of([2])
 }
 
+test "a process that never finishes ending holds up only the first snapshot, and not for long" {
+  show([FakeProcess { pid: 2, name: "blender" }])
+  _ = Fs.files.swap_remove("/proc/2/smaps_rollup")
+  first = capture(["blender"], none)
+  expect capture(["blender"], first).application_of(2) == "blender"
+  expect Clock.monotonic() - first.awake < 6s
+}
+
 test "a child is watched if it started in its parent's tick, just as the pids wrapped around" {
   show([
     FakeProcess { pid: 32767, name: "blender", started: 5 },
