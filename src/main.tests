@@ -634,6 +634,58 @@ test "a correction that names no campaign, or matches nothing, isn't saved" with
   })
 }
 
+const single_options: List<(Text, List<Text>)> = [
+  ("campaign tea", ["--client Leaf"]),
+  ("record blender", ["--every 1s", "--count 1"]),
+  ("statement 1970-01", ["--cost 1", "--cpu-percent 5", "--client Fizz"]),
+  ("statement 1970-01", ["--revision 1"]),
+  ("evidence 1970-01", ["--campaign soda", "--revision 1"]),
+  (
+    "correct 1970-01 --to boots",
+    [
+      "--process 2@100",
+      "--application blender",
+      "--tag soda",
+      "--from 1970-01-01T00:00:00Z",
+      "--until 1970-01-02T00:00:00Z",
+      "--reason slip",
+    ],
+  ),
+  ("withdraw 1970-01 1", ["--reason undone"]),
+  ("issue 1970-01", ["--cost 1", "--cpu-percent 5", "--reason late"]),
+]
+
+fn all_files() -> Map<Text, List<u8>> { scenarios.main_host().edit_disk((edit disk) => disk.files) }
+
+test "an option that takes one value can't be repeated" with scenarios {
+  with_january(() => {
+    show(0, [blender(0)])
+    _ = output_of(correct_stray)
+    _ = output_of(issue_january)
+    before = all_files()
+    (command, options) = each(single_options)
+    repeated = each(options)
+    result =
+      run_command("books {command} {options.join(" ")} {repeated.replace(" ", each(" ", "="))}")
+    expect result.exit_code == 2 and result.stdout == ""
+    expect result.stderr.contains("{repeated.cut(' ').0} was given twice")
+    expect all_files() == before
+  })
+}
+
+test "folders and targets add up, and a flag may be repeated" with scenarios {
+  with_january(() => {
+    before = output_of("campaigns")
+    _ = output_of("campaign soda --folder /a --folder /b")
+    _ = output_of("campaign soda --drop-folder /a --drop-folder /b")
+    expect output_of("campaigns") == before
+    _ = output_of("{correct_stray} --to soda")
+    expect output_of(january_statement).contains("process 5@100 to boots, soda\n")
+    command = each(january_statement, "evidence 1970-01", "{issue_january} --as-found --as-found")
+    _ = output_of("{command} --present-campaigns --present-campaigns")
+  })
+}
+
 test "there's no statement if the corrections are damaged, or their campaign is gone"
     with scenarios {
   with_january(() => {
