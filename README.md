@@ -117,7 +117,8 @@ the revision's reason.
       Total     1,200.01  1,200.01  120.00  120.00
 
 The exit code is 1 if a command fails, 2 for a wrong command line, and 3 for a report that had to
-leave out damaged measurements. NOTES.md has the finer rules.
+leave out damaged measurements. Repeating an option that takes one value is a wrong command line, though
+`--to`, `--folder` and `--drop-folder` add up. NOTES.md has the finer rules.
 
 With 20 busy processes, a month takes about 300 MB, and its statement 2 seconds. With 200 it's 1.6 GB
 and 8 seconds. A job that ends in every interval adds about 150 MB. Issuing takes as long as a

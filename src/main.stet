@@ -212,7 +212,7 @@ fn run(books: Ledger, command: Command) -> u8 {
 }
 
 fn main() -> u8 {
-  options = cli.read<Options>("machine-time") catch e { return cli.report(e) }
+  options = cli.read<Options>("machine-time", reject_repeats: true) catch e { return cli.report(e) }
 
   // The ledger names clients, and the files that people had open.
   system.private_file_modes()
