@@ -1684,6 +1684,49 @@ test "a correction goes to whoever has its campaign in that statement" with scen
   })
 }
 
+test "a former client's name stays hidden in later revisions" with scenarios {
+  with_campaigns(() => {
+    _ = output_of("campaign cola --client Fizz")
+    write_file("books/2026-12/2026-12-01.samples", december_lines.join("\n") + "\n")
+    expect output_of(
+      "correct 2026-12 --tag cola --to boots --to overhead --reason 'Shared by Stride'"
+    ) == "Saved correction #1 of 2026-12.\n"
+    expect output_of("issue 2026-12 --cost 100") == "Issued revision 1 of 2026-12.\n"
+    expect output_of("campaign boots --client Crumb") == ""
+    _ = output_of("issue 2026-12 --present-campaigns --reason \"Boots was Crumb's\"")
+    expect output_of("issue 2026-12 --reason 'Sent again'") == "Issued revision 3 of 2026-12.\n"
+    expect output_of("statement 2026-12 --revision 3 --client Crumb") == """
+      Machine time for 2026-12 (UTC)
+
+      Revision      3
+      Cost          100.00
+        Processor   70.00 (70%) for 20.00 CPU seconds
+        Memory      30.00 for 20.00 MiB-hours
+      Measured      0.01 of 744 hours, in 2 intervals
+      Measurements  SHA-256 488ee79e6b4ed5fc0ff66326d4fe3c4c66f8225fa47a9998c90eb9a8a0b1da61
+
+      Campaign  Client  CPU seconds  MiB-hours  Processor  Memory  Total
+      boots     Crumb          7.00       9.00      24.50   13.50  38.00
+      Total                    7.00       9.00      24.50   13.50  38.00
+
+      Changes since revision 2
+        Client  Before  After  Debit  Credit
+        Crumb    38.00  38.00   0.00    0.00
+
+      Evidence for boots
+        CPU seconds  MiB-hours  Share  Application  Evidence
+               4.00       2.00    1/2  ffmpeg       open files: /jobs/boots
+               2.00       6.00    all  blender      working folder: /jobs/boots
+               1.00       1.00    1/2  blender      correction: #1
+
+      Corrections
+        #1  tag [another campaign] to boots, overhead
+            reason: Shared by [another client]
+
+      """
+  })
+}
+
 test "a correction that finished children cite is listed, with its reason on one line"
     with scenarios {
   with_mixed_queue(() => {
