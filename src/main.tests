@@ -1727,6 +1727,41 @@ test "a former client's name stays hidden in later revisions" with scenarios {
   })
 }
 
+type RevisionFate = kept | damaged | removed | forbidden
+type Sales = List<(Payer, RevisionFate)> where it.size <= 5
+
+test "a statement names no other client of any revision that can be read" (sales: Sales)
+    with scenarios {
+  set_time_limit(120s)
+  with_january(() => {
+    _ = output_of("correct 1970-01 --process 5@100 --to boots --reason 'Fizz, Pop or Stride'")
+    _ = output_of(issue_january)
+    var latest = Payer.stride, readable = Set.of([Payer.fizz])
+
+    // Each sells boots and issues a revision, and then something befalls the one before.
+    for index, (buyer, fate) in sales + [(Payer.fizz, RevisionFate.kept)] {
+      _ = output_of("campaign boots --client {buyer.client}")
+      draft = output_of("statement 1970-01 --present-campaigns --client {buyer.client}")
+      _ = output_of("{revise_january} --present-campaigns")
+      for printed in [draft, output_of("{issued_statement(index + 2)} --client {buyer.client}")] {
+        for payer in readable.keys() + [latest, buyer] {
+          expect corrections_in(printed)[1].contains(payer.client) == (payer == buyer)
+        }
+      }
+
+      file = revision_file(index + 1)
+      match fate {
+        :kept => _ = readable.add(latest)
+        :damaged => write_file(file, "")
+        :removed => scenarios.remove_file(file)
+        :forbidden => scenarios.main_host().edit_disk((edit disk) => disk.denied.push(file))
+      }
+
+      latest = buyer
+    }
+  })
+}
+
 test "a correction that finished children cite is listed, with its reason on one line"
     with scenarios {
   with_mixed_queue(() => {
