@@ -61,7 +61,7 @@
 ### A client's corrections
 - A client's statement ends with each correction whose `--to` has a campaign that's the client's in that statement, even if it's overruled or withdrawn. They keep their order and numbers, and have their reasons but not the dates on which they were made or withdrawn. With none, there's no section.
 - In a tag or a reason, another's name is hidden where it stands as whole words, in any case or spacing, even if it's meant as an ordinary word. In a script without capitals, it's hidden inside a word too. It's left where it's `overhead` or one of the client's own names, or part of one.
-- The names that are hidden are those of all the campaigns, and of the clients that they have today, in that statement or in the revision before it.
+- The names that are hidden are those of all the campaigns, and of the clients that they have today, in that statement or in any earlier revision of the month that can be read. A revision's clients include one that only gets its last credit there.
 - A correction's process, application and period are printed as they are.
 
 ### Issuing
@@ -71,7 +71,7 @@
 - A draft and the next revision have the latest revision's cost, percentage, clients and folders, unless options say otherwise. A campaign that was added since joins with its present client and no folders, and keeps those once it has been in a revision.
 - Two commands that issue a month at once act as if one came after the other.
 - A revision's evidence is worked out again from its own campaigns and corrections. It's refused if the measurements' SHA-256, or the damage in them, isn't what it was.
-- A damaged or missing revision doesn't affect the others, except that there's no draft or next revision while the latest is damaged.
+- A damaged or missing revision doesn't affect the others, except that there's no draft or next revision while the latest is damaged, and that a former client whom only it names is no longer hidden.
 - A comparison lists a client or a campaign that has a share on either side, even one of 0.00. Names are sorted by their bytes, so capitals come first. A client that's called `overhead` has its own row.
 - A statement nets each client's campaigns against each other, and `changes` doesn't. So their totals of debits and of credits can differ, both by the same amount.
 

@@ -79,8 +79,9 @@ corrections, and its SHA-256 of the measurements stays the same unless more have
 A `--client` statement ends with the corrections whose `--to` has one of that client's campaigns, even
 those that were overruled or withdrawn. **So the client reads your reasons.** Where a tag, a `--to` or
 a reason names another client or its campaign, it has `[another client]` or `[another campaign]`
-instead. Only names are hidden, so a reason can still give somebody away by describing them. Revisions
-that were issued before this section existed don't gain it.
+instead. That includes the clients of every earlier revision of the month that can be read. Only names
+are hidden, so a reason can still give somebody away by describing them. Revisions that were issued
+before this section existed don't gain it.
 
     Corrections
       #1  tag [another campaign], from 2027-01-07T09:00:00.000Z to boots

@@ -59,9 +59,11 @@ pub fn Draft.clients(self) -> Set<Text> {
   clients
 }
 
-// A reason may name a client that a campaign has passed to since the latest revision.
-pub fn Draft.known_names(self) -> Names {
-  Names.new(@catalog, @clients().union(Set.of(@present_clients)))
+// A reason may name a former client, or one that a campaign has passed to since the latest
+// revision.
+pub fn Draft.known_names(self, books: Ledger) -> Names {
+  others = books.issued_clients(@month).union(Set.of(@present_clients))
+  Names.new(@catalog, @clients().union(others))
 }
 
 pub fn Draft.report(self, books: Ledger, cost: Cents, cpu_percent: Percent) -> Report {

@@ -6,6 +6,7 @@ import ./measurements { Condition }
 import ./refusal { Refusal }
 import ./revision { Revision }
 import ./statement_text { Edition, Report }
+import ./names
 
 // Returns the new revision's number.
 pub fn issue(
@@ -50,9 +51,10 @@ pub fn issue(
     next = Draft.read(books, month, latest, terms.uses_present_campaigns)
     report = next.report(books, cost, cpu_percent)
     if not is_as_found { check_measurements(report.condition, latest) }
+    known = next.known_names(books)
 
     // If another command has taken this number meanwhile, start again from the revision it issued.
-    if books.add_revision(as_issued(next, report, reason)) { return next.number() }
+    if books.add_revision(as_issued(next, report, reason, known)) { return next.number() }
   }
 }
 
@@ -70,14 +72,13 @@ fn check_measurements(found: Condition, latest: Revision?) {
   }
 }
 
-fn as_issued(next: Draft, report: Report, reason: Text?) -> Revision {
+fn as_issued(next: Draft, report: Report, reason: Text?, known: names.Names) -> Revision {
   compared = next.comparison(report.priced)
   issued = Report {
     ..report,
     edition: Edition { number: next.number(), is_draft: false, compared, reason },
   }
 
-  known = next.known_names()
   Revision {
     month: next.month,
     number: next.number(),

@@ -104,8 +104,23 @@ pub fn Ledger.revision(self, month: time.YearMonth, number: Int) -> Revision {
 // Returns none if the month was never issued. An earlier revision never stands in for a damaged
 // one.
 pub fn Ledger.latest_revision(self, month: time.YearMonth) -> Revision? {
+  @revision(month, try @revision_numbers(month).max())
+}
+
+fn Ledger.revision_numbers(self, month: time.YearMonth) -> List<Int> {
   names = io.list_names(@issued_folder(month)) catch io.Error { reason: :missing, .. } { [] }
-  @revision(month, try names.filter_map(name => revision_number(name)).max())
+  names.filter_map(name => revision_number(name))
+}
+
+// Returns the clients of each of the month's revisions that can be read.
+pub fn Ledger.issued_clients(self, month: time.YearMonth) -> Set<Text> {
+  var clients = Set<Text>()
+  for number in @revision_numbers(month) {
+    issued = @revision(month, number) catch _ { continue }  // It mustn't stop the later ones.
+    clients.extend(issued.by_client.keys())
+  }
+
+  clients
 }
 
 // Saves all of it or none. Returns false if its number is taken.

@@ -82,7 +82,7 @@ pub fn print_statement(
   if client is some(name) and not next.clients().has(name) { fail unknown_client(name) }
   report = next.report(books, cost, cpu_percent)
   io.write_stdout(match client {
-    some(name) => report.for_client(name, next.known_names())
+    some(name) => report.for_client(name, next.known_names(books))
     none => report.in_full()
   })
 
