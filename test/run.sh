@@ -47,3 +47,27 @@ ln -s other swapped
 mv -T swapped linked
 expect_exit 0 "$PROGRAM" linked record nothing --every 100ms --count 1
 expect_exit 1 wait "$first"
+
+# What's been saved is reported on standard error if standard output is full, and not as a failure.
+mkdir books/1970-01
+python3 - > books/1970-01/1970-01-01.samples <<'END'
+import json, zlib
+body = json.dumps({
+    "from": "1970-01-01T00:00:00Z", "until": "1970-01-01T00:00:01Z", "elapsed_ms": 1000,
+    "machine": {}, "readings": [[2, 1, 1]],
+    "processes": [{"pid": 2, "started": 0, "parent": 1, "name": "render", "application": "render"}],
+})
+print(f"={zlib.crc32(body.encode()):08x} {body}")
+END
+correct='books correct 1970-01 --application render --to soda --reason slip'
+issue='books issue 1970-01 --cost 1 --reason late'
+to_full_disk() { "$@" > /dev/full; }
+expect_exit 0 to_full_disk "$PROGRAM" $correct
+expect_text err 'Saved correction #1 of 1970-01.'
+expect_exit 0 to_full_disk "$PROGRAM" $issue
+expect_text err 'Issued revision 1 of 1970-01.'
+
+# It has still been saved if that can't be said anywhere.
+all_to_full_disk() { "$@" > /dev/full 2>&1; }
+expect_exit 0 all_to_full_disk "$PROGRAM" $correct
+expect_exit 0 all_to_full_disk "$PROGRAM" $issue
