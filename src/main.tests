@@ -686,6 +686,27 @@ test "folders and targets add up, and a flag may be repeated" with scenarios {
   })
 }
 
+test "any command that has saved succeeds, and says what it would have, if its output is lost"
+    with scenarios {
+  with_january(() => {
+    show(0, [blender(0)])
+    _ = output_of(correct_stray)
+    before = all_files()
+    (command, message) = each(
+      ("campaign tea --client Leaf", ""),
+      ("record blender --count 1", "machine-time: recording every 10s\n"),
+      ("withdraw 1970-01 1 --reason undone", ""),
+      (correct_stray, "Saved correction #2 of 1970-01.\n"),
+      (issue_january, "Issued revision 1 of 1970-01.\n"),
+    )
+
+    running = start_command("books {command}")
+    running.close_output()
+    expect running.wait_for_exit(1m) == 0
+    expect running.stderr() == message and all_files() != before
+  })
+}
+
 test "there's no statement if the corrections are damaged, or their campaign is gone"
     with scenarios {
   with_january(() => {
