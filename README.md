@@ -119,7 +119,8 @@ the revision's reason.
 
 The exit code is 1 if a command fails, 2 for a wrong command line, and 3 for a report that had to
 leave out damaged measurements. Repeating an option that takes one value is a wrong command line, though
-`--to`, `--folder` and `--drop-folder` add up. NOTES.md has the finer rules.
+`--to`, `--folder` and `--drop-folder` add up. If `correct` or `issue` has saved but can't print, it
+says what it saved on standard error, and exits with 0. NOTES.md has the finer rules.
 
 With 20 busy processes, a month takes about 300 MB, and its statement 2 seconds. With 200 it's 1.6 GB
 and 8 seconds. A job that ends in every interval adds about 150 MB. Issuing takes as long as a

@@ -185,6 +185,11 @@ fn report_damage(condition: Condition) -> u8 {
   if condition.damaged_lines.is_empty() { 0 } else { 3 }
 }
 
+// Says what has been saved. That can't fail, since whoever tried again would save it twice.
+fn announce(message: Str) {
+  io.write_stdout("{message}\n") catch _ { io.print_error(message) }
+}
+
 fn run(books: Ledger, command: Command) -> u8 {
   match command {
     :campaign(id, options) => change_campaign(books, id, options)
@@ -196,13 +201,13 @@ fn run(books: Ledger, command: Command) -> u8 {
     :correct(month, CorrectOptions { process, application, tag, from, until, to, reason }) => {
       scope = Scope { process, application, tag, period: Period { from, until } }
       number = correcting.correct(books, month, scope, to, reason)
-      Console.print("Saved correction #{number} of {month}.")
+      announce("Saved correction #{number} of {month}.")
     }
     :withdraw(month, number, options) => correcting.withdraw(books, month, number, options.reason)
     :issue(month, IssueOptions { cost, cpu_percent, reason, present_campaigns, as_found }) => {
       terms = Terms { cost: cost?.units, cpu_percent, uses_present_campaigns: present_campaigns }
       number = issuing.issue(books, month, terms, reason, as_found)
-      Console.print("Issued revision {number} of {month}.")
+      announce("Issued revision {number} of {month}.")
     }
     :changes(month, number) =>
       return report_damage(reports.print_changes(books.revision(month, number)))
