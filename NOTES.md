@@ -1,7 +1,7 @@
 # Notes
 
 ## Open questions about the spec
-- **May a correction show a client the name of another client or campaign?** Its `--to`, its `--tag` and its reasons can each have one, and rule 13 forbids listing it. So the correction is listed, with `[another campaign]` or `[another client]` in place of just that name. The alternative is to print it in full, as an exception to rule 13.
+None.
 
 ## Rules that must always hold
 1. Campaign shares and overhead add up to the machine's cost, to the cent.
@@ -16,7 +16,7 @@
 10. Measurements that were saved before rules 8 and 9 give the answers that they gave then.
 11. An issued revision never changes, whatever is later corrected, recorded, issued or done to the campaigns. A crash, or two commands at once, never leaves half of one, replaces one or alters the measurements.
 12. A client's debits less its credits, over all of a month's revisions, equal its charge in the latest. In each revision, all the debits less all the credits equal the change in cost, to the cent.
-13. A client's statement lists no other client or campaign.
+13. A client's statement lists no other client or campaign. There's no exception for a correction, which has stand-ins for their names.
 14. Every correction that a client's evidence cites by number is listed on that statement, under the same number. Revisions that were issued before clients' statements had that list stay as they were, by rule 11.
 15. No client pays for memory that other programs hold.
 
@@ -81,11 +81,25 @@
 - There's no statement while the campaigns or the month's corrections can't be read, except for an issued revision, which needs neither.
 
 ### Limits
-In the first four, a client can pay for another's use, because Linux doesn't show enough. The owner has accepted them all.
+In the first eight, a client can pay for another's use. The owner has accepted them all.
 - A job that's orphaned and ends within one interval has its recorded time looked for in its nearest living ancestor's total, and what's missing there in the first total above that's large enough. If the nearest had enough unseen time of its own to hide the gap, that much moves to the ancestor that really adopted the job, whose campaign pays. If no sampled process adopted it, up to the job's amount of its ancestors' finished children's time is "the rest of the machine".
 - A job that has ended when a sample first sees it, and that its parent hasn't yet collected, has no tag that can be read. It follows its parent, as does a process that can't be inspected.
 - A process that sets its title before a sample has seen its tag erases the tag from /proc, so weaker evidence decides.
 - A helper's deleted or replaced file counts only if a sample saw it by name, and it hasn't been written since. One that's only mapped into memory doesn't count. The helper's other campaigns then pay for all of it.
-- Losing a day's file, or its last lines, looks like a time when the recorder was off. Only the hours measured and the SHA-256 change, so it's noticed only in a month that has been issued.
+- A queue with evidence of its own pays for jobs that no sample saw, whatever their tags.
+- A pause of the recorder, as by Ctrl-Z, is one long interval, and the evidence at its end stands for all of it.
+- A file that's reached by a link out of a project folder isn't that project's.
+- A tag that a program sets for itself after it has started isn't seen.
+- A queue that ignores SIGCHLD has no finished children. Its unseen jobs are "the rest of the machine".
+- On a busy queue, a job that has ended can send finished children's time to overhead for more than two intervals, and make the lines of measurements longer.
+- Use goes to overhead once its project folder is renamed, or if its path is over 4,096 bytes.
+- A folder that's added through a link before it exists is accepted, and never matches.
+- If campaigns.json is missing, or behind a broken link, a month that was never issued is billed and issued as all overhead.
+- Losing corrections.json undoes the month's corrections in the next revision, and their numbers start again.
+- If issued/ is behind a broken link, an issued month prints as if it had never been issued, though `issue` fails.
+- Losing a day's file, or its last lines, looks like a time when the recorder was off. Only the hours measured and the SHA-256 change, so it's noticed only in a month that has been issued, and not by its draft.
 - Removing a month's latest revision by hand isn't noticed. The one before it becomes the latest, and `issue` uses its number again.
 - A reason can still give another client away, by a nickname, a misspelling, a description or a name that the ledger no longer uses.
+- A name in a tag or a reason isn't hidden if it's shortened, run together or hyphenated, as in `RedBull` or `boots2027`. A process's own name is never hidden.
+- A name isn't hidden if it has an invisible character in it or just after it, such as a soft hyphen.
+- `evidence --campaign` prints reasons in full, with other clients' names.

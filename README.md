@@ -188,8 +188,8 @@ reading the ledger, passing on a command's options, and all printing are only te
 **Measuring and saving**
 - A sampled process's processor time in an interval is just what Linux's count for it grew by. A new
   process counts from its start, and an older one that has only just come into view has none.
-- Within one run of the recorder, each interval begins where the last one ended. That only one
-  recorder runs at a time is only tested.
+- Within one run of the recorder, each interval begins where the last one ended. That two recorders
+  never save the same time, and that a restart counts no job again, are only tested.
 - When a parent collects its own child in the interval in which that ended, what the child was already
   seen to use isn't counted again as finished children's time. The same for grandchildren, orphans and
   jobs that are collected late is only tested, and so is losing none of the remaining time. NOTES.md
