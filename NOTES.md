@@ -40,7 +40,7 @@ None.
 - Time when the recorder wasn't running, or the machine was asleep, isn't measured. The whole cost is still divided, and the statement says how many hours were measured.
 - If a job ends while a sample is being taken, the sample is taken again, up to three times. If one ends during the last too, Linux may add it to its parent's total in that interval or the next, so it's compared with the parent in both, and isn't looked for further up. The same goes for a job whose recorded time hasn't yet shown up in that total. Unless it's an adopted orphan, this can only move time to overhead.
 - A job that ends while the recorder takes its first sample is left out of that run, or counts as a job that was seen. The recorder waits up to 5 seconds for any that's already ending, as it has no tag to show.
-- Only the tag is kept from a process's environment. The paths of all its open files are kept.
+- Every process's environment is read in each sample, so any that's stuck can delay it. Only the tag is kept. The paths of all a sampled process's open files are kept.
 
 ### Assigning
 - A tag that isn't a campaign goes to overhead, and not to weaker evidence. `overhead` can be a tag or a correction's target.
