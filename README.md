@@ -33,8 +33,7 @@ A process is charged only the processor time that samples saw it use. So a job l
 after its last sample, and one that's shorter than an interval may never be seen, whatever its tag.
 Linux only adds that time to a total for the parent, and it's listed there as **finished children**.
 It follows the parent if every job that was seen to end, and went into that total, has just the
-parent's campaigns. That includes an interval in which none was seen, so a queue with evidence of its
-own pays for unseen jobs even if they were tagged for another campaign. Otherwise the time goes to
+parent's campaigns. That includes an interval in which none was seen. Otherwise the time goes to
 overhead. Corrections count in that comparison. A shorter `--every` helps, as samples then see more
 of each job.
 
@@ -53,7 +52,7 @@ total for that, so it's worked out from several, with these limits:
     machine-time books evidence 2027-01 > evidence.csv
 
 A statement has the shares, and then the evidence behind each. With `--client` it lists no other
-client or campaign, though the names of folders and programs are printed as they are. 70% of the cost
+client or campaign, within the [limits on hiding names](NOTES.md#hiding-names). 70% of the cost
 is for the processor (`--cpu-percent`), and the rest for memory. The CSV goes down to each process,
 period and file.
 
@@ -79,9 +78,7 @@ corrections, and its SHA-256 of the measurements stays the same unless more have
 A `--client` statement ends with the corrections whose `--to` has one of that client's campaigns, even
 those that were overruled or withdrawn. **So the client reads your reasons.** Where a tag, a `--to` or
 a reason names another client or its campaign, it has `[another client]` or `[another campaign]`
-instead. That includes the clients of every earlier revision of the month that can be read. Only names
-are hidden, so a reason can still give somebody away by describing them. Revisions that were issued
-before this section existed don't gain it.
+instead. Revisions that were issued before this section existed don't gain it.
 
     Corrections
       #1  tag [another campaign], from 2027-01-07T09:00:00.000Z to boots
