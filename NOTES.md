@@ -71,6 +71,7 @@
 - Deleting recorder.lock lets no second recorder in.
 - The recorder exits with 1 if it can't save a sample, as when the ledger's folder has been moved, removed or replaced. That interval isn't saved.
 - A last line of measurements that a crash left unfinished is ignored, and the recorder cuts it off. Any other damaged line is kept but left out, along with up to 59 after it that depend on it, and the statement is marked INCOMPLETE. An exact copy of an earlier line of the month counts as damaged, and so do measurements from another month.
+- A month's folder, a day's file or a revision that's a link out of the ledger is refused.
 - There's no statement while the campaigns or the month's corrections can't be read, except for an issued revision, which needs neither.
 
 ## Accepted limits

@@ -215,6 +215,8 @@ reading the ledger, passing on a command's options, and all printing are only te
 - That saved measurements, campaigns, corrections and revisions survive kills, power cuts, a failing
   disk and commands that run at once.
 
+It hasn't been tried for real on other users' processes, in containers or with a hung file server.
+
 ## What's checked at run time
 Each line of measurements, and each revision, is checked against its checksum whenever it's read. That
 catches accidents, and not someone who rewrites the ledger on purpose, or removes a month's latest
