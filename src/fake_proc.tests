@@ -23,8 +23,15 @@ pub fn FakeProcess.files(self) -> List<(Text, Text)> {
   ]
 }
 
+// Adds the machine's totals and these processes to a fake disk's files.
+pub fn show(edit files: Map<Text, List<u8>>, processes: [FakeProcess], busy_ticks: Int = 0) {
+  for (path, text) in machine_files(busy_ticks) + processes.flat_map(one => one.files()) {
+    files[path] = copy text.bytes
+  }
+}
+
 // Each process has 1 GiB, and the machine has 4 GiB in use.
-pub fn machine_files(busy_ticks: Int) -> List<(Text, Text)> {
+fn machine_files(busy_ticks: Int) -> List<(Text, Text)> {
   [
     ("/proc/uptime", "100.00 0.00\n"),
     ("/proc/stat", "cpu  {busy_ticks} 0 0 0 0 0 0 0 0 0\n"),

@@ -149,10 +149,13 @@ test "whatever fails, a campaign is added whole or not at all" with scenarios {
 // The simulated machine's clock starts on this day.
 const first_day_file = "books/2027-03/2027-03-01.samples"
 
-fn show(busy_ticks: Int, processes: [FakeProcess]) {
-  for (path, text) in fake_proc.machine_files(busy_ticks) + processes.flat_map(one => one.files()) {
-    write_file(path, text)
-  }
+// Replaces all the processes in one instant.
+fn show_only(processes: [FakeProcess], busy_ticks: Int = 0) {
+  scenarios.main_host().edit_disk((edit disk) => {
+    disk.files.retain((path, _) => not path.starts_with("/proc/"))
+    disk.folders.retain((path, _) => not path.starts_with("/proc/"))
+    fake_proc.show(edit disk.files, processes, busy_ticks)
+  })
 }
 
 fn blender(ticks: Int) -> FakeProcess {
@@ -174,11 +177,11 @@ fn start_recorder(options: Str = "") -> HostProcess {
 
 test "the recorder saves each interval, and the unfinished one when it's stopped" with scenarios {
   with_campaigns(() => {
-    show(0, [blender(500)])
+    show_only([blender(500)])
     running = start_recorder()
-    show(300, [blender(700)])
+    show_only([blender(700)], busy_ticks: 300)
     wait(12s)
-    show(400, [blender(750)])
+    show_only([blender(750)], busy_ticks: 400)
     running.signal(each(:term, :int, :hup))
     expect running.wait_for_exit(1s) == 0
     samples = samples_in(first_day_file)
@@ -190,7 +193,7 @@ test "the recorder saves each interval, and the unfinished one when it's stopped
 
 test "the recorder says once which applications it can't find, or can't inspect" with scenarios {
   with_campaigns(() => {
-    show(0, [blender(0)])
+    show_only([blender(0)])
     scenarios.main_host().edit_disk((edit disk) => disk.denied = ["/proc/20/environ"])
     result = run_command("books record blender fmpeg --count 2")
     expect result.exit_code == 0 and result.stderr == """
@@ -204,7 +207,7 @@ test "the recorder says once which applications it can't find, or can't inspect"
 
 test "a second recorder is refused" with scenarios {
   with_campaigns(() => {
-    show(0, [blender(0)])
+    show_only([blender(0)])
     first = start_recorder("--count 1")
     expect_refusal("record blender", "another recorder is using this ledger")
     expect first.wait_for_exit(1m) == 0 and samples_in(first_day_file).size == 1
@@ -237,12 +240,12 @@ fn meddle(meddling: Meddling) {
 test "a recorder stops if its ledger is swapped for a copy, which another may record in"
     with scenarios {
   with_campaigns(() => {
-    show(0, [blender(0)])
+    show_only([blender(0)])
     first = start_recorder()
     wait(10s)
     meddle(:ledger_swapped)
     second = start_recorder("--count 1")
-    show(0, [blender(200)])
+    show_only([blender(200)])
     expect second.wait_for_exit(1m) == 0
     expect seconds_charged() == ["2.00", "no share", "0.00"]
     expect first.exit_code() == 1
@@ -254,7 +257,7 @@ test "a recorder stops if its ledger is swapped for a copy, which another may re
 
 test "a second recorder is refused even if the first one's lock is deleted" with scenarios {
   with_campaigns(() => {
-    show(0, [blender(0)])
+    show_only([blender(0)])
     first = start_recorder("--count 1")
     meddle(:lock_deleted)
     expect_refusal("record blender --count 1", "another recorder is using this ledger")
@@ -266,7 +269,7 @@ test "no time is saved twice, whatever is done to the ledger at any step of a re
     with scenarios {
   set_time_limit(120s)
   with_campaigns(() => {
-    show(0, [blender(0)])
+    show_only([blender(0)])
     (meddling, operation) = (each(Meddling.all), each(1..=130))
     first = start_command("books record blender --count 2")
     (_, started) = sim.pause_at_file_operation(
@@ -277,7 +280,7 @@ test "no time is saved twice, whatever is done to the ledger at any step of a re
         meddle(meddling)
         running = start_recorder("--count 2")
         expect running.stderr() != ""  // It has begun, or been refused.
-        show(0, [blender(200)])
+        show_only([blender(200)])
         running
       },
     )
@@ -295,7 +298,7 @@ test "no time is saved twice, whatever is done to the ledger at any step of a re
 
 test "the recorder cuts off a line that a crash tore, and keeps the others" with scenarios {
   with_campaigns(() => {
-    show(0, [blender(0)])
+    show_only([blender(0)])
     _ = run_command("books record blender --count 2")
     saved = read_file(first_day_file) else ""
     write_file(first_day_file, saved + saved.first_bytes(30))
@@ -307,7 +310,7 @@ test "the recorder cuts off a line that a crash tore, and keeps the others" with
 
 test "each day's file can be read by itself" with scenarios {
   with_campaigns(() => {
-    show(0, [blender(0)])
+    show_only([blender(0)])
     running = start_recorder("--every 10h --count 3")
     expect running.wait_for_exit(31h) == 0
     expect samples_in("books/2027-03/2027-03-02.samples")[0].processes.size == 1
@@ -316,7 +319,7 @@ test "each day's file can be read by itself" with scenarios {
 
 test "an interval is billed once, in the month in which it ends" with scenarios {
   with_campaigns(() => {
-    show(0, [blender(0)])
+    show_only([blender(0)])
 
     // They end on March 31 at 14:00, and then on April 30 at 19:00.
     running = start_recorder("--every 725h --count 2")
@@ -328,7 +331,7 @@ test "an interval is billed once, in the month in which it ends" with scenarios 
 
 test "the recorder stops and says so if the disk is full" with scenarios {
   with_campaigns(() => {
-    show(0, [blender(0)])
+    show_only([blender(0)])
     running = start_recorder()
     wait(10s)
     scenarios.set_disk_fault(:full)
@@ -340,7 +343,7 @@ test "the recorder stops and says so if the disk is full" with scenarios {
 
 test "no kill, power cut or failing disk spoils what was recorded" with scenarios {
   with_campaigns(() => {
-    show(0, [blender(0)])
+    show_only([blender(0)])
     _ = run_command("books record blender --count 2")
     saved = read_file(first_day_file) else ""
     simulate(() => { _ = run_command("books record blender --count 3") })
@@ -659,7 +662,7 @@ fn all_files() -> Map<Text, List<u8>> { scenarios.main_host().edit_disk((edit di
 
 test "an option that takes one value can't be repeated" with scenarios {
   with_january(() => {
-    show(0, [blender(0)])
+    show_only([blender(0)])
     _ = output_of(correct_stray)
     _ = output_of(issue_january)
     before = all_files()
@@ -689,7 +692,7 @@ test "folders and targets add up, and a flag may be repeated" with scenarios {
 test "any command that has saved succeeds, and says what it would have, if its output is lost"
     with scenarios {
   with_january(() => {
-    show(0, [blender(0)])
+    show_only([blender(0)])
     _ = output_of(correct_stray)
     before = all_files()
     (command, message) = each(
@@ -735,20 +738,9 @@ test "whatever fails, a correction is saved whole or not at all" with scenarios 
   ]))
 }
 
-// Replaces all the processes in one instant.
-fn show_only(processes: [FakeProcess]) {
-  scenarios.main_host().edit_disk((edit disk) => {
-    disk.files.retain((path, _) => not path.starts_with("/proc/"))
-    disk.folders.retain((path, _) => not path.starts_with("/proc/"))
-    for (path, text) in fake_proc.machine_files(0) + processes.flat_map(one => one.files()) {
-      disk.write_file(path, text)
-    }
-  })
-}
-
 // Records a queue and its jobs, with one sample of each round.
 fn record_rounds(rounds: [List<FakeProcess>]) {
-  show(0, rounds[0])
+  show_only(rounds[0])
   running = start_recorder("--count {rounds.size - 1}")
   for index in 1..rounds.size {
     show_only(rounds[index])
@@ -779,7 +771,7 @@ fn seconds_charged() -> List<Text> {
 
 test "a job pays the same for memory whether it reads its file or maps it" with scenarios {
   with_campaigns(() => {
-    show(0, [blender(0), FakeProcess { pid: 30, name: "browser" }])
+    show_only([blender(0), FakeProcess { pid: 30, name: "browser" }])
     regions = [
       Region { kind: each(:private, :file), kib: 4 * gib, users: [20] },
       Region { kind: :private, kib: 4 * gib, users: [30] },
@@ -796,7 +788,7 @@ test "a tagged job that's started in the background is sampled, and again after 
   with_campaigns(() => {
     orphan = FakeProcess { ..job(21, "soda", 100), parent: 1 }
     record_rounds([[blender(0)], [blender(0), orphan]])
-    record_rounds([[orphan], [FakeProcess { ..orphan, ticks: 300 }]])
+    record_rounds([[blender(0), orphan], [FakeProcess { ..orphan, ticks: 300 }]])
     expect seconds_charged() == ["3.00", "no share", "0.00"]
   })
 }
@@ -833,7 +825,7 @@ test "a job that's slow to end as the recorder restarts isn't billed to its queu
     record_rounds([[queue(0, "soda")], [queue(0, "soda"), job(21, "boots", 100)]])
 
     // It shows no tag any more, and it takes a second to free its memory.
-    show(0, [job(21, "", 100)])
+    show_only([queue(0, "soda"), job(21, "", 100)])
     scenarios.remove_file("/proc/21/smaps_rollup")
     running = start_recorder("--count 1")
     show_only([queue(200, "soda")])

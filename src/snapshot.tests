@@ -8,11 +8,7 @@ const recorder_pid = 4242
 with Fs, Disk, FileInfo, FileControl = FakeDisk.new()
 with unix.Process = unix.FakeProcess { own_pid: recorder_pid }
 
-fn show(processes: [FakeProcess]) {
-  for (path, text) in fake_proc.machine_files(0) + processes.flat_map(process => process.files()) {
-    Fs.files[path] = copy text.bytes
-  }
-}
+fn show(processes: [FakeProcess]) { fake_proc.show(edit Fs.files, processes) }
 
 fn Snapshot.application_of(self, pid: Int) -> Text? { @processes[pid].watched?.application }
 
