@@ -8,6 +8,7 @@ import ./fixtures { minute, three_campaigns }
 import ./journal
 import ./measurements { Condition }
 import ./names { Names }
+import ./printed_statement { cents_in, row_in }
 import ./sample { Context, FinishedChildren, Process, Reading }
 import ./statement_text { Report }
 import ./usage { Usage }
@@ -217,16 +218,10 @@ fn Report.sent_to(self, client: Str) -> Text {
   @for_client(client, Names.new(@catalog, Set.of(@catalog.clients.values())))
 }
 
-// Returns the last three amounts in the row that begins with `label`, in cents.
+// Returns a row's cents for the processor, for memory and in all.
 fn printed_charge(statement: Str, label: Str) -> List<Int> {
-  row = statement.lines().first_where(line => line.starts_with("{label} ")) else return [0, 0, 0]
-  row
-    .replace(",", "")
-    .replace(".", "")
-    .words()
-    .list()
-    .last_items(3)
-    .filter_map(word => word.to_int())
+  row = row_in(statement, label) else return [0, 0, 0]
+  [row.processor, row.memory, row.total].map(amount => cents_in(amount))
 }
 
 test "the printed charges match a plain model" (steps: List<Step>, cost: u32) {

@@ -12,6 +12,7 @@ import server/scenarios {
 import ./fake_proc { FakeProcess, Region, gib }
 import ./fixtures { minute, process }
 import ./journal
+import ./printed_statement { cents_in, changes_in, corrections_in, row_in, total_in }
 import ./sample { Context, Process, Sample }
 
 // Runs a command on the ledger, checks that it succeeds quietly, and returns what it prints.
@@ -444,12 +445,6 @@ test "a statement has each share, and the evidence behind it" with scenarios {
   })
 }
 
-// Returns the last column of the row that begins with `label`.
-fn total_in(statement: Str, label: Str) -> Text? {
-  row = try statement.lines().first_where(line => line.starts_with("{label} "))
-  copy try row.words().last()
-}
-
 test "a client's statement has the same charge, and names nobody else" with scenarios {
   with_january(() => {
     printed = output_of("{january_statement} --client Stride")
@@ -763,10 +758,7 @@ const march_statement = "statement 2027-03 --cost 100"
 // Returns the CPU seconds of soda, boots and overhead.
 fn seconds_charged() -> List<Text> {
   printed = output_of(march_statement)
-  ["soda ", "boots ", "overhead "].map(label => {
-    row = printed.lines().first_where(line => line.starts_with(label)) else return "no share"
-    copy row.words().list().reversed()[4]
-  })
+  ["soda", "boots", "overhead"].map(label => row_in(printed, label)?.cpu_seconds else "no share")
 }
 
 test "a job pays the same for memory whether it reads its file or maps it" with scenarios {
@@ -1217,12 +1209,6 @@ test "a campaign that was added since joins a draft with its client, but no fold
   })
 }
 
-// Returns the section that compares a statement with the revision before it.
-fn changes_in(statement: Str) -> Text? {
-  section = try statement.split_text("\n\n").first_where(part => part.starts_with("Changes since"))
-  copy section.trim_end()
-}
-
 test "a client that lost its last campaign gets its credit, in that revision alone" with scenarios {
   with_january(() => {
     _ = output_of("campaign tea --client Leaf")
@@ -1646,12 +1632,6 @@ test "each client is told about December's corrections to its own campaigns" wit
   })
 }
 
-// Returns the lines under a statement's heading of Corrections.
-fn corrections_in(statement: Str) -> List<Text> {
-  (_, some(section)) = statement.cut_text("\n\nCorrections\n") else return []
-  section.lines().map(line => copy line)
-}
-
 test "a client's corrections name no other client or campaign" with scenarios {
   with_january(() => {
     _ = output_of(
@@ -1920,10 +1900,6 @@ fn Agency.corrections_for(self, payer: Payer) -> List<Text> {
   }
 
   lines
-}
-
-fn cents_in(amount: Str) -> Int {
-  amount.replace(",", "").replace(".", "").to_int() else panic("it's an amount")
 }
 
 fn expected_change(before: Int, after: Int) -> List<Int> {
