@@ -1314,10 +1314,17 @@ const december_lines: List<Text> = [
   `+fcd11d36 {"from": "2026-12-01T09:00:10Z", "until": "2026-12-01T09:00:20Z", "elapsed_ms": 10000, "machine": {"cpu_micros": 10000000, "memory_kib_seconds": 36864000}, "processes": [], "readings": [[101, 2000000, 7372800], [102, 1000000, 11059200], [103, 4000000, 7372800], [104, 1000000, 3686400]], "finished": []}`,
 ]
 
-test "December is issued, revised for a new client and cost, and then corrected" with scenarios {
+// Twenty seconds of a render for each of soda, boots and cola, and a helper for the first two.
+fn with_december(scene: fn()) {
   with_campaigns(() => {
     _ = output_of("campaign cola --client Fizz")
     write_file("books/2026-12/2026-12-01.samples", december_lines.join("\n") + "\n")
+    scene()
+  })
+}
+
+test "December is issued, revised for a new client and cost, and then corrected" with scenarios {
+  with_december(() => {
     expect output_of("issue 2026-12 --cost 1000.01") == "Issued revision 1 of 2026-12.\n"
     expect output_of("campaign soda --client Pop --drop-folder /jobs/soda") == ""
     expect output_of("statement 2026-12 --cost 1100 --client Fizz") == """
@@ -1450,10 +1457,8 @@ const december_corrections: List<Text> = [
 ]
 
 test "each client is told about December's corrections to its own campaigns" with scenarios {
-  with_campaigns(() => {
-    _ = output_of("campaign cola --client Fizz")
+  with_december(() => {
     _ = output_of("campaign cake --client Crumb")
-    write_file("books/2026-12/2026-12-01.samples", december_lines.join("\n") + "\n")
     write_file("books/2026-12/corrections.json", "\{\"all\":[{december_corrections.join(",")}]}")
     expect output_of("statement 2026-12 --cost 1000.01 --client Fizz") == """
       Machine time for 2026-12 (UTC)
@@ -1678,9 +1683,7 @@ test "a correction goes to whoever has its campaign in that statement" with scen
 }
 
 test "a former client's name stays hidden in later revisions" with scenarios {
-  with_campaigns(() => {
-    _ = output_of("campaign cola --client Fizz")
-    write_file("books/2026-12/2026-12-01.samples", december_lines.join("\n") + "\n")
+  with_december(() => {
     expect output_of(
       "correct 2026-12 --tag cola --to boots --to overhead --reason 'Shared by Stride'"
     ) == "Saved correction #1 of 2026-12.\n"
@@ -1772,8 +1775,7 @@ const older_revision: List<Text> = [
 ]
 
 test "an older revision gains no corrections, though the next one lists them" with scenarios {
-  with_campaigns(() => {
-    write_file("books/2026-12/2026-12-01.samples", december_lines.join("\n") + "\n")
+  with_december(() => {
     write_file("books/issued/2026-12/1.revision", older_revision.join("\n") + "\n")
     _ = output_of("correct 2026-12 --application blender --to soda --reason slip")
     _ = output_of("issue 2026-12 --reason again")
