@@ -6,33 +6,23 @@ import sha256
 import sim
 import time
 import server/scenarios {
-  CommandResult, HostProcess, check_all_or_nothing, check_concurrent, read_file, run_command,
-  start_command, wait, write_file,
+  CommandResult, check_all_or_nothing, check_concurrent, read_file, run_command, start_command,
+  wait, write_file,
 }
 import ./fake_proc { FakeProcess, Region, gib }
-import ./fixtures { minute, process }
+import ./fixtures { minute }
 import ./journal
-import ./printed_statement { cents_in, changes_in, corrections_in, row_in, total_in }
-import ./sample { Context, Process, Sample }
-
-// Runs a command on the ledger, checks that it succeeds quietly, and returns what it prints.
-fn output_of(command: Str) -> Text {
-  result = run_command("books {command}")
-  expect result == CommandResult { stdout: result.stdout }
-  result.stdout
+import ./printed_statement { cents_in, changes_in, corrections_in, total_in }
+import ./sample { Sample }
+import ./scenes/setup/books { expect_refusal, output_of, with_campaigns }
+import ./scenes/setup/december { with_december }
+import ./scenes/setup/january {
+  Payer, correct_stray, damage_second_minute, issue_january, issued_evidence, issued_statement,
+  january_file, january_statement, lose_second_minute, revise_january, revision_file, with_january,
 }
-
-fn expect_refusal(command: Str, message: Str) {
-  expect run_command("books {command}")
-    == CommandResult { exit_code: 1, stderr: "machine-time: {message}\n" }
-}
-
-fn with_campaigns(scene: fn()) {
-  scenarios.run(main, autostart: false, () => {
-    _ = output_of("campaign soda --client Fizz --folder /jobs/soda")
-    _ = output_of("campaign boots --client Stride --folder /jobs/boots/")
-    scene()
-  })
+import ./scenes/setup/march {
+  blender, first_day_file, job, march_statement, queue, record_rounds, samples_in, seconds_charged,
+  show_only, start_recorder, with_mixed_queue,
 }
 
 test "campaigns are listed by name, with their folders' real paths" with scenarios {
@@ -145,35 +135,6 @@ test "whatever fails, a campaign is added whole or not at all" with scenarios {
       "books campaigns",
     ])
   )
-}
-
-// The simulated machine's clock starts on this day.
-const first_day_file = "books/2027-03/2027-03-01.samples"
-
-// Replaces all the processes in one instant.
-fn show_only(processes: [FakeProcess], busy_ticks: Int = 0) {
-  scenarios.main_host().edit_disk((edit disk) => {
-    disk.files.retain((path, _) => not path.starts_with("/proc/"))
-    disk.folders.retain((path, _) => not path.starts_with("/proc/"))
-    fake_proc.show(edit disk.files, processes, busy_ticks)
-  })
-}
-
-fn blender(ticks: Int) -> FakeProcess {
-  FakeProcess { pid: 20, name: "blender", tag: "soda", ticks }
-}
-
-fn samples_in(path: Str) -> List<Sample> {
-  march = time.YearMonth.parse("2027-03") else panic("that's a month")
-  var samples = List<Sample>(), reader = journal.Reader.new(march)
-  expect reader.read(read_file(path) else "", interval => samples.push(interval)) == 0
-  samples
-}
-
-fn start_recorder(options: Str = "") -> HostProcess {
-  running = start_command("books record blender ffmpeg {options}")
-  wait(1s)
-  running
 }
 
 test "the recorder saves each interval, and the unfinished one when it's stopped" with scenarios {
@@ -354,25 +315,6 @@ test "no kill, power cut or failing disk spoils what was recorded" with scenario
   })
 }
 
-const january_file = "books/1970-01/1970-01-01.samples"
-
-// Two minutes of a tagged render with a child, a helper for two campaigns, and a stray process.
-fn with_january(scene: fn()) {
-  helper = process(4, Context { open_files: ["/jobs/boots/heel.mov", "/jobs/soda/can.mov"] })
-  processes = [
-    process(2, Context { tag: "soda" }),
-    Process { ..process(3, parent: 2), name: "denoise" },
-    Process { ..helper, name: "ffmpeg", application: "ffmpeg" },
-    process(5, Context { folder: "/home/ann" }),
-  ]
-
-  with_campaigns(() => {
-    var writer = journal.Writer.new()
-    write_file(january_file, writer.line(minute(0, processes)) + writer.line(minute(1, processes)))
-    scene()
-  })
-}
-
 const two_minutes = "1970-01-01T00:00:00.000Z,1970-01-01T00:02:00.000Z"
 
 test "the evidence has a row for each stake in each span" with scenarios {
@@ -394,10 +336,6 @@ test "the evidence has a row for each stake in each span" with scenarios {
   })
 }
 
-fn damage_second_minute() {
-  write_file(january_file, (read_file(january_file) else "").replace("00:02:00", "00:03:00"))
-}
-
 test "damaged measurements are left out of the evidence, and reported" with scenarios {
   with_january(() => {
     damage_second_minute()
@@ -406,8 +344,6 @@ test "damaged measurements are left out of the evidence, and reported" with scen
     expect result.stderr == "machine-time: 1970-01-01.samples: damaged lines left out: 1\n"
   })
 }
-
-const january_statement = "statement 1970-01 --cost 1200.01"
 
 test "a statement has each share, and the evidence behind it" with scenarios {
   with_january(() => {
@@ -546,8 +482,6 @@ test "wherever lines are filed, a month bills just its own intervals, once each"
     expect printed.contains("for {billed.size * 60}.00 CPU seconds")
   })
 }
-
-const correct_stray = "correct 1970-01 --process 5@100 --to boots --reason pitch"
 
 test "a correction changes the shares, and not the measurements or anyone else's share"
     with scenarios {
@@ -731,34 +665,6 @@ test "whatever fails, a correction is saved whole or not at all" with scenarios 
   with_january(() => check_all_or_nothing("books {correct_stray}", reads: [
     "books {january_statement}",
   ]))
-}
-
-// Records a queue and its jobs, with one sample of each round.
-fn record_rounds(rounds: [List<FakeProcess>]) {
-  show_only(rounds[0])
-  running = start_recorder("--count {rounds.size - 1}")
-  for index in 1..rounds.size {
-    show_only(rounds[index])
-    wait(10s)
-  }
-
-  expect running.wait_for_exit(1m) == 0
-}
-
-fn queue(reaped: Int, tag: Str = "") -> FakeProcess {
-  FakeProcess { pid: 20, name: "blender", tag, reaped }
-}
-
-fn job(pid: Int, tag: Str, ticks: Int) -> FakeProcess {
-  FakeProcess { pid, name: "render", parent: 20, started: 10_000, tag, ticks }
-}
-
-const march_statement = "statement 2027-03 --cost 100"
-
-// Returns the CPU seconds of soda, boots and overhead.
-fn seconds_charged() -> List<Text> {
-  printed = output_of(march_statement)
-  ["soda", "boots", "overhead"].map(label => row_in(printed, label)?.cpu_seconds else "no share")
 }
 
 test "a job pays the same for memory whether it reads its file or maps it" with scenarios {
@@ -968,20 +874,6 @@ test "older measurements give the answers that they always gave" with scenarios 
   })
 }
 
-// A queue for boots runs a job for soda, of which a sample sees 1 second out of 1.5. Then it runs
-// 2 seconds of jobs that no sample sees.
-fn with_mixed_queue(scene: fn()) {
-  with_campaigns(() => {
-    record_rounds([
-      [queue(0, "boots")],
-      [queue(0, "boots"), job(21, "soda", 100)],
-      [queue(150, "boots")],
-      [queue(350, "boots")],
-    ])
-    scene()
-  })
-}
-
 test "finished children have rows of their own in the statement and the evidence" with scenarios {
   with_mixed_queue(() => {
     expect output_of(march_statement).ends_with("""
@@ -1015,11 +907,6 @@ test "correcting a job decides afresh who pays for finished children" with scena
     expect read_file(first_day_file) == measured
   })
 }
-
-const issue_january = "issue 1970-01 --cost 1200.01"
-const revise_january = "issue 1970-01 --reason late"
-
-fn revision_file(number: Int) -> Text { "books/issued/1970-01/{number}.revision" }
 
 test "revisions count from 1, and each after the first needs a reason" with scenarios {
   with_january(() => {
@@ -1061,10 +948,6 @@ test "a month that has no statement isn't issued" with scenarios {
   })
 }
 
-fn lose_second_minute() {
-  write_file(january_file, "{(read_file(january_file) else "").lines()[0]}\n")
-}
-
 test "measurements that are damaged are only issued as found, each time" with scenarios {
   with_january(() => {
     damage_second_minute()
@@ -1088,9 +971,6 @@ test "measurements that aren't the latest revision's are only issued as found" w
     expect output_of(revise_january) == "Issued revision 3 of 1970-01.\n"
   })
 }
-
-fn issued_statement(number: Int) -> Text { "statement 1970-01 --revision {number}" }
-fn issued_evidence(number: Int) -> Text { "evidence 1970-01 --revision {number}" }
 
 test "a first revision is the month's statement, with its number and any reason" with scenarios {
   with_january(() => {
@@ -1306,20 +1186,6 @@ test "a first revision is compared with nothing" with scenarios {
       ,overhead,0.00,840.01,840.01,0.00
 
       """
-  })
-}
-
-const december_lines: List<Text> = [
-  `=f8658c68 {"from": "2026-12-01T09:00:00Z", "until": "2026-12-01T09:00:10Z", "elapsed_ms": 10000, "machine": {"cpu_micros": 10000000, "memory_kib_seconds": 36864000}, "processes": [{"pid": 101, "started": 101, "parent": 1, "name": "blender", "application": "blender", "context": {"open_files": [], "tag": "soda"}}, {"pid": 102, "started": 102, "parent": 1, "name": "blender", "application": "blender", "context": {"open_files": [], "folder": "/jobs/boots"}}, {"pid": 103, "started": 103, "parent": 1, "name": "ffmpeg", "application": "ffmpeg", "context": {"open_files": ["/jobs/boots/b.mov", "/jobs/soda/a.mov"]}}, {"pid": 104, "started": 104, "parent": 1, "name": "blender", "application": "blender", "context": {"open_files": [], "tag": "cola"}}], "readings": [[101, 2000000, 7372800], [102, 1000000, 11059200], [103, 4000000, 7372800], [104, 1000000, 3686400]], "finished": []}`,
-  `+fcd11d36 {"from": "2026-12-01T09:00:10Z", "until": "2026-12-01T09:00:20Z", "elapsed_ms": 10000, "machine": {"cpu_micros": 10000000, "memory_kib_seconds": 36864000}, "processes": [], "readings": [[101, 2000000, 7372800], [102, 1000000, 11059200], [103, 4000000, 7372800], [104, 1000000, 3686400]], "finished": []}`,
-]
-
-// Twenty seconds of a render for each of soda, boots and cola, and a helper for the first two.
-fn with_december(scene: fn()) {
-  with_campaigns(() => {
-    _ = output_of("campaign cola --client Fizz")
-    write_file("books/2026-12/2026-12-01.samples", december_lines.join("\n") + "\n")
-    scene()
   })
 }
 
@@ -1826,12 +1692,6 @@ test "whatever fails, a revision is issued whole or not at all" with scenarios {
 }
 
 // A model of January's revisions, written from the rules for issuing.
-table Payer | client: Str {
-  fizz      | "Fizz"
-  pop       | "Pop"
-  stride    | "Stride"
-}
-
 type Advert = boots | soda | tea
 type JanuaryPid = Int where 2 <= it <= 5
 
