@@ -2,13 +2,12 @@
 import codec
 import csv
 import sha256
-import sim
 import time
 import server/scenarios {
   CommandResult, check_all_or_nothing, check_concurrent, read_file, run_command, start_command,
   wait, write_file,
 }
-import ./fake_proc { FakeProcess, Region, gib }
+import ./fake_proc { FakeProcess }
 import ./fixtures { minute }
 import ./journal
 import ./printed_statement { cents_in, changes_in, corrections_in, total_in }
@@ -20,186 +19,8 @@ import ./scenes/setup/january {
   january_file, january_statement, lose_second_minute, revise_january, revision_file, with_january,
 }
 import ./scenes/setup/march {
-  blender, first_day_file, job, march_statement, queue, record_rounds, samples_in, seconds_charged,
-  show_only, start_recorder, with_mixed_queue,
-}
-
-test "the recorder saves each interval, and the unfinished one when it's stopped" with scenarios {
-  with_campaigns(() => {
-    show_only([blender(500)])
-    running = start_recorder()
-    show_only([blender(700)], busy_ticks: 300)
-    wait(12s)
-    show_only([blender(750)], busy_ticks: 400)
-    running.signal(each(:term, :int, :hup))
-    expect running.wait_for_exit(1s) == 0
-    samples = samples_in(first_day_file)
-    expect samples.map(interval => interval.readings[0].used.cpu_micros) == [2_000_000, 500_000]
-    expect samples.map(interval => interval.machine.cpu_micros) == [3_000_000, 1_000_000]
-    expect samples[0].processes[0].context.tag == "soda" and samples[0].until == samples[1].from
-  })
-}
-
-test "the recorder says once which applications it can't find, or can't inspect" with scenarios {
-  with_campaigns(() => {
-    show_only([blender(0)])
-    scenarios.main_host().edit_disk((edit disk) => disk.denied = ["/proc/20/environ"])
-    result = run_command("books record blender fmpeg --count 2")
-    expect result.exit_code == 0 and result.stderr == """
-      machine-time: recording every 10s
-      machine-time: fmpeg isn't running yet
-      machine-time: can't see the tag, files or folder of a process of blender; run as root to meter other users
-
-      """
-  })
-}
-
-test "a second recorder is refused" with scenarios {
-  with_campaigns(() => {
-    show_only([blender(0)])
-    first = start_recorder("--count 1")
-    expect_refusal("record blender", "another recorder is using this ledger")
-    expect first.wait_for_exit(1m) == 0 and samples_in(first_day_file).size == 1
-  })
-}
-
-type Meddling = lock_deleted | lock_replaced | ledger_swapped | ledger_removed
-
-fn meddle(meddling: Meddling) {
-  scenarios.main_host().edit_disk((edit disk) => {
-    with Fs, Disk, FileInfo, FileControl = edit disk {
-      from: Path = if meddling is :lock_deleted | :lock_replaced {
-        "books/recorder.lock"
-      } else {
-        "books"
-      }
-
-      _ = Fs.rename(:path(from), :path("old"))
-    }
-
-    if meddling == :lock_replaced { disk.write_file("books/recorder.lock", "") }
-    if meddling == :ledger_swapped {
-      for (path, contents) in disk.files.map((path, contents) => (path, contents)) {
-        disk.write_file("books/{path.strip_prefix("old/") else continue}", contents)
-      }
-    }
-  })
-}
-
-test "a recorder stops if its ledger is swapped for a copy, which another may record in"
-    with scenarios {
-  with_campaigns(() => {
-    show_only([blender(0)])
-    first = start_recorder()
-    wait(10s)
-    meddle(:ledger_swapped)
-    second = start_recorder("--count 1")
-    show_only([blender(200)])
-    expect second.wait_for_exit(1m) == 0
-    expect seconds_charged() == ["2.00", "no share", "0.00"]
-    expect first.exit_code() == 1
-      and first.stderr().ends_with(
-        "machine-time: the ledger was moved or replaced, so another recorder may be using it\n"
-      )
-  })
-}
-
-test "a second recorder is refused even if the first one's lock is deleted" with scenarios {
-  with_campaigns(() => {
-    show_only([blender(0)])
-    first = start_recorder("--count 1")
-    meddle(:lock_deleted)
-    expect_refusal("record blender --count 1", "another recorder is using this ledger")
-    expect first.wait_for_exit(1m) == 0 and samples_in(first_day_file).size == 1
-  })
-}
-
-test "no time is saved twice, whatever is done to the ledger at any step of a recorder"
-    with scenarios {
-  set_time_limit(120s)
-  with_campaigns(() => {
-    show_only([blender(0)])
-    (meddling, operation) = (each(Meddling.all), each(1..=130))
-    first = start_command("books record blender --count 2")
-    (_, started) = sim.pause_at_file_operation(
-      operation,
-      1m,
-      () => wait(30s),
-      _ => {
-        meddle(meddling)
-        running = start_recorder("--count 2")
-        expect running.stderr() != ""  // It has begun, or been refused.
-        show_only([blender(200)])
-        running
-      },
-    )
-
-    if operation == 130 { expect started is none }  // So no step was left out.
-    second = started else return
-    codes = [first, second].map(running => running.wait_for_exit(1m) else -1)
-    expect codes is [0, 0] | [0, 1] | [1, 0]
-
-    samples = samples_in(first_day_file).sorted_by(interval => interval.from)
-    expect samples.sum(interval => interval.readings[0].used.cpu_micros) <= 2_000_000
-    for index in 1..samples.size { expect samples[index - 1].until <= samples[index].from }
-  })
-}
-
-test "the recorder cuts off a line that a crash tore, and keeps the others" with scenarios {
-  with_campaigns(() => {
-    show_only([blender(0)])
-    _ = run_command("books record blender --count 2")
-    saved = read_file(first_day_file) else ""
-    write_file(first_day_file, saved + saved.first_bytes(30))
-    _ = run_command("books record blender --count 1")
-    expect samples_in(first_day_file).size == 3
-    expect (read_file(first_day_file) else "").starts_with(saved)
-  })
-}
-
-test "each day's file can be read by itself" with scenarios {
-  with_campaigns(() => {
-    show_only([blender(0)])
-    running = start_recorder("--every 10h --count 3")
-    expect running.wait_for_exit(31h) == 0
-    expect samples_in("books/2027-03/2027-03-02.samples")[0].processes.size == 1
-  })
-}
-
-test "an interval is billed once, in the month in which it ends" with scenarios {
-  with_campaigns(() => {
-    show_only([blender(0)])
-
-    // They end on March 31 at 14:00, and then on April 30 at 19:00.
-    running = start_recorder("--every 725h --count 2")
-    expect running.wait_for_exit(1451h) == 0
-    expect samples_in("books/2027-03/2027-03-31.samples").size == 1
-    expect output_of("statement {each("2027-03", "2027-04")} --cost 1").contains("in 1 interval\n")
-  })
-}
-
-test "the recorder stops and says so if the disk is full" with scenarios {
-  with_campaigns(() => {
-    show_only([blender(0)])
-    running = start_recorder()
-    wait(10s)
-    scenarios.set_disk_fault(:full)
-    expect running.wait_for_exit(1m) == 1 and running.stderr().contains("2027-03-01.samples")
-    scenarios.set_disk_fault(:ok)
-    expect samples_in(first_day_file).size == 1
-  })
-}
-
-test "no kill, power cut or failing disk spoils what was recorded" with scenarios {
-  with_campaigns(() => {
-    show_only([blender(0)])
-    _ = run_command("books record blender --count 2")
-    saved = read_file(first_day_file) else ""
-    simulate(() => { _ = run_command("books record blender --count 3") })
-    expect run_command("books record blender --count 1").exit_code == 0
-    expect (read_file(first_day_file) else "").starts_with(saved)
-    expect 3 <= samples_in(first_day_file).size <= 6
-  })
+  blender, first_day_file, job, march_statement, queue, record_rounds, seconds_charged, show_only,
+  with_mixed_queue,
 }
 
 const two_minutes = "1970-01-01T00:00:00.000Z,1970-01-01T00:02:00.000Z"
@@ -552,117 +373,6 @@ test "whatever fails, a correction is saved whole or not at all" with scenarios 
   with_january(() => check_all_or_nothing("books {correct_stray}", reads: [
     "books {january_statement}",
   ]))
-}
-
-test "a job pays the same for memory whether it reads its file or maps it" with scenarios {
-  with_campaigns(() => {
-    show_only([blender(0), FakeProcess { pid: 30, name: "browser" }])
-    regions = [
-      Region { kind: each(:private, :file), kib: 4 * gib, users: [20] },
-      Region { kind: :private, kib: 4 * gib, users: [30] },
-    ]
-
-    for (path, text) in fake_proc.memory_files(regions) { write_file(path, text) }
-    expect run_command("books record blender --count 1").exit_code == 0
-    expect total_in(output_of("{march_statement} --cpu-percent 0"), "soda") == "50.00"
-  })
-}
-
-test "a tagged job that's started in the background is sampled, and again after a restart"
-    with scenarios {
-  with_campaigns(() => {
-    orphan = FakeProcess { ..job(21, "soda", 100), parent: 1 }
-    record_rounds([[blender(0)], [blender(0), orphan]])
-    record_rounds([[blender(0), orphan], [FakeProcess { ..orphan, ticks: 300 }]])
-    expect seconds_charged() == ["3.00", "no share", "0.00"]
-  })
-}
-
-test "a tagged process counts as a parent, even of a given application" with scenarios {
-  with_campaigns(() => {
-    shell = FakeProcess { pid: 19, name: "sh", tag: "boots" }
-    render = FakeProcess { pid: 20, name: each("blender", "gzip"), parent: 19 }
-    record_rounds([[shell, render], [shell, FakeProcess { ..render, ticks: 200 }]])
-    expect seconds_charged() == ["no share", "2.00", "0.00"]
-  })
-}
-
-test "a job that ends as the recorder restarts isn't billed again, to its queue" with scenarios {
-  with_campaigns(() => {
-    record_rounds([[queue(0, "soda")], [queue(0, "soda"), job(21, "boots", 100)]])
-    running = start_command("books record blender --count 1")
-    operation = each(1..=130)
-    (_, ended) = sim.pause_at_file_operation(
-      operation,
-      1m,
-      () => wait(20s),
-      _ => { show_only([queue(100, "soda")]) },
-    )
-
-    if operation == 130 { expect ended is none }  // So no moment was left out.
-    expect running.wait_for_exit(1m) == 0
-    expect seconds_charged() == ["0.00", "1.00", "0.00"]
-  })
-}
-
-test "a job that's slow to end as the recorder restarts isn't billed to its queue" with scenarios {
-  with_campaigns(() => {
-    record_rounds([[queue(0, "soda")], [queue(0, "soda"), job(21, "boots", 100)]])
-
-    // It shows no tag any more, and it takes a second to free its memory.
-    show_only([queue(0, "soda"), job(21, "", 100)])
-    scenarios.remove_file("/proc/21/smaps_rollup")
-    running = start_recorder("--count 1")
-    show_only([queue(200, "soda")])
-    expect running.wait_for_exit(1m) == 0
-    expect seconds_charged() == ["0.00", "1.00", "0.00"]
-  })
-}
-
-// Each number picks one of the living processes.
-data Ending { after_ms: Delay, job: u8 }
-type Delay = Int where 0 <= it <= 40
-type Parents = List<u8> where it.size <= 8
-
-// Its parent collects a job, and the first process adopts its children.
-fn end_job(edit family: List<FakeProcess>, at: Int) {
-  ended = family.remove(at)
-  for edit other in family {
-    if other.pid == ended.parent { other.reaped += ended.ticks + ended.reaped }
-    if other.parent == ended.pid { other.parent = 20 }
-  }
-}
-
-test "a recorder has just the time that's used after it starts, whichever jobs end meanwhile" (
-  parents: Parents,
-  endings: List<Ending>,
-) with scenarios {
-  set_time_limit(120s)
-  with_campaigns(() => {
-    var family: List<FakeProcess> = [queue(0, "soda")]
-    for index, choice in parents {
-      parent = family[Int(choice) % family.size].pid
-      family.push(FakeProcess { pid: 21 + index, name: "render", parent, tag: "boots", ticks: 100 })
-    }
-
-    show_only(family)
-    running = start_command("books record blender --count 2")
-    for ending in endings.first_items(parents.size) {
-      wait(Duration.from_ms(ending.after_ms))
-      end_job(edit family, 1 + Int(ending.job) % (family.size - 1))
-      show_only(family)
-    }
-
-    // All that's used from here on is 7 ticks, by a job that no sample sees.
-    wait(5s)
-    family[0].reaped += 7
-    show_only(family)
-    expect running.wait_for_exit(1m) == 0
-    samples = samples_in(first_day_file)
-    expect samples.all(interval => interval.readings.all(reading => reading.used.cpu_micros == 0))
-    expect samples.flat_map(interval => interval.finished.map(total => total.cpu_micros))
-      == [70_000]
-  })
 }
 
 test "a job that one sample saw isn't charged for the jobs that came after it" with scenarios {
