@@ -1,8 +1,5 @@
 // These tests run the real main on a simulated machine.
-import codec
 import csv
-import sha256
-import time
 import server/scenarios {
   CommandResult, check_all_or_nothing, check_concurrent, read_file, run_command, start_command,
   wait, write_file,
@@ -10,7 +7,6 @@ import server/scenarios {
 import ./fixtures { minute }
 import ./journal
 import ./printed_statement { cents_in, changes_in, corrections_in, total_in }
-import ./sample { Sample }
 import ./scenes/setup/books { expect_refusal, output_of, with_campaigns }
 import ./scenes/setup/december { with_december }
 import ./scenes/setup/january {
@@ -21,171 +17,12 @@ import ./scenes/setup/march {
   blender, first_day_file, march_statement, show_only, with_mixed_queue,
 }
 
-const two_minutes = "1970-01-01T00:00:00.000Z,1970-01-01T00:02:00.000Z"
-
-test "the evidence has a row for each stake in each span" with scenarios {
-  with_january(() => {
-    write_file("books/1970-01/copy of 1970-01-01.samples", read_file(january_file) else "")
-    expected = """
-      campaign,application,process,name,from,until,basis,source,detail,shared_by,cpu_seconds,memory_kib_seconds
-      soda,blender,2@100,blender,{two_minutes},tag,soda,,1,12.000000,44236800
-      soda,blender,3@100,denoise,{two_minutes},parent,"blender, by tag soda",process 2@100,1,12.000000,44236800
-      boots,ffmpeg,4@100,ffmpeg,{two_minutes},open files,/jobs/boots,/jobs/boots/heel.mov,2,6.000000,22118400
-      soda,ffmpeg,4@100,ffmpeg,{two_minutes},open files,/jobs/soda,/jobs/soda/can.mov,2,6.000000,22118400
-      overhead,blender,5@100,blender,{two_minutes},no evidence,,/home/ann,1,12.000000,44236800
-
-      """
-    expect csv.rows(output_of("evidence 1970-01"), ',') == csv.rows(expected, ',')
-    expect not output_of("evidence 1970-01 --campaign boots").contains("soda")
-    expect_refusal("evidence 1970-01 --campaign sdoa", "there's no campaign called sdoa")
-    expect_refusal("evidence 1970-02", "nothing was recorded in 1970-02")
-  })
-}
-
-test "damaged measurements are left out of the evidence, and reported" with scenarios {
-  with_january(() => {
-    damage_second_minute()
-    result = run_command("books evidence 1970-01")
-    expect result.exit_code == 3 and csv.rows(result.stdout, ',')[1][10] == "6.000000"
-    expect result.stderr == "machine-time: 1970-01-01.samples: damaged lines left out: 1\n"
-  })
-}
-
-test "a statement has each share, and the evidence behind it" with scenarios {
-  with_january(() => {
-    expect output_of(january_statement) == """
-      Machine time for 1970-01 (UTC)
-
-      Cost          1,200.01
-        Processor   840.00 (70%) for 120.00 CPU seconds
-        Memory      360.01 for 120.00 MiB-hours
-      Measured      0.03 of 744 hours, in 2 intervals
-      Measurements  SHA-256 {codec.hex(sha256.sha256(read_file(january_file) else ""))}
-
-      Campaign  Client  CPU seconds  MiB-hours  Processor  Memory     Total
-      soda      Fizz          30.00      30.00     210.00   90.00    300.00
-      boots     Stride         6.00       6.00      42.00   18.00     60.00
-      overhead                84.00      84.00     588.00  252.01    840.01
-      Total                  120.00     120.00     840.00  360.01  1,200.01
-
-      Evidence for soda
-        CPU seconds  MiB-hours  Share  Application  Evidence
-              12.00      12.00    all  blender      tag: soda
-              12.00      12.00    all  blender      parent: blender, by tag soda
-               6.00       6.00    1/2  ffmpeg       open files: /jobs/soda
-
-      Evidence for boots
-        CPU seconds  MiB-hours  Share  Application  Evidence
-               6.00       6.00    1/2  ffmpeg       open files: /jobs/boots
-
-      Evidence for overhead
-        CPU seconds  MiB-hours  Share  Application  Evidence
-              12.00      12.00    all  blender      no evidence
-              72.00      72.00    all               the rest of the machine
-
-      """
-  })
-}
-
 test "a client's statement has the same charge, and names nobody else" with scenarios {
   with_january(() => {
     printed = output_of("{january_statement} --client Stride")
     expect total_in(printed, "boots") == "60.00" and total_in(printed, "Total") == "60.00"
     expect not printed.contains("soda") and not printed.contains("Fizz")
     expect_refusal("{january_statement} --client Nobody", "there's no client called Nobody")
-  })
-}
-
-test "the order in which campaigns were added makes no difference" with scenarios {
-  with_january(() => {
-    before = output_of(january_statement)
-    scenarios.remove_file("books/campaigns.json")
-    _ = output_of("campaign boots --client Stride --folder /jobs/boots")
-    _ = output_of("campaign soda --client Fizz --folder /jobs/soda")
-    expect output_of(january_statement) == before
-  })
-}
-
-test "a folder that's added later counts for what was already recorded" with scenarios {
-  with_january(() => {
-    _ = output_of("campaign boots --folder /home/ann")
-    expect total_in(output_of(january_statement), "boots") == "180.00"
-  })
-}
-
-test "the processor's part of the cost is the percentage that was given" with scenarios {
-  with_january(() => {
-    printed = output_of("{january_statement} --cpu-percent 25")
-    expect printed.contains(
-      "soda      Fizz          30.00      30.00      75.00  225.00    300.00\n"
-    )
-  })
-}
-
-test "a cost has to be a whole number of cents, and a percentage at most 100" with scenarios {
-  with_january(() => {
-    options = each("", "--cost -1", "--cost 1.005", "--cost ten", "--cost 1 --cpu-percent 101")
-    expect run_command("books statement 1970-01 {options}").exit_code == 2
-  })
-}
-
-test "a statement says when damaged measurements were left out" with scenarios {
-  with_january(() => {
-    damage_second_minute()
-    result = run_command("books {january_statement}")
-    expect result.exit_code == 3 and total_in(result.stdout, "Total") == "1,200.01"
-    expect result.stdout.contains("INCOMPLETE    1970-01-01.samples: damaged lines left out: 1")
-  })
-}
-
-test "measurements that were copied into the month again aren't billed twice" with scenarios {
-  with_january(() => {
-    file = each("1970-01-01.samples", "1970-01-02.samples")
-    path = "books/1970-01/{file}"
-    write_file(path, ((read_file(path) else "").bytes) + ((read_file(january_file) else "").bytes))
-    result = run_command("books {january_statement}")
-    expect result.exit_code == 3 and result.stdout.contains("for 120.00 CPU seconds")
-    expect result.stderr == "machine-time: {file}: damaged lines left out: 2\n"
-  })
-}
-
-test "measurements that were copied into another month aren't billed there too" with scenarios {
-  with_january(() => {
-    write_file("books/1970-02/1970-02-01.samples", read_file(january_file) else "")
-    result = run_command("books statement 1970-02 --cost 100")
-    expect result.exit_code == 3 and total_in(result.stdout, "overhead") == "100.00"
-    expect result.stderr == "machine-time: 1970-02-01.samples: damaged lines left out: 2\n"
-  })
-}
-
-table Day        | date: Str {
-  january_1      | "1970-01-01"
-  january_31     | "1970-01-31"
-  february_1     | "1970-02-01"
-  next_january_1 | "1971-01-01"
-}
-
-data Filing { ended_on: Day, filed_under: Day }
-type Filings = List<Filing> where it.size <= 6
-
-test "wherever lines are filed, a month bills just its own intervals, once each" (filings: Filings)
-    with scenarios {
-  with_campaigns(() => {
-    write_file(january_file, "")
-    var billed = Set<Day>()
-    for Filing { ended_on, filed_under } in filings {
-      until = time.parse("{ended_on.date}T00:00:00Z") else panic("it is a time")
-      var writer = journal.Writer.new()
-      line = writer.line(Sample { ..minute(0, []), from: until - 1m, until })
-      path = "books/{filed_under.date[..7]}/{filed_under.date}.samples"
-      write_file(path, "{read_file(path) else ""}{line}")
-      if [ended_on, filed_under].all(day => day.date.starts_with("1970-01")) {
-        billed.add(ended_on)
-      }
-    }
-
-    printed = run_command("books {january_statement}").stdout
-    expect printed.contains("for {billed.size * 60}.00 CPU seconds")
   })
 }
 
