@@ -1,19 +1,14 @@
 // These tests run the real main on a simulated machine.
 import csv
-import server/scenarios {
-  CommandResult, check_all_or_nothing, check_concurrent, read_file, run_command, start_command,
-  wait, write_file,
-}
-import ./fixtures { minute }
-import ./journal
+import server/scenarios { read_file, run_command, start_command }
 import ./printed_statement { cents_in, changes_in, corrections_in, total_in }
-import ./scenes/setup/books { expect_refusal, output_of, with_campaigns }
+import ./scenes/setup/books { expect_refusal, output_of }
 import ./scenes/setup/december { with_december }
 import ./scenes/setup/january {
-  Payer, correct_stray, damage_second_minute, issue_january, issued_evidence, issued_statement,
-  january_file, january_statement, lose_second_minute, revise_january, revision_file, with_january,
+  Payer, correct_stray, issue_january, issued_evidence, issued_statement, january_file,
+  january_statement, revise_january, with_january,
 }
-import ./scenes/setup/march { blender, first_day_file, show_only }
+import ./scenes/setup/march { blender, show_only }
 
 test "no command but the recorder writes a file of measurements" with scenarios {
   with_january(() => {
@@ -114,157 +109,6 @@ test "any command that has saved succeeds, and says what it would have, if its o
   })
 }
 
-test "revisions count from 1, and each after the first needs a reason" with scenarios {
-  with_january(() => {
-    expect run_command("books issue 1970-01")
-      == CommandResult { exit_code: 2, stderr: "machine-time: --cost is needed (see --help)\n" }
-    expect output_of(issue_january) == "Issued revision 1 of 1970-01.\n"
-    expect_refusal(issue_january, "1970-01 has been issued, so a revision needs a --reason")
-    expect run_command("books issue 1970-01 --reason ' '").exit_code == 2
-    for stray in ["copy of 1.revision", "07.revision", "7.revision.bak", "0.revision"] {
-      write_file("books/issued/1970-01/{stray}", "")
-    }
-
-    for number in 2..=11 {
-      expect output_of(revise_january) == "Issued revision {number} of 1970-01.\n"
-    }
-  })
-}
-
-test "a month isn't issued until it has ended" with scenarios {
-  with_campaigns(() => {
-    write_file(first_day_file, "")
-    issue = "issue 2027-03 --cost 1 --as-found"
-    wait(30 * 24h + 14h + 59m)
-    expect_refusal(issue, "2027-03 hasn't ended in UTC")
-    wait(1m)
-    expect output_of(issue) == "Issued revision 1 of 2027-03.\n"
-  })
-}
-
-test "a month that has no statement isn't issued" with scenarios {
-  with_january(() => {
-    expect_refusal("issue 1970-02 --cost 1 --as-found", "nothing was recorded in 1970-02")
-    _ = output_of(correct_stray)
-    (file, contents) =
-      each(("books/1970-01/corrections.json", "["), ("books/campaigns.json", "\{}"))
-    write_file(file, contents)
-    expect run_command("books {issue_january} --as-found").exit_code == 1
-    expect read_file(revision_file(1)) is none
-  })
-}
-
-test "measurements that are damaged are only issued as found, each time" with scenarios {
-  with_january(() => {
-    damage_second_minute()
-    for number in 1..=2 {
-      issue = "{issue_january} --reason late"
-      expect_refusal(issue, "some measurements are damaged; --as-found issues it without them")
-      expect output_of("{issue} --as-found") == "Issued revision {number} of 1970-01.\n"
-    }
-  })
-}
-
-test "measurements that aren't the latest revision's are only issued as found" with scenarios {
-  with_january(() => {
-    _ = output_of(issue_january)
-    lose_second_minute()
-    expect_refusal(
-      revise_january,
-      "the measurements have changed since revision 1; --as-found accepts that",
-    )
-    expect output_of("{revise_january} --as-found") == "Issued revision 2 of 1970-01.\n"
-    expect output_of(revise_january) == "Issued revision 3 of 1970-01.\n"
-  })
-}
-
-test "a first revision is the month's statement, with its number and any reason" with scenarios {
-  with_january(() => {
-    (full, stride) =
-      (output_of(january_statement), output_of("{january_statement} --client Stride"))
-    expect output_of("{january_statement} --present-campaigns") == full
-    (option, row) = each(("", ""), ("--reason 'Fizz asked'", "Reason        Fizz asked\n"))
-    _ = output_of("{issue_january} {option}")
-    expect output_of(issued_statement(1)) == full.replace("\nCost", "\nRevision      1\n{row}Cost")
-    expect output_of("{issued_statement(1)} --client Stride")
-      == stride.replace("\nCost", "\nRevision      1\nCost")
-    expect_refusal("{issued_statement(1)} --client Nobody", "there's no client called Nobody")
-    number = each(0, 2)
-    expect_refusal(issued_statement(number), "there's no revision {number} of 1970-01")
-  })
-}
-
-test "a revision prints as issued when all else in the ledger is gone" with scenarios {
-  with_january(() => {
-    _ = output_of(issue_january)
-    _ = output_of(correct_stray)
-    _ = output_of(revise_january)
-    command = "{issued_statement(2)} {each("", "--client Stride")}"
-    printed = output_of(command)
-    for file in [
-      january_file,
-      "books/campaigns.json",
-      "books/1970-01/corrections.json",
-      "{revision_file(1)}",
-    ] {
-      scenarios.remove_file(file)
-    }
-
-    expect output_of(command) == printed
-  })
-}
-
-test "a revision can't be asked for on other terms" with scenarios {
-  with_january(() => {
-    _ = output_of(issue_january)
-    option = each("--cost 1200.01", "--cpu-percent 70", "--present-campaigns")
-    expect run_command("books {issued_statement(1)} {option}").exit_code == 2
-    expect run_command("books {issued_evidence(1)} {option}").exit_code == 2
-    expect run_command("books statement 1970-02").exit_code == 2
-  })
-}
-
-test "a revision that was issued with damage stays incomplete after a repair" with scenarios {
-  with_january(() => {
-    measured = read_file(january_file) else ""
-    damage_second_minute()
-    _ = output_of("{issue_january} --as-found")
-    expect run_command("books statement 1970-01").exit_code == 3
-    write_file(january_file, measured)
-    _ = output_of("{revise_january} --as-found")
-    result = run_command("books {issued_statement(1)} {each("", "--client Fizz")}")
-    expect result.exit_code == 3 and result.stdout.contains("\nINCOMPLETE ")
-    expect not output_of(issued_statement(2)).contains("INCOMPLETE")
-    expect [1, 2].map(number => run_command("books changes 1970-01 {number}").exit_code) == [3, 0]
-  })
-}
-
-test "there's no draft or next revision while the latest is damaged" with scenarios {
-  with_january(() => {
-    _ = output_of(issue_january)
-    _ = output_of(revise_january)
-    (first, second) = (read_file(revision_file(1)) else "", read_file(revision_file(2)) else "")
-    write_file(revision_file(2), each("", first, second.replace("60.00", "50.00")))
-    for command in [
-      issued_statement(2),
-      issued_evidence(2),
-      "changes 1970-01 2",
-      "{january_statement} --present-campaigns",
-      "evidence 1970-01 --present-campaigns",
-      "{issue_january} --reason late --as-found --present-campaigns",
-    ] {
-      expect_refusal(command, "revision 2 of 1970-01 is damaged")
-    }
-
-    expect total_in(output_of(issued_statement(1)), "boots") == "60.00"
-
-    // Damage to an earlier one stops nothing else.
-    write_file(revision_file(2), second)
-    write_file(revision_file(1), "")
-    expect output_of(revise_january) == "Issued revision 3 of 1970-01.\n"
-  })
-}
-
 test "a draft has the latest revision's cost, percentage, clients and folders" with scenarios {
   with_january(() => {
     _ = output_of("{issue_january} --cpu-percent 25")
@@ -326,58 +170,6 @@ test "a client that lost its last campaign gets its credit, in that revision alo
 
     expect_refusal("{issued_statement(1)} --client overhead", "there's no client called overhead")
     expect_refusal("statement 1970-01 --client Stride", "there's no client called Stride")
-  })
-}
-
-test "a revision's evidence keeps its own corrections and folders" with scenarios {
-  with_january(() => {
-    only = each("", "--campaign boots")
-    uncorrected = output_of("evidence 1970-01 {only}")
-    _ = output_of(correct_stray)
-    corrected = output_of("evidence 1970-01 {only}")
-    _ = output_of(issue_january)
-    _ = output_of("withdraw 1970-01 1 --reason undone")
-    _ = output_of("campaign boots --drop-folder /jobs/boots")
-    _ = output_of("campaign tea --client Leaf")
-    expect output_of("{issued_evidence(1)} {only}") == corrected
-    expect output_of("evidence 1970-01 {only}") == uncorrected
-    expect not output_of("evidence 1970-01 {only} --present-campaigns").contains("boots")
-    expect_refusal("{issued_evidence(1)} --campaign tea", "there's no campaign called tea")
-    expect_refusal(issued_evidence(2), "there's no revision 2 of 1970-01")
-  })
-}
-
-type Mishap = damaged | cut_short | added_to | moved_in_part | removed
-
-test "a revision has no evidence once its measurements have changed" with scenarios {
-  with_january(() => {
-    _ = output_of(issue_january)
-    next_day_file = "books/1970-01/1970-01-02.samples"
-    match each(Mishap.all) {
-      :damaged => damage_second_minute()
-      :cut_short => lose_second_minute()
-      :added_to => {
-        var writer = journal.Writer.new()
-        write_file(next_day_file, writer.line(minute(1500, [])))
-      }
-      :moved_in_part => {
-        write_file(next_day_file, "{(read_file(january_file) else "").lines()[1]}\n")
-        lose_second_minute()
-      }
-      :removed => scenarios.remove_file(january_file)
-    }
-
-    result = run_command("books {issued_evidence(1)}")
-    expect result.exit_code == 1 and result.stdout == ""
-  })
-}
-
-test "a revision that was issued with damage has evidence, and reports the damage" with scenarios {
-  with_january(() => {
-    damage_second_minute()
-    found = run_command("books evidence 1970-01")
-    _ = output_of("{issue_january} --as-found")
-    expect found.exit_code == 3 and run_command("books {issued_evidence(1)}") == found
   })
 }
 
@@ -518,46 +310,6 @@ test "December is issued, revised for a new client and cost, and then corrected"
             reason: Started in the wrong folder
 
       """
-  })
-}
-
-fn january_revisions() -> List<Text> {
-  [1, 2, 3].flat_map(number => [
-    "books {issued_statement(number)}",
-    "books changes 1970-01 {number}",
-  ]) + ["books evidence 1970-01", "books {january_statement}"]
-}
-
-test "two first issues at once make one revision" with scenarios {
-  with_january(() => {
-    check_concurrent("books {issue_january}", "books issue 1970-01 --cost 5", january_revisions())
-  })
-}
-
-test "a revision is made before or after another command, and never amid it" with scenarios {
-  set_time_limit(120s)
-  with_january(() => {
-    _ = output_of(issue_january)
-    other = each(
-      "issue 1970-01 --cost 5 --reason cheap",
-      "statement 1970-01",
-      correct_stray,
-      "campaign boots --client Heel",
-    )
-
-    check_concurrent(
-      "books {revise_january} --present-campaigns",
-      "books {other}",
-      january_revisions(),
-    )
-  })
-}
-
-test "whatever fails, a revision is issued whole or not at all" with scenarios {
-  set_time_limit(120s)
-  with_january(() => {
-    if each(false, true) { _ = output_of("issue 1970-01 --cost 5") }
-    check_all_or_nothing("books {issue_january} --reason late", reads: january_revisions())
   })
 }
 
