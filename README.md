@@ -135,7 +135,7 @@ reading the ledger, passing on a command's options, and all printing are only te
 **From the samples to the charges** (src/billing.stet)
 - The campaigns' charges and overhead add up to the cost, to the cent.
 - A campaign pays for the processor, and for memory, in proportion to its share of the machine's use,
-  rounded down to a cent. If the applications' use comes to more than the machine's, theirs is used.
+  rounded down to a cent. If the sampled use comes to more than the machine's, it's used instead.
 - A campaign's use is all the recorded use that's assigned to it, with each record counted once.
   Shared use is divided equally, to within a microsecond or a KiB-second for each record. The
   campaigns together never get more than was recorded.

@@ -5,7 +5,7 @@ import ./usage { Usage }
 
 pub type Resource = cpu | memory
 
-// One campaign's use of a resource, or with no campaign, all of the applications' use of it.
+// One campaign's use of a resource, or with no campaign, all the sampled use of it.
 pub data Account { resource: Resource, campaign: Text? = none }
 
 pub spec fn amount(used: Usage, resource: Resource) -> Int {
@@ -15,7 +15,7 @@ pub spec fn amount(used: Usage, resource: Resource) -> Int {
   }
 }
 
-// All that a sample says that the applications used.
+// All that a sample says that its processes used.
 pub spec fn recorded_in(interval: Sample, resource: Resource) -> Int {
   in_readings(interval.readings, resource) + in_finished(interval.finished, resource)
 }
@@ -77,7 +77,7 @@ pub proof fn parts_add_up(
     <= account.most_of(assignment, added)
 }
 
-// Nothing is rounded in the applications' total.
+// Nothing is rounded in the total of the sampled use.
 pub proof fn whole_is_exact(resource: Resource, total: Int, pieces: [Piece]) {
   require Account { resource }.is_total(total, pieces)
   claim total == in_pieces(pieces, resource)

@@ -23,7 +23,7 @@ pub spec fn Billing.is_balanced(self) -> Bool {
 
   has_each_sample = every resource: Resource {
     amount(@tally.machine, resource) == machine_use(@samples, resource)
-      and accounts.in_pieces(@pieces, resource) == applications_use(@samples, resource)
+      and accounts.in_pieces(@pieces, resource) == sampled_use(@samples, resource)
   }
 
   has_each_piece and has_each_sample
@@ -33,7 +33,7 @@ spec fn machine_use(samples: [Sample], resource: Resource) -> Int {
   samples.sum(interval => amount(interval.machine, resource))
 }
 
-spec fn applications_use(samples: [Sample], resource: Resource) -> Int {
+spec fn sampled_use(samples: [Sample], resource: Resource) -> Int {
   samples.sum(interval => accounts.recorded_in(interval, resource))
 }
 
@@ -82,26 +82,25 @@ pub fn Billing.finish(self, cost: Cents, cpu_percent: Percent) -> (Statement, Ta
     }
   }
 
-  // The cost is divided by the machine's use, or by the applications' if that came to more.
+  // The cost is divided by the machine's use, or by the sampled use if that came to more.
   claim every resource: Resource {
     if succeeds {
       amount(result.0.whole, resource)
-        == max(machine_use(@samples, resource), applications_use(@samples, resource))
+        == max(machine_use(@samples, resource), sampled_use(@samples, resource))
     }
   }
 
-  // The campaigns together are never charged for more than the applications were seen to use.
+  // The campaigns together are never charged for more use than was sampled.
   claim every resource: Resource {
     if succeeds {
-      result.0.shares.sum(share => amount(share.used, resource))
-        <= applications_use(@samples, resource)
+      result.0.shares.sum(share => amount(share.used, resource)) <= sampled_use(@samples, resource)
     }
   }
 
   var tally = @tally
   tally.add_spans(@spans.finish())
   prove every resource: Resource {
-    tally.total(Account { resource }) == applications_use(@samples, resource)
+    tally.total(Account { resource }) == sampled_use(@samples, resource)
   } by {
     accounts.whole_is_exact(resource, tally.total(Account { resource }), @pieces)
   }

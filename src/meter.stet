@@ -7,7 +7,7 @@
 // process's own time.
 import ./procfs { Status }
 import ./sample { FinishedChildren, Process, Reading, Sample }
-import ./snapshot { Observed, Snapshot, Watched }
+import ./snapshot { Observed, Snapshot, Sampled }
 import ./usage { Quantity, TooMuchUse, Usage }
 
 pub type Meter { pub readonly last: Snapshot, awaited: Map<Int, Awaited> = Map() }
@@ -58,7 +58,7 @@ pub fn Meter.advance(edit self, take now: Snapshot) -> Sample {
         <= if _rest.has(other) { 0 } else { micros_unseen(@last, now, other) }
     }
 
-    watched = observed.watched else continue
+    sampled = observed.sampled else continue
     ended = ended_below.get(pid) else []
     growth = @growth(observed.status)
     (children, still_awaited) = @collect(observed.status, growth.reaped, ended, now.vanished)
@@ -72,14 +72,14 @@ pub fn Meter.advance(edit self, take now: Snapshot) -> Sample {
       invariant every other: Int { micros_read(readings, other) == micros_read(earlier, other) }
 
       if now.processes.has(child.status.pid) { continue }  // A sample has one process for each pid.
-      processes.push(describe(child.status, child.watched else continue))
+      processes.push(describe(child.status, child.sampled else continue))
       readings.push(Reading { pid: child.status.pid, used: Usage {} })
     }
 
     age_ms = max(now.machine.uptime_ticks - observed.status.started, 0) * ms_per_tick
     lived_ms = if @is_new(observed.status) { min(age_ms, elapsed_ms) } else { elapsed_ms }
-    processes.push(describe(observed.status, watched))
-    readings.push(Reading { pid, used: usage_of(growth.own, watched.memory_kib, lived_ms) })
+    processes.push(describe(observed.status, sampled))
+    readings.push(Reading { pid, used: usage_of(growth.own, sampled.memory_kib, lived_ms) })
   }
 
   @find_orphans(now, ended_below, edit finished, edit awaited)
@@ -117,7 +117,7 @@ fn Meter.collect(
   late = @awaited_by(parent)
   recorded = ended.sum(child => @accounted_for(child.status))
   (unrecorded, ticks) = settle(reaped, late.ticks, recorded)
-  newly_ended = ended.filter_map(child => describe(child.status, try child.watched))
+  newly_ended = ended.filter_map(child => describe(child.status, try child.sampled))
     + ended.flat_map(child => @awaited_by(child.status).seen)
   seen = late.seen + newly_ended
 
@@ -155,7 +155,7 @@ fn Meter.find_orphans(
     // The processes that are passed on the way up may be what gave the orphans their campaigns.
     var seen = copy owed.seen
     for _ in 0..now.processes.size {
-      seen.push(describe(below.status, below.watched else break))
+      seen.push(describe(below.status, below.sampled else break))
       if take_off(edit finished, below.status.parent, micros(missing), seen) {
         owed.ticks -= missing
         if owed.ticks == 0 { owed.seen = [] }
@@ -272,14 +272,14 @@ fn Meter.ended_by_reaper(self, now: Snapshot) -> Map<Int, List<Observed>> {
   groups
 }
 
-fn describe(status: Status, watched: Watched) -> Process {
+fn describe(status: Status, sampled: Sampled) -> Process {
   Process {
     pid: status.pid,
     started: status.started,
     parent: status.parent,
     name: status.name,
-    application: watched.application,
-    context: watched.context,
+    application: sampled.application,
+    context: sampled.context,
   }
 }
 
@@ -305,10 +305,10 @@ spec fn micros_listed(finished: [FinishedChildren], pid: Int) -> Int {
 
 spec data Micros { own: Int = 0, reaped: Int = 0 }
 
-// How much a watched process's counts are known to have grown between two snapshots.
+// How much a sampled process's counts are known to have grown between two snapshots.
 spec fn micros_seen(last: Snapshot, now: Snapshot, pid: Int) -> Micros {
   observed = now.processes.get(pid) else return Micros {}
-  if observed.watched is none { return Micros {} }
+  if observed.sampled is none { return Micros {} }
   status = observed.status
   if last.processes.get(pid)?.status is some(earlier) and earlier.started == status.started {
     Micros {

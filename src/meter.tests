@@ -14,7 +14,7 @@ fn job(
 ) -> Observed {
   Observed {
     status: Status { pid, started, parent, name: "job", own_ticks: own, reaped_ticks: reaped },
-    watched: Watched { application: "job", memory_kib: 100 },
+    sampled: Sampled { application: "job", memory_kib: 100 },
   }
 }
 
@@ -69,7 +69,7 @@ test "a new process with an old pid starts from nothing" {
 
 test "an old process that comes into view isn't charged for its past" {
   expect ticks_in([[], [job(2, 1, 9000)], [job(2, 1, 9005)]]) == [[(2, 0)], [(2, 5)]]
-  expect ticks_in([[Observed { ..job(2, 1, 9000), watched: none }], [job(2, 1, 9005)]])
+  expect ticks_in([[Observed { ..job(2, 1, 9000), sampled: none }], [job(2, 1, 9005)]])
     == [[(2, 5)]]
 }
 
@@ -214,7 +214,7 @@ fn Kernel.fork(edit self, parent: Int, tag: Tag) {
   pid = @accounts.size + 2
   context = Context { tag: tag.text }
   status = job(pid, parent, 0, started: @round * 1000 + 1).status
-  @living.push(Observed { status, watched: Watched { application: "job", context } })
+  @living.push(Observed { status, sampled: Sampled { application: "job", context } })
   inherited: List<Text> = @accounts.get(parent)?.campaigns else ["overhead"]
   @accounts[pid] = Account {
     parent,

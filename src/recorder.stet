@@ -31,7 +31,7 @@ pub fn record(books: Ledger, applications: [Text], period: Duration, count: Int?
 // A mistyped name would otherwise go unnoticed until the end of the month.
 fn warn_of_absent(first: Snapshot, applications: [Text]) {
   for name in applications {
-    if not first.processes.any((_, observed) => observed.watched?.application == name) {
+    if not first.processes.any((_, observed) => observed.sampled?.application == name) {
       Log.line("machine-time: {name} isn't running yet")
     }
   }
@@ -39,9 +39,9 @@ fn warn_of_absent(first: Snapshot, applications: [Text]) {
 
 fn warn_of_hidden(now: Snapshot, edit warned: Set<Text>) {
   for _, observed in now.processes {
-    if observed.watched is some(watched) and watched.is_hidden and warned.add(watched.application) {
+    if observed.sampled is some(sampled) and sampled.is_hidden and warned.add(sampled.application) {
       Log.line(
-        "machine-time: can't see the tag, files or folder of a process of {watched.application}; run as root to meter other users"
+        "machine-time: can't see the tag, files or folder of a process of {sampled.application}; run as root to meter other users"
       )
     }
   }

@@ -7,7 +7,7 @@ import ./sample { Context }
 import ./usage { Quantity }
 
 // What's known of a process that's sampled.
-pub data Watched {
+pub data Sampled {
   application: Text,
   context: Context = Context {},
   files: OpenFiles = Map(),
@@ -17,7 +17,7 @@ pub data Watched {
 }
 
 // Other processes' counters are kept too, since any of them may turn into a given application.
-pub data Observed { status: Status, watched: Watched? = none }
+pub data Observed { status: Status, sampled: Sampled? = none }
 
 pub data Snapshot {
   at: Moment,
@@ -51,7 +51,7 @@ fn application_named(applications: [Text], name: Str, executable: Text?) -> read
     else applications.first_where(given => is_cut_to(given, name) or executable == given)
 }
 
-// Any other process with a tag is watched too, with all that it starts, under its own name. The
+// Any other process with a tag is sampled too, with all that it starts, under its own name. The
 // recorder isn't, as it may well have been started from a shell that has a tag.
 fn application_by_tag(status: Status, views: [Path], inherited: [Text]) -> Text? {
   if status.pid == unix.Process.pid() { return none }
@@ -65,7 +65,7 @@ fn application_by_tag(status: Status, views: [Path], inherited: [Text]) -> Text?
 
 const max_retakes = 3
 
-// If a watched process ends during a snapshot, there's no telling whether its time is in an
+// If a sampled process ends during a snapshot, there's no telling whether its time is in an
 // ancestor's count yet. The meter then has to allow for both, so it's better to look again.
 pub fn capture(applications: [Text], previous: read Snapshot?) -> Snapshot {
   claim if succeeds { result.is_by_pid() }
@@ -73,7 +73,7 @@ pub fn capture(applications: [Text], previous: read Snapshot?) -> Snapshot {
   last = previous else return capture_first(applications)
   for _ in 0..max_retakes {
     snapshot = capture_once(applications, previous)
-    if not snapshot.vanished.any(pid => last.processes.get(pid)?.watched is not none) {
+    if not snapshot.vanished.any(pid => last.processes.get(pid)?.sampled is not none) {
       return snapshot
     }
   }
@@ -101,7 +101,7 @@ fn capture_first(applications: [Text]) -> Snapshot {
 }
 
 // A process gives up its memory, and its tag with it, before it does the work of freeing that.
-fn Observed.is_ending(self) -> Bool { @watched?.memory_kib == 0 }
+fn Observed.is_ending(self) -> Bool { @sampled?.memory_kib == 0 }
 
 // One that takes longer is stuck, and mustn't hold up the recorder.
 const max_ending_time = 5s
@@ -154,21 +154,21 @@ fn capture_once(applications: [Text], previous: read Snapshot?) -> Snapshot {
     // Reading it again puts each parent's counters before its children's. Otherwise a child could
     // be read, and then be reaped, and be counted again in its parent.
     status = procfs.status(found.pid) else continue
-    earlier = if previous is some(last) { last.find(status)?.watched } else { none }
+    earlier = if previous is some(last) { last.find(status)?.sampled } else { none }
     views = procfs.views_of(status)
     executable = if views.first() is some(view) { procfs.executable_name(view) } else { none }
 
     // An orphan is still its application's.
     inherited = [
-      snapshot.processes.get(status.parent)?.watched?.application,
+      snapshot.processes.get(status.parent)?.sampled?.application,
       earlier?.application,
     ].filter_map(name => name)
     application = application_named(applications, status.name, executable)
       else inherited.first_where(name => applications.has(name))
       else application_by_tag(status, views, inherited)
-    watched = if application is some(name) { inspect(views, name, earlier) } else { none }
-    snapshot.processes[status.pid] = Observed { status, watched }
-    shared_kib += watched?.shared_kib else shared_kib_of(views)
+    sampled = if application is some(name) { inspect(views, name, earlier) } else { none }
+    snapshot.processes[status.pid] = Observed { status, sampled }
+    shared_kib += sampled?.shared_kib else shared_kib_of(views)
   }
 
   snapshot.machine = snapshot.machine.less_mapped_shared(shared_kib)
@@ -196,23 +196,23 @@ fn ancestors_in_tick(by_pid: Map<Int, Status>, status: Status) -> Int {
   count
 }
 
-fn inspect(views: [Path], application: Str, earlier: read Watched?) -> Watched? {
-  last = earlier else Watched { application }
+fn inspect(views: [Path], application: Str, earlier: read Sampled?) -> Sampled? {
+  last = earlier else Sampled { application }
   for view in views {
     match procfs.inspect(view, last.files, last.context.tag) {
-      :seen(context, files, memory_kib, shared_kib) => return Watched {
+      :seen(context, files, memory_kib, shared_kib) => return Sampled {
         application,
         context,
         files,
         memory_kib,
         shared_kib,
       }
-      :hidden(memory_kib) => return Watched { application, memory_kib, is_hidden: true }
+      :hidden(memory_kib) => return Sampled { application, memory_kib, is_hidden: true }
       :ended => {}
     }
   }
 
-  Watched { application, context: last.context, files: last.files }
+  Sampled { application, context: last.context, files: last.files }
 }
 
 // What a process doesn't show stays in the machine's use twice, which only overhead pays for.

@@ -10,9 +10,9 @@ with unix.Process = unix.FakeProcess { own_pid: recorder_pid }
 
 fn show(processes: [FakeProcess]) { fake_proc.show(edit Fs.files, processes) }
 
-fn Snapshot.application_of(self, pid: Int) -> Text? { @processes[pid].watched?.application }
+fn Snapshot.application_of(self, pid: Int) -> Text? { @processes[pid].sampled?.application }
 
-test "an application's descendants are watched, even where the pids have wrapped around" {
+test "an application's descendants are sampled, even where the pids have wrapped around" {
   show([
     FakeProcess { pid: 900, name: "blender", started: 1 },
     FakeProcess { pid: 5, name: "sh", parent: 900, started: 2 },
@@ -37,7 +37,7 @@ test "an application is found by a long name that was cut, or by its executable"
   expect snapshot.application_of(3) == "resolve"
 }
 
-test "an orphan stays watched, but the next process with its pid doesn't" {
+test "an orphan stays sampled, but the next process with its pid doesn't" {
   child = FakeProcess { pid: 3, name: "sh", parent: 2, started: 1 }
   show([FakeProcess { pid: 2, name: "blender" }, child])
   first = capture(["blender"], none)
@@ -52,8 +52,8 @@ test "a zombie keeps the evidence that it last showed, and has no memory" {
   show([job])
   first = capture(["blender"], none)
   show([FakeProcess { ..job, state: "Z", tag: "" }])
-  expect capture(["blender"], first).processes[2].watched
-    == Watched { application: "blender", context: Context { tag: "soda" } }
+  expect capture(["blender"], first).processes[2].sampled
+    == Sampled { application: "blender", context: Context { tag: "soda" } }
 }
 
 test "a process that's listed, but gone before it's read, is noted" {
@@ -63,7 +63,7 @@ test "a process that's listed, but gone before it's read, is noted" {
   expect capture(["blender"], none).vanished == Set.of([3])
 }
 
-test "a snapshot is taken again if a watched process ends during it" {
+test "a snapshot is taken again if a sampled process ends during it" {
   queue = FakeProcess { pid: 2, name: "blender" }
   show([queue, FakeProcess { pid: 3, name: "sh", parent: 2 }])
   first = capture(["blender"], none)
@@ -88,7 +88,7 @@ test "a process that never finishes ending holds up only the first snapshot, and
   expect Clock.monotonic() - first.awake < 6s
 }
 
-test "a child is watched if it started in its parent's tick, just as the pids wrapped around" {
+test "a child is sampled if it started in its parent's tick, just as the pids wrapped around" {
   show([
     FakeProcess { pid: 32767, name: "blender", started: 5 },
     FakeProcess { pid: 300, name: "render", parent: 32767, started: 5 },
@@ -99,7 +99,7 @@ test "a child is watched if it started in its parent's tick, just as the pids wr
 type Pid = Int where 2 <= it <= 40
 data Birth { pid: Pid, parent: u8, is_in_next_tick: Bool }
 
-test "every descendant is watched, and is read after its parent" (births: List<Birth>) {
+test "every descendant is sampled, and is read after its parent" (births: List<Birth>) {
   var family: List<FakeProcess> = [FakeProcess { pid: 20, name: "blender" }], started = 0
   for Birth { pid, parent, is_in_next_tick } in births {
     if family.any(other => other.pid == pid) { continue }
@@ -124,7 +124,7 @@ test "every descendant is watched, and is read after its parent" (births: List<B
 type Program = blender | sh | gzip
 data Launch { program: Program, parent: u8?, is_tagged: Bool, is_recorder: Bool }
 
-test "just the applications, what has a tag and all that they start are watched" (
+test "just the applications, what has a tag and all that they start are sampled" (
   launches: List<Launch>,
 ) {
   // Each has a process's ancestors, from the oldest, and then the process.
@@ -237,8 +237,8 @@ test "a process whose main thread has ended shows its evidence and memory throug
     Fs.files[path.replace("/proc/7", "/proc/2/task/7")] = copy text.bytes
   }
 
-  expect capture(["blender"], none).processes[2].watched
-    == Watched { application: "blender", context: Context { tag: "soda" }, memory_kib: 1_048_576 }
+  expect capture(["blender"], none).processes[2].sampled
+    == Sampled { application: "blender", context: Context { tag: "soda" }, memory_kib: 1_048_576 }
 }
 
 test "a process is inspected just if some thread of it is running" (are_running: List<Bool>) {
@@ -260,9 +260,9 @@ test "a process is inspected just if some thread of it is running" (are_running:
     }
   }
 
-  watched = capture(["blender"], none).processes[2].watched else panic("it has the name")
-  expect (watched.context.tag == "soda") == are_running.has(true)
-  expect (watched.memory_kib > 0) == are_running.has(true)
+  sampled = capture(["blender"], none).processes[2].sampled else panic("it has the name")
+  expect (sampled.context.tag == "soda") == are_running.has(true)
+  expect (sampled.memory_kib > 0) == are_running.has(true)
 }
 
 type Padding = zeros | spaces
@@ -292,7 +292,7 @@ test "a process has the tag that its program was started with" (changes: List<Ch
     }
 
     last = capture(["blender"], last)
-    expect last.processes[2].watched?.context.tag == tag
+    expect last.processes[2].sampled?.context.tag == tag
   }
 }
 

@@ -14,11 +14,11 @@ pub type Tally {
   pub readonly intervals: Int = 0,
   pub readonly measured: Duration = 0s,
   pub readonly machine: Usage = Usage {},
-  watched: Usage = Usage {},
+  sampled: Usage = Usage {},
   reasons: Map<Text, Map<Reason, Usage>> = Map(),  // by campaign, or for overhead
 }
   // However use is shared, the campaigns together are given no more than there was.
-  claim every resource: Resource { all_given(@reasons, resource) <= amount(@watched, resource) }
+  claim every resource: Resource { all_given(@reasons, resource) <= amount(@sampled, resource) }
 
 spec fn given(reasons: Map<Reason, Usage>, resource: Resource) -> Int {
   claim result >= 0
@@ -31,7 +31,7 @@ spec fn all_given(reasons: Map<Text, Map<Reason, Usage>>, resource: Resource) ->
 }
 
 pub spec fn Tally.total(self, account: Account) -> Int {
-  campaign = account.campaign else return amount(@watched, account.resource)
+  campaign = account.campaign else return amount(@sampled, account.resource)
   given_to(@reasons, campaign, account.resource)
 }
 
@@ -79,7 +79,7 @@ fn Tally.add_span(edit self, span: Span) {
   }
 
   spec before = @reasons
-  @watched = @watched.plus(span.used)
+  @sampled = @sampled.plus(span.used)
   shared_by = span.assignment.stakes.size
   for index, stake in span.assignment.stakes {
     invariant every resource: Resource {
@@ -126,9 +126,9 @@ pub fn Tally.reasons_for(self, campaign: Str) -> List<(Reason, Usage)> {
   })
 }
 
-// Returns what the machine used outside the given applications. The two are measured in different
-// ways, so the applications' use can come out as the greater, and then this is nothing.
-pub fn Tally.unwatched(self) -> Usage { @machine.excess_over(@watched) }
+// Returns what the machine used beyond the sampled processes and their finished children. The two
+// are measured in different ways, so the sampled use can be the greater, and then this is nothing.
+pub fn Tally.unsampled(self) -> Usage { @machine.excess_over(@sampled) }
 
 fn Tally.used_by(self, campaign: Str) -> Usage {
   claim every resource: Resource {
@@ -157,7 +157,7 @@ fn Tally.charged_campaigns(self) -> List<Text> {
   }
 
   claim every resource: Resource {
-    result.sum(name => given_to(@reasons, name, resource)) <= amount(@watched, resource)
+    result.sum(name => given_to(@reasons, name, resource)) <= amount(@sampled, resource)
   }
 
   names = @reasons.keys().filter(name => name != overhead)
@@ -247,7 +247,7 @@ pub fn Tally.price(self, cost: Cents, cpu_percent: Percent) -> Statement {
     assigned = assigned.plus(used)
   }
 
-  whole = @watched.plus(@unwatched())
+  whole = @sampled.plus(@unsampled())
   pools = split.pools(cost, cpu_percent)
   divided = split.split(pools, uses, whole)
   Statement {

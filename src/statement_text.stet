@@ -152,7 +152,7 @@ fn Report.evidence(self, share: Share) -> Text {
   }
 
   if share.campaign == overhead {
-    rest = @tally.unwatched()
+    rest = @tally.unsampled()
     rows.push(["", seconds(rest), mib_hours(rest), "all", "", "the rest of the machine"])
   }
 
