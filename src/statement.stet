@@ -7,36 +7,40 @@ import ./split { Cents, Charge, Percent }
 import ./timeline { Span }
 import ./usage { Usage }
 
-// Why some use was assigned to a campaign.
-pub data Reason { application: Text, basis: Basis, source: Text, shared_by: Int }
+// Why some use was assigned to a campaign. A statement has a row for each.
+pub data Evidence { application: Text, basis: Basis, source: Text, shared_by: Int }
 
 pub type Tally {
   pub readonly intervals: Int = 0,
   pub readonly measured: Duration = 0s,
   pub readonly machine: Usage = Usage {},
   sampled: Usage = Usage {},
-  reasons: Map<Text, Map<Reason, Usage>> = Map(),  // by campaign, or for overhead
+  evidence: Map<Text, Map<Evidence, Usage>> = Map(),  // by campaign, or for overhead
 }
   // However use is shared, the campaigns together are given no more than there was.
-  claim every resource: Resource { all_given(@reasons, resource) <= amount(@sampled, resource) }
+  claim every resource: Resource { all_given(@evidence, resource) <= amount(@sampled, resource) }
 
-spec fn given(reasons: Map<Reason, Usage>, resource: Resource) -> Int {
+spec fn given(evidence: Map<Evidence, Usage>, resource: Resource) -> Int {
   claim result >= 0
 
-  reasons.values().sum(used => amount(used, resource))
+  evidence.values().sum(used => amount(used, resource))
 }
 
-spec fn all_given(reasons: Map<Text, Map<Reason, Usage>>, resource: Resource) -> Int {
-  reasons.values().sum(its => given(its, resource))
+spec fn all_given(evidence: Map<Text, Map<Evidence, Usage>>, resource: Resource) -> Int {
+  evidence.values().sum(its => given(its, resource))
 }
 
 pub spec fn Tally.total(self, account: Account) -> Int {
   campaign = account.campaign else return amount(@sampled, account.resource)
-  given_to(@reasons, campaign, account.resource)
+  given_to(@evidence, campaign, account.resource)
 }
 
-spec fn given_to(reasons: Map<Text, Map<Reason, Usage>>, campaign: Str, resource: Resource) -> Int {
-  if reasons.get(campaign) is some(its) { given(its, resource) } else { 0 }
+spec fn given_to(
+  evidence: Map<Text, Map<Evidence, Usage>>,
+  campaign: Str,
+  resource: Resource,
+) -> Int {
+  if evidence.get(campaign) is some(its) { given(its, resource) } else { 0 }
 }
 
 pub fn Tally.new() -> Tally {
@@ -78,50 +82,50 @@ fn Tally.add_span(edit self, span: Span) {
     }
   }
 
-  spec before = @reasons
+  spec before = @evidence
   @sampled = @sampled.plus(span.used)
   shared_by = span.assignment.stakes.size
   for index, stake in span.assignment.stakes {
     invariant every resource: Resource {
-      all_given(@reasons, resource)
+      all_given(@evidence, resource)
         == all_given(before, resource) + index * (amount(span.used, resource) / shared_by)
     }
 
     invariant every resource: Resource {
       every campaign: Text {
-        given_to(@reasons, campaign, resource)
+        given_to(@evidence, campaign, resource)
           == given_to(before, campaign, resource)
             + span.assignment.stakes[..index].count(earlier => earlier.campaign == campaign)
               * (amount(span.used, resource) / shared_by)
       }
     }
 
-    reason = Reason {
+    evidence = Evidence {
       application: span.process.application,
       basis: span.assignment.basis,
       source: stake.source,
       shared_by,
     }
 
-    edit used = @reasons.get_or_insert(stake.campaign, Map()).get_or_insert(reason, Usage {})
+    edit used = @evidence.get_or_insert(stake.campaign, Map()).get_or_insert(evidence, Usage {})
     used = used.plus(span.used.divided(shared_by))
   }
 }
 
 // Returns the evidence behind a campaign's share, or overhead's, with the heaviest first.
-pub fn Tally.reasons_for(self, campaign: Str) -> List<(Reason, Usage)> {
+pub fn Tally.evidence_for(self, campaign: Str) -> List<(Evidence, Usage)> {
   claim every resource: Resource {
-    result.sum(row => amount(row.1, resource)) == given_to(@reasons, campaign, resource)
+    result.sum(row => amount(row.1, resource)) == given_to(@evidence, campaign, resource)
   }
 
-  reasons = @reasons.get(campaign) else return []
-  reasons.map((reason, used) => (reason, used)).sorted_by(((reason, used)) => {
+  rows = @evidence.get(campaign) else return []
+  rows.map((evidence, used) => (evidence, used)).sorted_by(((evidence, used)) => {
     (
       -used.cpu_micros,
-      Int(reason.basis),
-      reason.application[..],
-      reason.source[..],
-      reason.shared_by,
+      Int(evidence.basis),
+      evidence.application[..],
+      evidence.source[..],
+      evidence.shared_by,
     )
   })
 }
@@ -133,12 +137,12 @@ pub fn Tally.unsampled(self) -> Usage { @machine.excess_over(@sampled) }
 fn Tally.used_by(self, campaign: Str) -> Usage {
   claim every resource: Resource {
     if succeeds {
-      amount(result, resource) == given_to(@reasons, campaign, resource)
+      amount(result, resource) == given_to(@evidence, campaign, resource)
     }
   }
 
   var total = Usage {}
-  rows = @reasons_for(campaign)
+  rows = @evidence_for(campaign)
   for index, (_, used) in rows {
     invariant every resource: Resource {
       amount(total, resource) == rows[..index].sum(row => amount(row.1, resource))
@@ -153,16 +157,16 @@ fn Tally.used_by(self, campaign: Str) -> Usage {
 fn Tally.charged_campaigns(self) -> List<Text> {
   claim result.all_distinct(name => name)
   claim every name: Text {
-    result.has(name) == (name != overhead and @reasons.has(name))
+    result.has(name) == (name != overhead and @evidence.has(name))
   }
 
   claim every resource: Resource {
-    result.sum(name => given_to(@reasons, name, resource)) <= amount(@sampled, resource)
+    result.sum(name => given_to(@evidence, name, resource)) <= amount(@sampled, resource)
   }
 
-  names = @reasons.keys().filter(name => name != overhead)
+  names = @evidence.keys().filter(name => name != overhead)
   prove every resource: Resource {
-    names.sum(name => given_to(@reasons, name, resource)) <= all_given(@reasons, resource)
+    names.sum(name => given_to(@evidence, name, resource)) <= all_given(@evidence, resource)
   }
 
   names.sorted()
@@ -232,7 +236,7 @@ pub fn Tally.price(self, cost: Cents, cpu_percent: Percent) -> Statement {
   uses = names.map(name => @used_by(name))
   prove every resource: Resource {
     uses.sum(used => amount(used, resource))
-      == names.sum(name => given_to(@reasons, name, resource))
+      == names.sum(name => given_to(@evidence, name, resource))
   }
 
   prove uses.sum(used => used.cpu_micros) == uses.sum(used => amount(used, :cpu))

@@ -138,16 +138,16 @@ fn Report.evidence(self, share: Share) -> Text {
   var rows: List<List<Text>> = [
     ["", "CPU seconds", "MiB-hours", "Share", "Application", "Evidence"],
   ]
-  for (reason, used) in @tally.reasons_for(share.campaign) {
-    part = if reason.shared_by == 1 { "all" } else { "1/{reason.shared_by}" }
-    why = if reason.source == "" { "" } else { ": {reason.source}" }
+  for (evidence, used) in @tally.evidence_for(share.campaign) {
+    part = if evidence.shared_by == 1 { "all" } else { "1/{evidence.shared_by}" }
+    why = if evidence.source == "" { "" } else { ": {evidence.source}" }
     rows.push([
       "",
       seconds(used),
       mib_hours(used),
       part,
-      reason.application,
-      reason.basis.words + why,
+      evidence.application,
+      evidence.basis.words + why,
     ])
   }
 
