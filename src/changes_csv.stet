@@ -2,12 +2,12 @@
 import printf
 import ./campaigns { overhead }
 import ./changes { Comparison, Row }
-import ./evidence
+import ./spreadsheet
 
 type Money = Decimal(2)
 
 pub fn text_of(compared: Comparison) -> Text {
-  var rows = evidence.writer()
+  var rows = spreadsheet.writer()
   rows.write_row(["client", "campaign", "before", "after", "debit", "credit"])
   rest = Row { client: "", campaign: overhead, change: compared.for_overhead() }
   for row in compared.by_campaign() + [rest] {

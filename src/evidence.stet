@@ -1,7 +1,7 @@
 // The evidence in full, as CSV: a row for each campaign's stake in each span.
-import csv
 import printf
 import time
+import ./spreadsheet
 import ./timeline { Span }
 
 const columns: List<Text> = [
@@ -9,18 +9,15 @@ const columns: List<Text> = [
   "shared_by", "cpu_seconds", "memory_kib_seconds",
 ]
 
-// A process chooses its own name and tag, so they mustn't run as formulas in a spreadsheet.
-pub fn writer() -> csv.Writer { csv.Writer.for_people(',', line_ending: :lf) }
-
 pub fn heading() -> Text {
-  var rows = writer()
+  var rows = spreadsheet.writer()
   rows.write_row(columns)
   rows.take_text()
 }
 
 // Gives only the rows for `campaign`, if there is one.
 pub fn rows_of(span: Span, campaign: Text?) -> Text {
-  var rows = writer()
+  var rows = spreadsheet.writer()
   stakes = span.assignment.stakes
   used = span.used.divided(stakes.size)
   for stake in stakes {
