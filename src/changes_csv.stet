@@ -2,9 +2,8 @@
 import printf
 import ./campaigns { overhead }
 import ./changes { Comparison, Row }
+import ./split { Money }
 import ./spreadsheet
-
-type Money = Decimal(2)
 
 pub fn text_of(compared: Comparison) -> Text {
   var rows = spreadsheet.writer()

@@ -15,7 +15,7 @@ import ./ledger { Ledger }
 import ./measurements { Condition }
 import ./recorder
 import ./reports
-import ./split { Percent }
+import ./split { Money, Percent }
 
 // Nothing else writes to the ledger.
 claim never uses files except [
@@ -72,7 +72,6 @@ data StatementOptions {
   where revision is none or (cost is none and cpu_percent is none and not present_campaigns),
     "--revision can't be given with --cost, --cpu-percent or --present-campaigns"
 
-type Money = Decimal(2)
 type Cost = Money where it >= 0, "can't be negative"
 
 data EvidenceOptions {

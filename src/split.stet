@@ -3,6 +3,7 @@
 import ./usage { Quantity, Usage }
 
 pub type Cents = Int where 0 <= it
+pub type Money = Decimal(2)  // Cents, in the form that people type and read
 pub type Percent = Int where 0 <= it <= 100
 
 // An amount of money, in its two parts.

@@ -7,11 +7,9 @@ import ./client_corrections { Entry }
 import ./corrections { Corrections, Note, Scope }
 import ./measurements { Condition }
 import ./names { Names }
-import ./split { Charge }
+import ./split { Charge, Money }
 import ./statement { Share, Statement, Tally }
-import ./usage { Usage }
-
-type Hundredths = Decimal(2)
+import ./usage { Quantity, Usage }
 
 pub data Report {
   month: time.YearMonth,
@@ -188,12 +186,12 @@ fn first_row(number: Int, scope: Scope, to: [Text]) -> List<Text> {
 
 fn noted(action: Str, note: Note) -> Text { "{action} on {time.date(note.at)}: {note.reason}" }
 
-fn money(cents: Int) -> Text { two_places(cents) }
+fn money(cents: Int) -> Text { Money.units(cents).text().with_commas() }
 fn seconds(used: Usage) -> Text { ratio(used.cpu_micros, 1_000_000) }
 fn mib_hours(used: Usage) -> Text { ratio(used.memory_kib_seconds, 1024 * 3600) }
 
-fn two_places(hundredths: Int) -> Text { Hundredths.units(hundredths).text().with_commas() }
-
-fn ratio(amount: Int, unit: Int) -> Text {
-  two_places(amount.mul_div(100, unit, :half_even) else panic("every unit is over 100"))
+// Prints it to two decimal places.
+fn ratio(amount: Quantity, unit: Int) -> Text {
+  hundredths = amount.mul_div(100, unit, :half_even) else panic("every unit is over 100")
+  "{(hundredths / 100).with_commas()}.{(hundredths % 100).zero_pad(2)}"
 }
