@@ -1,9 +1,9 @@
 // The state of the machine at one moment.
-import printf
 import tasks
 import unix
 import ./procfs { Machine, OpenFiles, Status }
 import ./sample { Context }
+import ./selection { Candidate }
 import ./usage { Quantity }
 
 // What's known of a process that's sampled.
@@ -36,31 +36,6 @@ pub spec fn Snapshot.is_by_pid(self) -> Bool {
 pub fn Snapshot.find(self, status: Status) -> read Observed? {
   found = try @processes.get(status.pid)
   if found.status.started == status.started { found } else { none }
-}
-
-// The kernel keeps only this much of a process's name, even if that cuts a letter in two.
-const max_name_bytes = 15
-
-fn is_cut_to(application: Str, name: Str) -> Bool {
-  application.bytes.first_items(max_name_bytes).utf8_lossy() == name
-}
-
-// Several applications may be cut to the same name, and then the executable decides.
-fn application_named(applications: [Text], name: Str, executable: Text?) -> read Text? {
-  applications.first_where(given => is_cut_to(given, name) and executable == given)
-    else applications.first_where(given => is_cut_to(given, name) or executable == given)
-}
-
-// Any other process with a tag is sampled too, with all that it starts, under its own name. The
-// recorder isn't, as it may well have been started from a shell that has a tag.
-fn application_by_tag(status: Status, views: [Path], inherited: [Text]) -> Text? {
-  if status.pid == unix.Process.pid() { return none }
-  if inherited.first() is some(name) { return name }
-  if views.any(view => procfs.has_tag(view)) {
-    printf.replace_control_chars(status.name)
-  } else {
-    none
-  }
 }
 
 const max_retakes = 3
@@ -156,16 +131,15 @@ fn capture_once(applications: [Text], previous: read Snapshot?) -> Snapshot {
     status = procfs.status(found.pid) else continue
     earlier = if previous is some(last) { last.find(status)?.sampled } else { none }
     views = procfs.views_of(status)
-    executable = if views.first() is some(view) { procfs.executable_name(view) } else { none }
+    candidate = Candidate {
+      name: status.name,
+      executable: if views.first() is some(view) { procfs.executable_name(view) } else { none },
+      parents_application: snapshot.processes.get(status.parent)?.sampled?.application,
+      earlier_application: earlier?.application,
+      is_recorder: status.pid == unix.Process.pid(),
+    }
 
-    // An orphan is still its application's.
-    inherited = [
-      snapshot.processes.get(status.parent)?.sampled?.application,
-      earlier?.application,
-    ].filter_map(name => name)
-    application = application_named(applications, status.name, executable)
-      else inherited.first_where(name => applications.has(name))
-      else application_by_tag(status, views, inherited)
+    application = candidate.application(applications, () => views.any(view => procfs.has_tag(view)))
     sampled = if application is some(name) { inspect(views, name, earlier) } else { none }
     snapshot.processes[status.pid] = Observed { status, sampled }
     shared_kib += sampled?.shared_kib else shared_kib_of(views)
