@@ -12,7 +12,6 @@ pub data Sampled {
   context: Context = Context {},
   files: OpenFiles = Map(),
   memory_kib: Quantity = 0,
-  shared_kib: Quantity = 0,  // the part of that which is shared memory
   is_hidden: Bool = false,
 }
 
@@ -116,38 +115,82 @@ fn read_again(known: [Status]) -> List<Status> {
 fn capture_once(applications: [Text], previous: read Snapshot?) -> Snapshot {
   claim if succeeds { result.is_by_pid() }
 
-  var snapshot = Snapshot {
-    at: Moment.from_ms(Clock.now().ms()),  // It's cut to what the reports print.
-    awake: Clock.monotonic(),
-    machine: procfs.machine(),
-    processes: Map(),
-  }
-
+  at = Moment.from_ms(Clock.now().ms())  // It's cut to what the reports print.
+  awake = Clock.monotonic()
+  machine = procfs.machine()
   pids = procfs.pids()
-  var shared_kib: Quantity = 0
+  Census { processes, shared_kib } = Census.of(pids, applications, previous)
+  vanished = Set.of(pids.filter(pid => not processes.has(pid)))
+  Snapshot { at, awake, machine: machine.less_mapped_shared(shared_kib), processes, vanished }
+}
+
+// What one pass over the processes finds.
+data Census {
+  processes: Map<Int, Observed> = Map(),
+
+  // The shared memory that they map. What one doesn't show stays in the machine's use twice, which
+  // only overhead pays for.
+  shared_kib: Quantity = 0,
+}
+
+fn Census.of(pids: [Int], applications: [Text], previous: read Snapshot?) -> Census {
+  var census = Census {}
   for found in parents_first(pids.filter_map(pid => procfs.status(pid))) {
     // Reading it again puts each parent's counters before its children's. Otherwise a child could
     // be read, and then be reaped, and be counted again in its parent.
     status = procfs.status(found.pid) else continue
     earlier = if previous is some(last) { last.find(status)?.sampled } else { none }
-    views = procfs.views_of(status)
-    candidate = Candidate {
-      name: status.name,
-      executable: if views.first() is some(view) { procfs.executable_name(view) } else { none },
-      parents_application: snapshot.processes.get(status.parent)?.sampled?.application,
-      earlier_application: earlier?.application,
-      is_recorder: status.pid == unix.Process.pid(),
-    }
-
-    application = candidate.application(applications, () => views.any(view => procfs.has_tag(view)))
-    sampled = if application is some(name) { inspect(views, name, earlier) } else { none }
-    snapshot.processes[status.pid] = Observed { status, sampled }
-    shared_kib += sampled?.shared_kib else shared_kib_of(views)
+    census.add(status, earlier, applications)
   }
 
-  snapshot.machine = snapshot.machine.less_mapped_shared(shared_kib)
-  snapshot.vanished = Set.of(pids.filter(pid => not snapshot.processes.has(pid)))
-  snapshot
+  census
+}
+
+fn Census.add(edit self, status: Status, earlier: read Sampled?, applications: [Text]) {
+  views = procfs.views_of(status)
+  candidate = Candidate {
+    name: status.name,
+    executable: if views.first() is some(view) { procfs.executable_name(view) } else { none },
+    parents_application: @processes.get(status.parent)?.sampled?.application,
+    earlier_application: earlier?.application,
+    is_recorder: status.pid == unix.Process.pid(),
+  }
+
+  match candidate.application(applications, () => views.any(view => procfs.has_tag(view))) {
+    some(application) => {
+      sampled = @inspect(views, application, earlier)
+      @processes[status.pid] = Observed { status, sampled }
+    }
+    none => {
+      @shared_kib += shared_kib_of(views)
+      @processes[status.pid] = Observed { status }
+    }
+  }
+}
+
+// This counts the process's shared memory too, as the same slow read gives that.
+fn Census.inspect(edit self, views: [Path], application: Str, earlier: read Sampled?) -> Sampled {
+  last = earlier else Sampled { application }
+  for view in views {
+    match procfs.inspect(view, last.files, last.context.tag) {
+      :seen(context, files, memory_kib, shared_kib) => {
+        @shared_kib += shared_kib
+        return Sampled { application, context, files, memory_kib }
+      }
+      :hidden(memory_kib) => return Sampled { application, memory_kib, is_hidden: true }
+      :ended => {}
+    }
+  }
+
+  Sampled { application, context: last.context, files: last.files }
+}
+
+fn shared_kib_of(views: [Path]) -> Quantity {
+  for view in views {
+    if procfs.shared_kib(view) is some(kib) { return kib }
+  }
+
+  0
 }
 
 // A child may have started in the same tick as its parent, and have a lower pid if they've wrapped.
@@ -168,32 +211,4 @@ fn ancestors_in_tick(by_pid: Map<Int, Status>, status: Status) -> Int {
   }
 
   count
-}
-
-fn inspect(views: [Path], application: Str, earlier: read Sampled?) -> Sampled? {
-  last = earlier else Sampled { application }
-  for view in views {
-    match procfs.inspect(view, last.files, last.context.tag) {
-      :seen(context, files, memory_kib, shared_kib) => return Sampled {
-        application,
-        context,
-        files,
-        memory_kib,
-        shared_kib,
-      }
-      :hidden(memory_kib) => return Sampled { application, memory_kib, is_hidden: true }
-      :ended => {}
-    }
-  }
-
-  Sampled { application, context: last.context, files: last.files }
-}
-
-// What a process doesn't show stays in the machine's use twice, which only overhead pays for.
-fn shared_kib_of(views: [Path]) -> Quantity {
-  for view in views {
-    if procfs.shared_kib(view) is some(kib) { return kib }
-  }
-
-  0
 }
