@@ -1,4 +1,6 @@
 // The state of the machine at one moment.
+part first_snapshot
+
 import tasks
 import unix
 import ./procfs { Machine, OpenFiles, Status }
@@ -53,63 +55,6 @@ pub fn capture(applications: [Text], previous: read Snapshot?) -> Snapshot {
   }
 
   capture_once(applications, previous)
-}
-
-// Nothing earlier says what a job had used, so one that ends during the first snapshot has to be
-// either in it or in an ancestor's count. Otherwise its whole life would turn up there as new time.
-fn capture_first(applications: [Text]) -> Snapshot {
-  claim if succeeds { result.is_by_pid() }
-
-  first = capture_once(applications, none)
-  ending = first.processes.values().filter(one => one.is_ending()).map(one => one.status)
-  await_endings(ending)
-
-  var processes = Map<Int, Observed>()
-  for status in read_together(first.processes.map((_, observed) => observed.status)) {
-    found = first.processes[status.pid]
-    own_ticks = if found.is_ending() { status.own_ticks } else { found.status.own_ticks }
-    processes[status.pid] = Observed { ..found, status: Status { ..status, own_ticks } }
-  }
-
-  Snapshot { ..first, processes }
-}
-
-// A process gives up its memory, and its tag with it, before it does the work of freeing that.
-fn Observed.is_ending(self) -> Bool { @sampled?.memory_kib == 0 }
-
-// One that takes longer is stuck, and mustn't hold up the recorder.
-const max_ending_time = 5s
-
-// Their last moments would otherwise be their parents', since they can't show whose they are.
-fn await_endings(ending: [Status]) {
-  deadline = Clock.monotonic() + max_ending_time
-  while read_again(ending).any(status => is_still_ending(status)) {
-    if Clock.monotonic() >= deadline or tasks.sleep(10ms) != :woke { return }
-  }
-}
-
-// It may have shown no memory only because it was starting another program.
-fn is_still_ending(status: Status) -> Bool {
-  views = procfs.views_of(status)
-  not views.is_empty() and views.all(view => procfs.inspect(view) == :ended)
-}
-
-// Returns the counters of those that are left, from a reading during which none was reaped. Each
-// try has fewer than the one before, so this ends however busy the machine is.
-fn read_together(take living: List<Status>) -> List<Status> {
-  loop {
-    counted = read_again(living)
-    left = read_again(counted)
-    if left.size == living.size { return counted }
-    living = left
-  }
-}
-
-fn read_again(known: [Status]) -> List<Status> {
-  known.filter_map(earlier => {
-    status = try procfs.status(earlier.pid)
-    if status.started == earlier.started { status } else { none }
-  })
 }
 
 fn capture_once(applications: [Text], previous: read Snapshot?) -> Snapshot {

@@ -74,6 +74,20 @@ test "a job that's slow to end as the recorder restarts isn't billed to its queu
   })
 }
 
+test "time used during a recorder's wait counts just for processes that showed memory"
+    with scenarios {
+  with_campaigns(() => {
+    show_only([blender(0), job(21, "", 100), job(22, "boots", 0)])
+    scenarios.remove_file("/proc/21/smaps_rollup")
+    write_file("/proc/22/smaps_rollup", "Pss: 0 kB\nPss_Shmem: 0 kB\n")
+    running = start_recorder("--count 1")
+    zombie = FakeProcess { ..job(21, "", 200), state: "Z" }
+    show_only([blender(50), zombie, job(22, "boots", 30)])
+    expect running.wait_for_exit(1m) == 0
+    expect seconds_charged() == ["0.50", "0.00", "0.00"]
+  })
+}
+
 // Each number picks one of the living processes.
 data Ending { after_ms: Delay, job: u8 }
 type Delay = Int where 0 <= it <= 40
