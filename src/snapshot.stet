@@ -79,6 +79,10 @@ data Census {
 }
 
 fn Census.of(pids: [Int], applications: [Text], previous: read Snapshot?) -> Census {
+  claim if succeeds {
+    every pid, observed in result.processes { observed.status.pid == pid }
+  }
+
   var census = Census {}
   for found in parents_first(pids.filter_map(pid => procfs.status(pid))) {
     // Reading it again puts each parent's counters before its children's. Otherwise a child could
