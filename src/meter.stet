@@ -61,9 +61,9 @@ pub fn Meter.advance(edit self, take now: Snapshot) -> Sample {
     sampled = observed.sampled else continue
     ended = ended_below.get(pid) else []
     growth = @growth(observed.status)
-    (children, still_awaited) = @collect(observed.status, growth.reaped, ended, now.vanished)
-    if children.cpu_micros > 0 { finished.push(children) }
-    awaited[pid] = still_awaited
+    collected = @collect(observed.status, growth.reaped, ended, now.vanished)
+    if collected.total.cpu_micros > 0 { finished.push(collected.total) }
+    awaited[pid] = collected.awaited
 
     // An empty reading takes a child's row of evidence up to the interval in which it ended, so
     // that a correction with that row's times covers it.
@@ -101,33 +101,59 @@ pub fn Meter.advance(edit self, take now: Snapshot) -> Sample {
 
 const ms_per_tick = procfs.micros_per_tick / 1000
 
-// Works out a parent's total for an interval in which its count grew by `reaped`.
+// A parent's total for an interval, and what it awaits afterward.
+data Collected { total: FinishedChildren, awaited: Awaited }
+
+// `reaped` is how much the parent's count grew in the interval.
 fn Meter.collect(
   self,
   parent: Status,
   reaped: Quantity,
   ended: [Observed],
   vanished: Set<Int>,
-) -> (FinishedChildren, Awaited) {
+) -> Collected {
   claim if succeeds {
-    result.0.parent == parent.pid
-      and result.0.cpu_micros <= max(reaped - ended.sum(child => ticks_of(child)), 0) * 10_000
+    result.total.parent == parent.pid
+      and result.total.cpu_micros <= max(reaped - ended.sum(child => ticks_of(child)), 0) * 10_000
   }
 
-  late = @awaited_by(parent)
+  awaited = @awaited_by(parent)
   recorded = ended.sum(child => @accounted_for(child.status))
-  (unrecorded, ticks) = settle(reaped, late.ticks, recorded)
+  Settlement { unrecorded, newly_awaited } = settle(reaped, awaited.ticks, recorded)
   newly_ended = ended.filter_map(child => describe(child.status, try child.sampled))
     + ended.flat_map(child => @awaited_by(child.status).seen)
-  seen = late.seen + newly_ended
+  seen = awaited.seen + newly_ended
 
   // If one ended during the snapshot, the count may only seem to show it, because others' time has
   // filled its place. So time of any of them may turn up in the next total.
   is_in_doubt = ended.any(child => vanished.has(child.status.pid))
-  (
-    FinishedChildren { parent: parent.pid, cpu_micros: micros(unrecorded), seen },
-    Awaited { ticks, seen: if is_in_doubt { seen } else if ticks > 0 { newly_ended } else { [] } },
-  )
+  Collected {
+    total: FinishedChildren { parent: parent.pid, cpu_micros: micros(unrecorded), seen },
+    awaited: Awaited {
+      ticks: newly_awaited,
+      seen: if is_in_doubt { seen } else if newly_awaited > 0 { newly_ended } else { [] },
+    },
+  }
+}
+
+data Settlement {
+  unrecorded: Quantity = 0,     // the ticks that arrived, and that no sample has
+  newly_awaited: Quantity = 0,  // the ticks that samples have, and that didn't arrive
+}
+
+// Compares the ticks that a parent has `reaped` with those that it `awaited` from the interval
+// before, and those that were `recorded` for its newly ended children.
+fn settle(reaped: Quantity, awaited: Quantity, recorded: Quantity) -> Settlement {
+  claim result.unrecorded == max(reaped - awaited - recorded, 0)
+  claim result.newly_awaited == min(max(awaited + recorded - reaped, 0), recorded)
+
+  // What was awaited comes off first, and any of that which is still missing is given up.
+  fresh = max(reaped - awaited, 0)
+  if fresh >= recorded {
+    Settlement { unrecorded: fresh - recorded }
+  } else {
+    Settlement { newly_awaited: recorded - fresh }
+  }
 }
 
 // An orphan isn't collected by its nearest living ancestor if a more distant one adopts orphans.
@@ -138,27 +164,29 @@ fn Meter.find_orphans(
   now: Snapshot,
   ended_below: Map<Int, List<Observed>>,
   edit finished: List<FinishedChildren>,
-  edit awaited: Map<Int, Awaited>,
+  edit awaited_by_pid: Map<Int, Awaited>,
 ) {
   claim every pid: Int {
     micros_listed(finished, pid) <= micros_listed(old finished, pid)
   }
 
   for pid, ended in ended_below {
-    edit owed = awaited.get(pid) else continue
-    if ended.any(child => now.vanished.has(child.status.pid)) { continue }  // It may just be late.
+    edit awaited = awaited_by_pid.get(pid) else continue
+
+    // One that ended during the snapshot may yet arrive here.
+    if ended.any(child => now.vanished.has(child.status.pid)) { continue }
     var below = now.processes[pid]
     orphans = ended.filter(child => child.status.parent != pid or below.status.is_zombie)
-    missing = min(owed.ticks, orphans.sum(child => @accounted_for(child.status)))
+    missing = min(awaited.ticks, orphans.sum(child => @accounted_for(child.status)))
     if missing == 0 { continue }
 
     // The processes that are passed on the way up may be what gave the orphans their campaigns.
-    var seen = copy owed.seen
+    var seen = copy awaited.seen
     for _ in 0..now.processes.size {
       seen.push(describe(below.status, below.sampled else break))
       if take_off(edit finished, below.status.parent, micros(missing), seen) {
-        owed.ticks -= missing
-        if owed.ticks == 0 { owed.seen = [] }
+        awaited.ticks -= missing
+        if awaited.ticks == 0 { awaited.seen = [] }
         break
       }
 
@@ -188,16 +216,6 @@ fn take_off(
 
 fn Meter.awaited_by(self, parent: Status) -> Awaited {
   if @last.find(parent) is none { Awaited {} } else { @awaited.get(parent.pid) else Awaited {} }
-}
-
-// Given how much a process's reaped time has grown, returns the part that's not yet recorded, and
-// how much of what's `recorded` for its newly ended children is still to arrive.
-fn settle(reaped: Quantity, awaited: Quantity, recorded: Quantity) -> (Quantity, Quantity) {
-  claim result.0 == max(reaped - awaited - recorded, 0)
-  claim result.1 == min(max(awaited + recorded - reaped, 0), recorded)
-
-  arrived = increase(awaited, reaped)
-  (increase(recorded, arrived), increase(arrived, recorded))
 }
 
 // A count can also fall, as the machine's does when a processor is switched off.
