@@ -5,6 +5,11 @@
 // between snapshots. But it also repeats all that was already recorded for the child, which has to
 // be taken off. Nobody can know which child used what's left, so it's recorded apart from any
 // process's own time.
+import ./counters { micros }
+import ./meter_terms {
+  is_ended_child, micros_listed, micros_read, micros_seen, micros_unseen, ticks_in_group, ticks_of,
+  ticks_of_ended_children,
+}
 import ./procfs { Status }
 import ./sample { FinishedChildren, Process, Reading, Sample }
 import ./snapshot { Observed, Snapshot, Sampled }
@@ -60,7 +65,7 @@ pub fn Meter.advance(edit self, take now: Snapshot) -> Sample {
 
     sampled = observed.sampled else continue
     ended = ended_below.get(pid) else []
-    growth = @growth(observed.status)
+    growth = counters.growth(@last, observed.status)
     collected = @collect(observed.status, growth.reaped, ended, now.vanished)
     if collected.total.cpu_micros > 0 { finished.push(collected.total) }
     awaited[pid] = collected.awaited
@@ -77,13 +82,18 @@ pub fn Meter.advance(edit self, take now: Snapshot) -> Sample {
     }
 
     age_ms = max(now.machine.uptime_ticks - observed.status.started, 0) * ms_per_tick
-    lived_ms = if @is_new(observed.status) { min(age_ms, elapsed_ms) } else { elapsed_ms }
+    lived_ms = if counters.is_new(@last, observed.status) {
+      min(age_ms, elapsed_ms)
+    } else {
+      elapsed_ms
+    }
+
     processes.push(describe(observed.status, sampled))
     readings.push(Reading { pid, used: usage_of(growth.own, sampled.memory_kib, lived_ms) })
   }
 
   @find_orphans(now, ended_below, edit finished, edit awaited)
-  busy_ticks = increase(@last.machine.busy_ticks, now.machine.busy_ticks)
+  busy_ticks = counters.increase(@last.machine.busy_ticks, now.machine.busy_ticks)
   machine = usage_of(busy_ticks, now.machine.used_kib, elapsed_ms)
   interval = Sample {
     from: @last.at,
@@ -218,26 +228,6 @@ fn Meter.awaited_by(self, parent: Status) -> Awaited {
   if @last.find(parent) is none { Awaited {} } else { @awaited.get(parent.pid) else Awaited {} }
 }
 
-// A count can also fall, as the machine's does when a processor is switched off.
-fn increase(before: Quantity, after: Quantity) -> Quantity { max(after - before, 0) }
-
-data Ticks { own: Quantity, reaped: Quantity }
-
-fn Meter.is_new(self, status: Status) -> Bool { status.started >= @last.machine.uptime_ticks }
-
-fn Meter.growth(self, status: Status) -> Ticks {
-  if @last.find(status) is some(earlier) {
-    Ticks {
-      own: increase(earlier.status.own_ticks, status.own_ticks),
-      reaped: increase(earlier.status.reaped_ticks, status.reaped_ticks),
-    }
-  } else if @is_new(status) {
-    Ticks { own: status.own_ticks, reaped: status.reaped_ticks }
-  } else {
-    Ticks { own: 0, reaped: 0 }  // It was out of sight, so there's no telling when it did its work.
-  }
-}
-
 // Returns the ticks of an ended process that were recorded, or that came before the meter started.
 fn Meter.accounted_for(self, ended: Status) -> Quantity {
   ended.own_ticks + ended.reaped_ticks + @awaited_by(ended).ticks
@@ -306,65 +296,4 @@ fn usage_of(ticks: Quantity, memory_kib: Quantity, held_ms: Quantity) -> Usage {
     cpu_micros: micros(ticks),
     memory_kib_seconds: memory_kib.mul_div(held_ms, 1000, :floor) else fail TooMuchUse {},
   }
-}
-
-fn micros(ticks: Quantity) -> Quantity {
-  ticks.checked_mul(procfs.micros_per_tick) else fail TooMuchUse {}
-}
-
-// The rest is only for the claims.
-spec fn micros_read(readings: [Reading], pid: Int) -> Int {
-  readings.sum(reading => if reading.pid == pid { reading.used.cpu_micros } else { 0 })
-}
-
-spec fn micros_listed(finished: [FinishedChildren], pid: Int) -> Int {
-  finished.sum(children => if children.parent == pid { children.cpu_micros } else { 0 })
-}
-
-spec data Micros { own: Int = 0, reaped: Int = 0 }
-
-// How much a sampled process's counts are known to have grown between two snapshots.
-spec fn micros_seen(last: Snapshot, now: Snapshot, pid: Int) -> Micros {
-  observed = now.processes.get(pid) else return Micros {}
-  if observed.sampled is none { return Micros {} }
-  status = observed.status
-  if last.processes.get(pid)?.status is some(earlier) and earlier.started == status.started {
-    Micros {
-      own: max(status.own_ticks - earlier.own_ticks, 0) * 10_000,
-      reaped: max(status.reaped_ticks - earlier.reaped_ticks, 0) * 10_000,
-    }
-  } else if status.started >= last.machine.uptime_ticks {
-    Micros { own: status.own_ticks * 10_000, reaped: status.reaped_ticks * 10_000 }
-  } else {
-    Micros {}
-  }
-}
-
-// What a process collected, less all that its ended children had used at the last snapshot.
-spec fn micros_unseen(last: Snapshot, now: Snapshot, pid: Int) -> Int {
-  max(micros_seen(last, now, pid).reaped - ticks_of_ended_children(last, now, pid) * 10_000, 0)
-}
-
-spec fn ticks_of_ended_children(last: Snapshot, now: Snapshot, pid: Int) -> Int {
-  last.processes.values()
-    .sum(child => if is_ended_child(last, now, child.status, pid) { ticks_of(child) } else { 0 })
-}
-
-spec fn is_ended_child(last: Snapshot, now: Snapshot, child: Status, pid: Int) -> Bool {
-  child.parent == pid
-    and not is_running(now, child)
-    and last.processes.get(pid) is some(parent)
-    and is_running(now, parent.status)
-}
-
-spec fn is_running(now: Snapshot, status: Status) -> Bool {
-  now.processes.get(status.pid)?.status.started == status.started
-}
-
-spec fn ticks_of(observed: Observed) -> Int {
-  observed.status.own_ticks + observed.status.reaped_ticks
-}
-
-spec fn ticks_in_group(groups: Map<Int, List<Observed>>, pid: Int) -> Int {
-  if groups.get(pid) is some(group) { group.sum(child => ticks_of(child)) } else { 0 }
 }
