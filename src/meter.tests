@@ -1,8 +1,9 @@
 import tasks
 import ./corrections { Correction, Corrections, Note, Scope }
 import ./fixtures { three_campaigns }
-import ./procfs { Machine }
+import ./procfs { Machine, Status }
 import ./sample { Context }
+import ./snapshot { Observed, Sampled }
 import ./timeline { Span, Timeline }
 
 fn job(

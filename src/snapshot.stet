@@ -4,7 +4,7 @@ part first_snapshot
 import tasks
 import unix
 import ./procfs { Machine, OpenFiles, Status }
-import ./sample { Context }
+import ./sample { Context, Process }
 import ./selection { Candidate }
 import ./usage { Quantity }
 
@@ -19,6 +19,18 @@ pub data Sampled {
 
 // Other processes' counters are kept too, since any of them may turn into a given application.
 pub data Observed { status: Status, sampled: Sampled? = none }
+
+// Returns a process as a sample records it.
+pub fn describe(status: Status, sampled: Sampled) -> Process {
+  Process {
+    pid: status.pid,
+    started: status.started,
+    parent: status.parent,
+    name: status.name,
+    application: sampled.application,
+    context: sampled.context,
+  }
+}
 
 pub data Snapshot {
   at: Moment,
