@@ -2,6 +2,7 @@
 // with a model that's written from README.md and shares no code with them.
 import csv
 import time
+import ./changes { Charges, Comparison }
 import ./corrections { Correction, Note, Period, Scope }
 import ./evidence
 import ./fixtures { minute, three_campaigns }
@@ -10,7 +11,7 @@ import ./measurements { Condition }
 import ./names { Names }
 import ./printed_statement { cents_in, row_in }
 import ./sample { Context, FinishedChildren, Process, Reading }
-import ./statement_text { Report }
+import ./statement_text { Edition, Report }
 import ./usage { Usage }
 
 table Tag  | text: Str?     | payers: List<Text> {
@@ -204,6 +205,7 @@ fn Month.report(self, cost: Cents) -> Report {
   var bill = Billing.new(nested_campaigns(), @corrections())
   for interval in @samples() { bill.add(interval) }
   (priced, tally) = bill.finish(cost, 70)
+  compared = Comparison { before: Charges {}, after: Charges.of(priced, nested_campaigns()) }
   Report {
     month: time.date(Moment.epoch()).year_month(),
     catalog: nested_campaigns(),
@@ -211,6 +213,7 @@ fn Month.report(self, cost: Cents) -> Report {
     condition: Condition { sha256: "", damaged_lines: Map() },
     tally,
     priced,
+    edition: Edition { number: 1, compared },
   }
 }
 

@@ -76,8 +76,11 @@ pub fn Draft.report(self, books: Ledger, cost: Cents, cpu_percent: Percent) -> R
 
   (priced, tally) = bill.finish(cost, cpu_percent)
   for share in priced.shares { @catalog.check_name(share.campaign) }
-  edition =
-    @latest.map(_ => Edition { number: @number(), is_draft: true, compared: @comparison(priced) })
+  compared = Comparison {
+    before: @latest?.compared.after else Charges {},
+    after: Charges.of(priced, @catalog),
+  }
+
   Report {
     month: @month,
     catalog: @catalog,
@@ -85,13 +88,6 @@ pub fn Draft.report(self, books: Ledger, cost: Cents, cpu_percent: Percent) -> R
     condition,
     tally,
     priced,
-    edition,
-  }
-}
-
-pub fn Draft.comparison(self, priced: Statement) -> Comparison {
-  Comparison {
-    before: @latest?.compared.after else Charges {},
-    after: Charges.of(priced, @catalog),
+    edition: Edition { number: @number(), compared },
   }
 }

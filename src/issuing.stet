@@ -73,12 +73,7 @@ fn check_measurements(found: Condition, latest: Revision?) {
 }
 
 fn as_issued(next: Draft, report: Report, reason: Text?, known: names.Names) -> Revision {
-  compared = next.comparison(report.priced)
-  issued = Report {
-    ..report,
-    edition: Edition { number: next.number(), is_draft: false, compared, reason },
-  }
-
+  issued = Report { ..report, edition: Edition { ..report.edition, is_draft: false, reason } }
   Revision {
     month: next.month,
     number: next.number(),
@@ -87,7 +82,7 @@ fn as_issued(next: Draft, report: Report, reason: Text?, known: names.Names) -> 
     catalog: next.catalog,
     corrected: next.corrected,
     condition: report.condition,
-    compared,
+    compared: report.edition.compared,
     in_full: issued.in_full(),
     by_client: Map.of(next.clients().keys(), client => (client, issued.for_client(client, known))),
   }

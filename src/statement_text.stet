@@ -18,22 +18,24 @@ pub data Report {
   condition: Condition,
   tally: Tally,
   priced: Statement,
-  edition: Edition? = none,  // none if the month was never issued
+  edition: Edition,
 }
 
-// Which of an issued month's statements this is.
-pub data Edition { number: Int, is_draft: Bool, compared: Comparison, reason: Text? = none }
+// Which of a month's statements this is. A draft has the number that it would be issued under.
+pub data Edition { number: Int, compared: Comparison, is_draft: Bool = true, reason: Text? = none }
 
-fn Edition.words(self) -> Text {
-  if @is_draft { "draft, after {@number - 1}" } else { "{@number}" }
+// Returns none if the month was never issued.
+fn Edition.words(self) -> Text? {
+  if not @is_draft { return "{@number}" }
+  if @number > 1 { "draft, after {@number - 1}" } else { none }
 }
 
 pub fn Report.in_full(self) -> Text {
   shares = @priced.shares.sorted_by(share => (@client_of(share), copy share.campaign))
   total = amounts(["Total", ""], @priced.whole, @priced.pools)
   all = shares + [@priced.overhead]
-  var sections: List<Text> = [@heading(@edition?.reason), @charges(all, total)]
-  if @edition is some(edition) and edition.number > 1 { sections.push(edition.all_changes()) }
+  var sections: List<Text> = [@heading(@edition.reason), @charges(all, total)]
+  if @edition.number > 1 { sections.push(@edition.all_changes()) }
   sections += all.map(share => @evidence(share))
   if not @corrected.all.is_empty() { sections.push(@corrections()) }
   sections.join("\n")
@@ -52,7 +54,7 @@ pub fn Report.for_client(self, client: Str, known: Names) -> Text {
 
   total = amounts(["Total", ""], used, charge)
   var sections: List<Text> = [@heading(reason: none), @charges(shares, total)]
-  if @edition is some(edition) and edition.number > 1 { sections.push(edition.changes_for(client)) }
+  if @edition.number > 1 { sections.push(@edition.changes_for(client)) }
   sections += shares.map(share => @evidence(share))
   entries = client_corrections.entries(@corrected, @catalog, known, client)
   if not entries.is_empty() { sections.push(corrections_for_client(entries)) }
@@ -68,7 +70,7 @@ fn Report.heading(self, reason: Text?) -> Text {
   pools = @priced.pools
   hours = ratio(@tally.measured.ms(), 3_600_000)
   var rows = List<List<Text>>()
-  if @edition is some(edition) { rows.push(["Revision", edition.words()]) }
+  if @edition.words() is some(words) { rows.push(["Revision", words]) }
   if reason is some(words) { rows.push(["Reason", words]) }
   rows += [
     ["Cost", money(@priced.cost)],
