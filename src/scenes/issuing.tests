@@ -50,6 +50,17 @@ test "a month that has no statement isn't issued" with scenarios {
   })
 }
 
+test "a mistake in the command is reported before trouble with the month's files" with scenarios {
+  with_january(() => {
+    expect_refusal("statement 1970-02 --cost 1 --client Nobody", "there's no client called Nobody")
+    _ = output_of(issue_january)
+    write_file("books/campaigns.json", "[")
+    expect run_command("books {each("statement", "issue")} 2027-03").exit_code == 2
+    expect_refusal("issue 2027-03 --cost 1", "2027-03 hasn't ended in UTC")
+    expect_refusal(issue_january, "1970-01 has been issued, so a revision needs a --reason")
+  })
+}
+
 test "measurements that are damaged are only issued as found, each time" with scenarios {
   with_january(() => {
     damage_second_minute()
