@@ -84,6 +84,10 @@ pub fn Catalog.check_name(self, name: Str) {
   }
 }
 
+pub fn unknown_client(name: Str) -> Refusal {
+  Refusal { message: "there's no client called {name}" }
+}
+
 pub fn Catalog.add_folder(edit self, campaign: CampaignId, folder: Str) {
   claim if succeeds { @folders.get(folder) == campaign }
 

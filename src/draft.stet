@@ -1,7 +1,7 @@
 // Works out a month's statement as things stand, which is what `issue` would save next.
 import time
 import ./billing { Billing }
-import ./campaigns { Catalog }
+import ./campaigns { Catalog, unknown_client }
 import ./changes { Charges, Comparison }
 import ./corrections { Corrections }
 import ./ledger { Ledger }
@@ -19,25 +19,32 @@ pub data Terms { cost: Cents?, cpu_percent: Percent?, uses_present_campaigns: Bo
 
 pub data CostNeeded {}
 
-pub fn Terms.price(self, latest: Revision?) -> (Cents, Percent) {
-  cost = @cost else latest?.cost else fail CostNeeded {}
-  (cost, @cpu_percent else latest?.cpu_percent else usual_cpu_percent)
-}
-
-pub data Draft {
+// The terms, completed from the latest revision. It's quick to read, so a command can look at it
+// and refuse before the month is worked out.
+pub data Plan {
   month: time.YearMonth,
   latest: Revision?,
-  catalog: Catalog,
-  corrected: Corrections,
-  present_clients: List<Text>,
+  cost: Cents,
+  cpu_percent: Percent,
+  uses_present_campaigns: Bool,
 }
 
-pub fn Draft.read(
+pub fn Plan.read(books: Ledger, month: time.YearMonth, terms: Terms) -> Plan {
+  latest = books.latest_revision(month)
+  cost = terms.cost else latest?.cost else fail CostNeeded {}
+  cpu_percent = terms.cpu_percent else latest?.cpu_percent else usual_cpu_percent
+  Plan { month, latest, cost, cpu_percent, uses_present_campaigns: terms.uses_present_campaigns }
+}
+
+// The campaigns and corrections that a draft and its evidence go by, and the clients of today.
+pub data Sources { catalog: Catalog, corrected: Corrections, present_clients: List<Text> }
+
+pub fn Sources.read(
   books: Ledger,
   month: time.YearMonth,
   latest: Revision?,
   uses_present_campaigns: Bool,
-) -> Draft {
+) -> Sources {
   // In this order, the catalog has every campaign that the corrections name.
   corrected = books.corrections(month)
   var catalog = books.catalog()
@@ -46,48 +53,50 @@ pub fn Draft.read(
     catalog = issued.catalog.with_newcomers_from(catalog)
   }
 
-  Draft { month, latest, catalog, corrected, present_clients }
+  Sources { catalog, corrected, present_clients }
 }
 
-// The number of the revision that it would be.
-pub fn Draft.number(self) -> Int { (@latest?.number else 0) + 1 }
+pub data Draft {
+  report: Report,
+  clients: Set<Text>,  // those that have a statement of their own
+  present_clients: List<Text>,
+}
 
-// Returns the clients that this or the latest revision knows. One may have lost its last campaign.
-pub fn Draft.clients(self) -> Set<Text> {
-  var clients = Set.of(@catalog.clients.values())
+// If it's for a `client` that has no statement, this fails before it reads the measurements.
+pub fn Plan.draft(self, books: Ledger, client: Text? = none) -> Draft {
+  Sources { catalog, corrected, present_clients } =
+    Sources.read(books, @month, @latest, @uses_present_campaigns)
+
+  // One that has lost its last campaign still has its credit to be told of.
+  var clients = Set.of(catalog.clients.values())
   if @latest is some(issued) { clients.extend(issued.catalog.clients.values()) }
-  clients
+  if client is some(name) and not clients.has(name) { fail unknown_client(name) }
+
+  Draft { report: @report(books, catalog, corrected), clients, present_clients }
 }
 
-// A reason may name a former client, or one that a campaign has passed to since the latest
-// revision.
-pub fn Draft.known_names(self, books: Ledger) -> Names {
-  others = books.issued_clients(@month).union(Set.of(@present_clients))
-  Names.new(@catalog, @clients().union(others))
-}
-
-pub fn Draft.report(self, books: Ledger, cost: Cents, cpu_percent: Percent) -> Report {
-  var bill = Billing.new(@catalog, @corrected)
+fn Plan.report(self, books: Ledger, catalog: Catalog, corrected: Corrections) -> Report {
+  var bill = Billing.new(catalog, corrected)
   condition = measurements.find_month(books, @month).read(interval => {
     invariant bill.is_balanced()
 
     bill.add(interval)
   })
 
-  (priced, tally) = bill.finish(cost, cpu_percent)
-  for share in priced.shares { @catalog.check_name(share.campaign) }
+  (priced, tally) = bill.finish(@cost, @cpu_percent)
+  for share in priced.shares { catalog.check_name(share.campaign) }
   compared = Comparison {
     before: @latest?.compared.after else Charges {},
-    after: Charges.of(priced, @catalog),
+    after: Charges.of(priced, catalog),
   }
 
-  Report {
-    month: @month,
-    catalog: @catalog,
-    corrected: @corrected,
-    condition,
-    tally,
-    priced,
-    edition: Edition { number: @number(), compared },
-  }
+  edition = Edition { number: (@latest?.number else 0) + 1, compared }
+  Report { month: @month, catalog, corrected, condition, tally, priced, edition }
+}
+
+// A reason may name a former client, or one that a campaign has passed to since the latest
+// revision.
+pub fn Draft.known_names(self, books: Ledger) -> Names {
+  others = books.issued_clients(@report.month).union(Set.of(@present_clients))
+  Names.new(@report.catalog, @clients.union(others))
 }

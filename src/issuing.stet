@@ -1,12 +1,12 @@
 // The command that saves a month's statement as its next revision.
 import time
-import ./draft { Draft, Terms }
+import ./draft { Draft, Plan, Terms }
 import ./ledger { Ledger }
 import ./measurements { Condition }
+import ./names { Names }
 import ./refusal { Refusal }
 import ./revision { Revision }
 import ./statement_text { Edition, Report }
-import ./names
 
 // Returns the new revision's number.
 pub fn issue(
@@ -41,20 +41,18 @@ pub fn issue(
   }
 
   loop {
-    latest = books.latest_revision(month)
-    (cost, cpu_percent) = terms.price(latest)
+    plan = Plan.read(books, month, terms)
     if not has_ended(month, Clock.now()) { fail Refusal { message: "{month} hasn't ended in UTC" } }
-    if latest is not none and reason is none {
+    if plan.latest is not none and reason is none {
       fail Refusal { message: "{month} has been issued, so a revision needs a --reason" }
     }
 
-    next = Draft.read(books, month, latest, terms.uses_present_campaigns)
-    report = next.report(books, cost, cpu_percent)
-    if not is_as_found { check_measurements(report.condition, latest) }
-    known = next.known_names(books)
+    next = plan.draft(books)
+    if not is_as_found { check_measurements(next.report.condition, plan.latest) }
+    issued = as_issued(next, reason, next.known_names(books))
 
     // If another command has taken this number meanwhile, start again from the revision it issued.
-    if books.add_revision(as_issued(next, report, reason, known)) { return next.number() }
+    if books.add_revision(issued) { return issued.number }
   }
 }
 
@@ -72,18 +70,19 @@ fn check_measurements(found: Condition, latest: Revision?) {
   }
 }
 
-fn as_issued(next: Draft, report: Report, reason: Text?, known: names.Names) -> Revision {
-  issued = Report { ..report, edition: Edition { ..report.edition, is_draft: false, reason } }
+fn as_issued(next: Draft, reason: Text?, known: Names) -> Revision {
+  edition = Edition { ..next.report.edition, is_draft: false, reason }
+  report = Report { ..next.report, edition }
   Revision {
-    month: next.month,
-    number: next.number(),
+    month: report.month,
+    number: edition.number,
     cost: report.priced.cost,
     cpu_percent: report.priced.cpu_percent,
-    catalog: next.catalog,
-    corrected: next.corrected,
+    catalog: report.catalog,
+    corrected: report.corrected,
     condition: report.condition,
-    compared: report.edition.compared,
-    in_full: issued.in_full(),
-    by_client: Map.of(next.clients().keys(), client => (client, issued.for_client(client, known))),
+    compared: edition.compared,
+    in_full: report.in_full(),
+    by_client: Map.of(next.clients.keys(), client => (client, report.for_client(client, known))),
   }
 }

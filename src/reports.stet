@@ -1,10 +1,10 @@
 // The commands that read a month's measurements and print what follows from them.
 import io
 import time
-import ./campaigns { Catalog }
+import ./campaigns { Catalog, unknown_client }
 import ./changes_csv
 import ./corrections { Corrections }
-import ./draft { Draft, Terms }
+import ./draft { Plan, Sources, Terms }
 import ./evidence
 import ./ledger { Ledger }
 import ./measurements { Condition }
@@ -19,11 +19,11 @@ pub fn print_evidence(
   uses_present_campaigns: Bool,
   campaign: Text?,
 ) -> Condition {
-  next = Draft.read(books, month, books.latest_revision(month), uses_present_campaigns)
+  Sources { catalog, corrected, .. } =
+    Sources.read(books, month, books.latest_revision(month), uses_present_campaigns)
   var condition: Condition? = none
   io.with_stdout(print => {
-    condition =
-      list_evidence(books, month, next.catalog, next.corrected, campaign, rows => print(rows))
+    condition = list_evidence(books, month, catalog, corrected, campaign, rows => print(rows))
   })
 
   condition else panic("the closure has run")
@@ -76,17 +76,13 @@ pub fn print_statement(
   terms: Terms,
   client: Text?,
 ) -> Condition {
-  latest = books.latest_revision(month)
-  (cost, cpu_percent) = terms.price(latest)
-  next = Draft.read(books, month, latest, terms.uses_present_campaigns)
-  if client is some(name) and not next.clients().has(name) { fail unknown_client(name) }
-  report = next.report(books, cost, cpu_percent)
+  next = Plan.read(books, month, terms).draft(books, client)
   io.write_stdout(match client {
-    some(name) => report.for_client(name, next.known_names(books))
-    none => report.in_full()
+    some(name) => next.report.for_client(name, next.known_names(books))
+    none => next.report.in_full()
   })
 
-  report.condition
+  next.report.condition
 }
 
 pub fn print_issued_statement(issued: Revision, client: Text?) -> Condition {
@@ -102,5 +98,3 @@ pub fn print_changes(issued: Revision) -> Condition {
   io.write_stdout(changes_csv.text_of(issued.compared))
   issued.condition
 }
-
-fn unknown_client(name: Str) -> Refusal { Refusal { message: "there's no client called {name}" } }
