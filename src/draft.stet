@@ -59,6 +59,7 @@ pub fn Sources.read(
 pub data Draft {
   report: Report,
   clients: Set<Text>,  // those that have a statement of their own
+  latest: Revision?,
   present_clients: List<Text>,
 }
 
@@ -72,7 +73,7 @@ pub fn Plan.draft(self, books: Ledger, client: Text? = none) -> Draft {
   if @latest is some(issued) { clients.extend(issued.catalog.clients.values()) }
   if client is some(name) and not clients.has(name) { fail unknown_client(name) }
 
-  Draft { report: @report(books, catalog, corrected), clients, present_clients }
+  Draft { report: @report(books, catalog, corrected), clients, latest: @latest, present_clients }
 }
 
 fn Plan.report(self, books: Ledger, catalog: Catalog, corrected: Corrections) -> Report {
@@ -94,9 +95,9 @@ fn Plan.report(self, books: Ledger, catalog: Catalog, corrected: Corrections) ->
   Report { month: @month, catalog, corrected, condition, tally, priced, edition }
 }
 
-// A reason may name a former client, or one that a campaign has passed to since the latest
-// revision.
+// Returns the names to hide. A reason may name any client, whether of today or of a revision.
 pub fn Draft.known_names(self, books: Ledger) -> Names {
-  others = books.issued_clients(@report.month).union(Set.of(@present_clients))
-  Names.new(@report.catalog, @clients.union(others))
+  var clients = Set.of(@present_clients)
+  if @latest is some(issued) { clients.add_all(books.clients_up_to(issued)) }
+  Names.new(@report.catalog, clients)
 }

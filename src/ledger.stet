@@ -112,12 +112,13 @@ fn Ledger.revision_numbers(self, month: time.YearMonth) -> List<Int> {
   names.filter_map(name => revision_number(name))
 }
 
-// Returns the clients of each of the month's revisions that can be read.
-pub fn Ledger.issued_clients(self, month: time.YearMonth) -> Set<Text> {
-  var clients = Set<Text>()
-  for number in @revision_numbers(month) {
-    issued = @revision(month, number) catch _ { continue }  // It mustn't stop the later ones.
-    clients.extend(issued.by_client.keys())
+// Returns the clients of this revision, and of each earlier one that can be read.
+pub fn Ledger.clients_up_to(self, latest: Revision) -> Set<Text> {
+  var clients = Set.of(latest.by_client.keys())
+  for number in @revision_numbers(latest.month) {
+    if number >= latest.number { continue }
+    earlier = @revision(latest.month, number) catch _ { continue }  // It mustn't stop later ones.
+    clients.extend(earlier.by_client.keys())
   }
 
   clients
