@@ -1,16 +1,8 @@
 #!/usr/bin/env python3
 """Meters real processes that do the things which make /proc hard to read."""
-import csv
 import os
-import signal
-import subprocess
-import sys
-import time
-from collections import Counter
-from glob import glob
 
-PROGRAM = os.environ["PROGRAM"]
-APPLICATION = os.path.abspath(f"o{os.getpid()}")
+from harness import Application, Ledger, Recorder, check_seconds
 
 # A job calls `pause` wherever it wants to be sampled.
 PRELUDE = """
@@ -26,68 +18,22 @@ pause()
 """
 
 
-def run(ledger, source, tag="", folder="/", application=None):
-    """Runs a job, and returns its rows of evidence. The recorder is held except while the job
-    pauses, so that a busy machine can't change what each sample sees."""
-
-    def meter(*arguments):
-        return subprocess.check_output([PROGRAM, ledger, *arguments], text=True)
-
-    def samples():
-        return sum(open(name, "rb").read().count(b"\n") for name in glob(f"{ledger}/*/*.samples"))
-
-    for campaign in ["soda", "boots"]:
-        os.makedirs(campaign, exist_ok=True)
-        meter("campaign", campaign, "--client", campaign.title(), "--folder", campaign)
-    with open(APPLICATION, "w") as script:
-        script.write(f"#!{sys.executable}{PRELUDE}{source}")
-    os.chmod(APPLICATION, 0o755)
-    job = subprocess.Popen(
-        [APPLICATION, os.getcwd()],
-        cwd=folder,
-        env={"MACHINE_TIME_CAMPAIGN": tag},
-        stdin=subprocess.PIPE,
-        stdout=subprocess.PIPE,
-        bufsize=0,
-    )
-    is_paused = job.stdout.readline()
-    name = os.path.basename(APPLICATION)
-    recorder = subprocess.Popen(
-        [PROGRAM, ledger, "record", name, "--every", "100ms", "--count", "600"],
-        env={"MACHINE_TIME_CAMPAIGN": tag},
-        stderr=subprocess.PIPE,
-    )
-    try:
+def run(name, source, tag="", folder="/", sampled_as=None):
+    """Runs a job, and returns its rows of evidence from a new ledger of that name."""
+    ledger = Ledger(name, ["soda", "boots"])
+    application = Application(f"o{os.getpid()}", PRELUDE + source)
+    job = application.start(os.getcwd(), tag=tag, folder=folder)
+    with Recorder(ledger, application, [job], tag) as recorder:
+        is_paused = True
         while is_paused:
-            # The first of these may have begun before the recorder was held.
-            wanted = samples() + 2
-            recorder.send_signal(signal.SIGCONT)
-            while samples() < wanted:
-                assert recorder.poll() is None
-                time.sleep(0.005)
-            recorder.send_signal(signal.SIGSTOP)
+            recorder.sample_and_hold()
             job.stdin.write(b"\n")
             is_paused = job.stdout.readline()
         assert job.wait() == 0
-    finally:
-        for process in [recorder, job]:
-            process.kill()
-            process.wait()
-    months = sorted(os.path.basename(path) for path in glob(f"{ledger}/????-??"))
-    rows = [row for month in months for row in csv.DictReader(meter("evidence", month).splitlines())]
-    assert not any(row["process"].startswith(f"{recorder.pid}@") for row in rows)
 
-    # Other scripts' tagged jobs are sampled too.
-    return [row for row in rows if row["application"] == (application or name)]
-
-
-def check_seconds(rows, **expected):
-    found = Counter()
-    for row in rows:
-        found[row["campaign"]] += float(row["cpu_seconds"])
-    for campaign in set(found) | set(expected):
-        # This allows for starting processes, and for counters in hundredths of a second.
-        assert abs(found[campaign] - expected.get(campaign, 0)) < 0.1, (found, expected)
+    # The recorder had the job's tag too.
+    assert not any(row["process"].startswith(f"{recorder.process.pid}@") for row in ledger.all_rows())
+    return ledger.rows_of(sampled_as or application.name)
 
 
 # A supervisor for soda adopts orphans, as `tini -s` does. Its worker starts a wrapper, which starts
@@ -202,4 +148,4 @@ else:
     work(0.5)
     pause()
 """
-check_seconds(run("background", BACKGROUND, tag="soda", application="denoise"), soda=0.5)
+check_seconds(run("background", BACKGROUND, tag="soda", sampled_as="denoise"), soda=0.5)
