@@ -1,26 +1,83 @@
 # machine-time
 
-Divides a shared Linux workstation's processor and memory use among client campaigns, and splits the
-month's cost by it. It records measurements and evidence, and works out the shares afresh for each
-statement, so a correction never has to touch what was measured.
+machine-time is for an agency that does many clients' work on one Linux workstation. It measures the
+processor time and memory that each client's campaigns use, and splits the machine's monthly cost among
+them, to the cent. Its statements give the evidence behind each share. Use that has no evidence goes to
+overhead, which the agency pays.
 
-Build it with `stet release -o out/machine-time`, and put out/ on your PATH. It needs Linux 5.15 or
-later.
+## Try it
+You need Linux 5.15 or later. Build the program in this folder, and put it on your PATH.
 
-## Using it
-The first argument is the ledger, a folder that the program makes and keeps private. Name the
-campaigns, and leave the recorder running. Run it as root to see other users' evidence. A second
-recorder is refused. If you move or replace the ledger, the recorder stops, so start it again.
+    stet release -o out/machine-time
+    export PATH="$PWD/out:$PATH"
+
+These commands add two campaigns to a new ledger called books. They start one busy job for soda and
+one that both campaigns share, record them for five seconds, and split a cost of 100.00. The jobs stop
+by themselves.
+
+    cd "$(mktemp -d)"
+    machine-time books campaign soda --client Fizz
+    machine-time books campaign boots --client Stride
+    MACHINE_TIME_CAMPAIGN=soda timeout 7 yes > /dev/null &
+    MACHINE_TIME_CAMPAIGN=soda,boots timeout 7 yes > /dev/null &
+    machine-time books record yes --every 1s --count 5
+    machine-time books statement "$(date -u +%Y-%m)" --cost 100
+
+Paste them in together, so that the jobs are still running when the recorder starts. The last one
+prints a statement like this.
+
+    Machine time for 2027-01 (UTC)
+
+    Cost          100.00
+      Processor   70.00 (70%) for 10.31 CPU seconds
+      Memory      30.00 for 0.76 MiB-hours
+    Measured      0.00 of 744 hours, in 5 intervals
+    Measurements  SHA-256 6b97a2df9d78291c812e767637b3c5f5c8eee41987782a83187e26bd3c1cac9a
+
+    Campaign  Client  CPU seconds  MiB-hours  Processor  Memory   Total
+    soda      Fizz           7.50       0.00      50.88    0.06   50.94
+    boots     Stride         2.50       0.00      16.93    0.02   16.95
+    overhead                 0.32       0.76       2.19   29.92   32.11
+    Total                   10.31       0.76      70.00   30.00  100.00
+
+    Evidence for soda
+      CPU seconds  MiB-hours  Share  Application  Evidence
+             5.00       0.00    all  yes          tag: soda
+             2.50       0.00    1/2  yes          tag: soda
+             0.00       0.00    all  timeout      tag: soda
+             0.00       0.00    1/2  timeout      tag: soda
+
+    Evidence for boots
+      CPU seconds  MiB-hours  Share  Application  Evidence
+             2.50       0.00    1/2  yes          tag: boots
+             0.00       0.00    1/2  timeout      tag: boots
+
+    Evidence for overhead
+      CPU seconds  MiB-hours  Share  Application  Evidence
+             0.32       0.76    all               the rest of the machine
+
+The month, its hours and the SHA-256 will vary. So will the seconds, the MiB-hours and each share,
+which depend on what else your machine is doing. The total is always 100.00, and soda should pay about
+three times what boots does. Overhead has nearly all the memory, since `yes` uses almost none.
+
+## Billing a month
+Each command's first argument is the ledger, a folder that the program makes and keeps private. The
+examples from here on are for an imagined agency, so use your own names, folders and month.
+
+First add the campaigns, with their clients and project folders. `campaigns` lists them.
 
     machine-time books campaign soda --client Fizz --folder /jobs/soda
     machine-time books campaign boots --client Stride --folder /jobs/boots
     machine-time books campaigns
+
+Then give the recorder the applications that do the work, and leave it running. Run it as root to see
+other users' evidence.
+
     machine-time books record blender ffmpeg
 
 Every 10 seconds (`--every`), it samples those applications, any process but itself that has a tag, and
-all that they start, until it gets Ctrl-C, SIGTERM or SIGHUP. **An orphan with no tag can still be
-missed:** one that's started in the background, as with `&` or `setsid -f`, or that's already an orphan
-when the recorder starts. Each process's interval is assigned by the first of these that it has:
+all that they start, until it gets Ctrl-C, SIGTERM or SIGHUP. Each process's interval is assigned by
+the first of these that it has:
 
 1. A **tag**, as in `MACHINE_TIME_CAMPAIGN=soda blender`. Put commas between several campaigns.
 2. **Open files** in project folders. A helper is divided equally among the campaigns it has open.
@@ -29,44 +86,19 @@ when the recorder starts. Each process's interval is assigned by the first of th
 
 Use without evidence goes to overhead, and so does whatever else the machine ran.
 
-A process is charged only the processor time that samples saw it use. So a job loses what it uses
-after its last sample, and one that's shorter than an interval may never be seen, whatever its tag.
-Linux only adds that time to a total for the parent, and it's listed there as **finished children**.
-It follows the parent if every job that was seen to end, and went into that total, has just the
-parent's campaigns. That includes an interval in which none was seen. Otherwise the time goes to
-overhead. Corrections count in that comparison. A shorter `--every` helps, as samples then see more
-of each job.
-
-A process's memory is its part of each page that it maps. Mapped pages that are in memory count once in
-the machine's use, whoever maps them, and files that are only cached count for nobody. Linux has no
-total for that, so it's worked out from several, with these limits:
-- Shared memory, such as a file in /dev/shm, counts twice for the machine as far as it's mapped by
-  processes that the recorder can't inspect. Overhead pays for that, and running as root avoids it.
-- Files on a tmpfs or a ramfs are in use even if nobody maps them, as Linux can't drop them. Those on a
-  ramfs can count twice if they're mapped, or be missed by as much as is locked or lazily freed.
-- The machine's use includes the kernel's own memory and reserves, which Linux only estimates. It's
-  read a moment before the processes are.
+Ask for a statement at any time, with what the machine cost that month.
 
     machine-time books statement 2027-01 --cost 1200.01
     machine-time books statement 2027-01 --cost 1200.01 --client Fizz
     machine-time books evidence 2027-01 > evidence.csv
 
-A statement has the shares, and then the evidence behind each. With `--client` it lists no other
-client or campaign, within the [limits on hiding names](NOTES.md#hiding-names). 70% of the cost
-is for the processor (`--cpu-percent`), and the rest for memory. The CSV goes down to each process,
+By default, 70% of the cost is for the processor (`--cpu-percent`), and the rest is for memory. With
+`--client`, a statement lists no other client or campaign, within the
+[limits on hiding names](NOTES.md#hiding-names). `evidence` prints CSV that goes down to each process,
 period and file.
 
-    Campaign  Client  CPU seconds  MiB-hours  Processor  Memory     Total
-    soda      Fizz          30.00      30.00     210.00   90.00    300.00
-    boots     Stride         6.00       6.00      42.00   18.00     60.00
-    overhead                84.00      84.00     588.00  252.01    840.01
-    Total                  120.00     120.00     840.00  360.01  1,200.01
-
-    Evidence for soda
-      CPU seconds  MiB-hours  Share  Application  Evidence
-            12.00      12.00    all  blender      tag: soda
-            12.00      12.00    all  blender      parent: blender, by tag soda
-             6.00       6.00    1/2  ffmpeg       open files: /jobs/soda
+## Correcting an assignment
+The shares are worked out afresh for each statement, so a correction never touches what was measured.
 
 To correct an assignment, pick the use by `--process` (as the CSV names it), `--application` or
 `--tag`, and if you like by `--from` and `--until`. Then ask for the statement again. It lists the
@@ -78,13 +110,14 @@ corrections, and its SHA-256 of the measurements stays the same unless more have
 A `--client` statement ends with the corrections whose `--to` has one of that client's campaigns, even
 those that were overruled or withdrawn. **So the client reads your reasons.** Where a tag, a `--to` or
 a reason names another client or its campaign, it has `[another client]` or `[another campaign]`
-instead. Revisions that were issued before this section existed don't gain it.
+instead.
 
     Corrections
       #1  tag [another campaign], from 2027-01-07T09:00:00.000Z to boots
           reason: Wrong tag
           withdrawn: It was right after all
 
+## Issuing and revising a statement
 Once a month has ended, issue its statement. That saves it in the ledger's folder issued/ as revision
 1, which never changes, and prints even if the measurements are gone. Its evidence needs them to be as
 they were.
@@ -114,11 +147,45 @@ the revision's reason.
       overhead    840.01    840.01    0.00    0.00
       Total     1,200.01  1,200.01  120.00  120.00
 
+## Finer points
+[NOTES.md](NOTES.md) has the remaining rules and the [accepted limits](NOTES.md#accepted-limits), which
+include the cases in which a client can pay for another's use.
+
+### Running the recorder
+A ledger has one recorder at a time, and a second is refused. If you move or replace the ledger, the
+recorder stops, so start it again.
+
+### Orphans
+The recorder can miss an orphan that has no tag. That happens if it's started in the background, as
+with `&` or `setsid -f`, or if it's already an orphan when the recorder starts. So give such jobs a tag.
+
+### Finished children
+A process is charged only the processor time that samples saw it use. So a job loses what it uses
+after its last sample, and one that's shorter than an interval may never be seen, whatever its tag.
+Linux only adds that time to a total for the parent, and it's listed there as **finished children**.
+It follows the parent if every job that was seen to end, and went into that total, has just the
+parent's campaigns. That includes an interval in which none was seen. Otherwise the time goes to
+overhead. Corrections count in that comparison. A shorter `--every` helps, as samples then see more
+of each job.
+
+### Memory
+A process's memory is its part of each page that it maps. Mapped pages that are in memory count once in
+the machine's use, whoever maps them, and files that are only cached count for nobody. Linux has no
+total for that, so it's worked out from several, with these limits:
+- Shared memory, such as a file in /dev/shm, counts twice for the machine as far as it's mapped by
+  processes that the recorder can't inspect. Overhead pays for that, and running as root avoids it.
+- Files on a tmpfs or a ramfs are in use even if nobody maps them, as Linux can't drop them. Those on a
+  ramfs can count twice if they're mapped, or be missed by as much as is locked or lazily freed.
+- The machine's use includes the kernel's own memory and reserves, which Linux only estimates. It's
+  read a moment before the processes are.
+
+### Exit codes
 The exit code is 1 if a command fails, 2 for a wrong command line, and 3 for a report that had to
 leave out damaged measurements. Repeating an option that takes one value is a wrong command line, though
 `--to`, `--folder` and `--drop-folder` add up. If `correct` or `issue` has saved but can't print, it
-says what it saved on standard error, and exits with 0. NOTES.md has the finer rules.
+says what it saved on standard error, and exits with 0.
 
+### Size and speed
 With 20 busy processes, a month takes about 300 MB, and its statement 2 seconds. With 200 it's 1.6 GB
 and 8 seconds. A job that ends in every interval adds about 150 MB. Issuing takes as long as a
 statement. `evidence --revision` holds its rows in memory until it has checked all the measurements,
@@ -198,22 +265,22 @@ reading the ledger, passing on a command's options, and all printing are only te
   off at most an unfinished last line, and a line with zeros in it just before that.
 
 ## What's only tested
-- Reading /proc, measuring memory and the machine's use, and counting each tick exactly once, against
-  a model of the kernel and with real processes. Those include adopted orphans, and processes whose
-  main thread has ended, whose open files are replaced, or that set their titles.
-- That each page counts once in the machine's memory, against a model of Linux's totals. slow/memory.py
-  tries real pages. It needs a quiet machine, so run it by hand, with the program's path in PROGRAM.
-- That every tagged process and every descendant is sampled, and that a process that's hidden or stuck
-  doesn't stop the recorder, on a fake /proc.
-- That samples read back as they were saved, and that damaged, repeated or misfiled lines aren't
-  billed.
-- That older measurements, which have no rows for finished children, give the answers that they did.
-- The printed charges and the CSV's uses, against a plain model of the rules, and that a client's
-  statement lists no other client or campaign, and lists each correction that its evidence cites.
-- Drafts and revisions, against a plain model, through corrections and changes of clients, folders and
-  cost. That includes that each revision goes on printing as it did.
-- That saved measurements, campaigns, corrections and revisions survive kills, power cuts, a failing
-  disk and commands that run at once.
+These have tests, and no proof.
+- Reading /proc, measuring memory and the machine's use, and counting each tick exactly once are tested
+  against a model of the kernel and with real processes. Those include adopted orphans, and processes
+  whose main thread has ended, whose open files are replaced, or that set their titles.
+- Each page counts once in the machine's memory, in a model of Linux's totals. slow/memory.py tries
+  real pages. It needs a quiet machine, so run it by hand, with the program's path in PROGRAM.
+- On a fake /proc, every tagged process and every descendant is sampled, and a process that's hidden or
+  stuck doesn't stop the recorder.
+- Samples read back as they were saved, and damaged, repeated or misfiled lines aren't billed.
+- Older measurements, which have no rows for finished children, give the answers that they did.
+- The printed charges and the CSV's uses match a plain model of the rules. A client's statement lists
+  no other client or campaign, and lists each correction that its evidence cites.
+- Drafts and revisions match a plain model, through corrections and changes of clients, folders and
+  cost. Each revision goes on printing as it did.
+- Saved measurements, campaigns, corrections and revisions survive kills, power cuts, a failing disk
+  and commands that run at once.
 
 It hasn't been tried for real on other users' processes, in containers or with a hung file server.
 
